@@ -1,0 +1,43 @@
+// Days, and which of them parcels move on.
+import time
+
+// Counted from 1970-01-01, so that planning is plain arithmetic.
+pub type Day = Int
+
+// Includes both ends.
+pub data Period { first: Day, last: Day } where first <= last
+
+pub fn Period.has(self, day: Day) -> Bool { @first <= day <= @last }
+
+pub fn Period.overlap(self, other: Period) -> Period? {
+  first = max(@first, other.first)
+  last = min(@last, other.last)
+  if first <= last { Period { first, last } } else { none }
+}
+
+// Day 0 was a Thursday.
+fn is_weekend(day: Day) -> Bool { day.floor_mod(7) is 2 | 3 }
+
+// Returns the first day, from `earliest` on, that's neither at a weekend nor closed.
+pub fn next_shipping_day(earliest: Day, closed: Set<Day>) -> Day {
+  claim result >= earliest
+
+  var day = earliest
+  while is_weekend(day) or closed.has(day) { day += 1 }
+  day
+}
+
+pub data OutsideCalendar {}
+
+pub fn date_of(day: Day) -> time.Date {
+  time.Date.from_day_number(time.DayNumber.of(day) else fail OutsideCalendar {})
+}
+
+test "weekends agree with the calendar" (date: time.Date) {
+  expect is_weekend(date.day_number()) == (date.weekday() >= 6)
+}
+
+test "a closed Friday puts shipping off until Monday" {
+  expect next_shipping_day(1, Set()) == 1
+  expect next_shipping_day(1, Set.of([1])) == 4
+}

@@ -1,0 +1,66 @@
+// What the quality office tells us: its gauges, its inspections and its lab's terms.
+import ./calendar { Day, Period }
+
+// Exact, so that a gauge that just meets a requirement is never lost to rounding.
+pub type Measure = Decimal(9)
+
+pub type Money = Decimal(2)
+
+// Up to the length of the calendar, which is 10,000 years.
+pub type Days = Int where 0 <= it <= 3_652_425
+pub type PositiveDays = Int where 1 <= it <= 3_652_425
+
+// What a gauge can measure, or what an inspection has to. `accuracy` is the largest error, so
+// smaller is better.
+pub data Capability { kind: Text, unit: Text, low: Measure, high: Measure, accuracy: Measure }
+
+pub fn Capability.covers(self, need: Capability) -> Bool {
+  claim result == is_suitable(self, need)
+
+  // The inspector never meets a reading that's off the gauge's scale.
+  claim every reading: Measure {
+    if result and need.low <= reading <= need.high { @low <= reading <= @high }
+  }
+
+  if @low > need.low or @high < need.high or @accuracy > need.accuracy { return false }
+  @kind == need.kind and @unit == need.unit
+}
+
+pub spec fn is_suitable(offer: Capability, need: Capability) -> Bool {
+  offer.kind == need.kind
+    and offer.unit == need.unit
+    and offer.low <= need.low
+    and need.high <= offer.high
+    and offer.accuracy <= need.accuracy
+}
+
+pub data Gauge {
+  id: Text,
+  capability: Capability,
+  due: Day,                // the last day of its calibration
+  interval: PositiveDays,  // how long a new calibration lasts
+  back: Day?,              // when it returns, if it was sent out before this plan
+}
+
+// Positions in a Shop's lists.
+pub type GaugeIndex = Size
+pub type InspectionIndex = Size
+
+// Occupies one gauge for the whole of each of its days.
+pub data Inspection { id: Text, days: Period, need: Capability, usual_gauge: GaugeIndex? }
+
+pub data Lab {
+  turnaround: PositiveDays,  // door to door
+  shipment_charge: Money,
+  gauge_charge: Money,
+  closed: Set<Day>,
+}
+
+// The first day on which a gauge that left on `departure` can be used again.
+pub fn Lab.return_day(self, departure: Day) -> Day {
+  claim result >= departure + @turnaround
+
+  calendar.next_shipping_day(departure + @turnaround, @closed)
+}
+
+pub data Shop { gauges: List<Gauge>, inspections: List<Inspection>, lab: Lab }

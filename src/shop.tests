@@ -1,0 +1,22 @@
+import ./fixtures { micrometer, weekly_lab }
+
+test "a gauge that meets a need exactly, or exceeds it, covers it" {
+  expect micrometer().covers(micrometer())
+  expect micrometer(-5, 50, 0.001).covers(micrometer())
+}
+
+test "a gauge that falls short in any way doesn't" {
+  need = each(
+    micrometer(low: -0.000000001),
+    micrometer(high: 25.000000001),
+    micrometer(accuracy: 0.001999999),
+    Capability { ..micrometer(), unit: "in" },
+    Capability { ..micrometer(), kind: "bore gauge" },
+  )
+  expect not micrometer().covers(need)
+}
+
+test "a parcel that's due back on a closed day comes on the next shipping day" {
+  expect weekly_lab().return_day(1) == 8
+  expect Lab { ..weekly_lab(), closed: Set.of([8]) }.return_day(1) == 11
+}
