@@ -1,6 +1,6 @@
 // Small shops for the tests. Day 0 is a Thursday, so days 4, 11, 18 and 25 are Mondays.
 import ./calendar { Day, Period }
-import ./shop { Capability, Gauge, GaugeIndex, Inspection, Lab, Measure }
+import ./shop { Capability, Gauge, GaugeIndex, Inspection, Lab, Measure, Shop }
 
 pub fn micrometer(low: Measure = 0, high: Measure = 25, accuracy: Measure = 0.002) -> Capability {
   Capability { kind: "micrometer", unit: "mm", low, high, accuracy }
@@ -21,4 +21,43 @@ pub fn inspection_on(
 
 pub fn weekly_lab() -> Lab {
   Lab { turnaround: 7, shipment_charge: 40, gauge_charge: 5, closed: Set() }
+}
+
+pub fn shop_of(take gauges: List<Gauge>, take inspections: List<Inspection>) -> Shop {
+  Shop { gauges, inspections, lab: weekly_lab() }
+}
+
+// A few capabilities that overlap in different ways, for generated shops.
+pub type Model = small | large | wide | fine
+
+pub fn Model.capability(self) -> Capability {
+  match self {
+    :small => micrometer(0, 25)
+    :large => micrometer(25, 50)
+    :wide => micrometer(0, 50)
+    :fine => micrometer(0, 25, 0.001)
+  }
+}
+
+// Written out by hand, so that a model needn't ask the code.
+pub table can_do(gauge: Model, need: Model) -> Bool {
+  :small | :small          => true
+  :large | :large          => true
+  :wide  | :fine           => false
+  :wide  | _               => true
+  :fine  | :small or :fine => true
+  _      | _               => false
+}
+
+// Tries every way of handing out the gauges.
+pub fn fewest_rentals(gauges: [Model], needs: [Model]) -> Int {
+  need = needs.first() else return 0
+  var fewest = 1 + fewest_rentals(gauges, needs[1..])
+  for at, gauge in gauges {
+    if can_do(gauge, need) {
+      fewest = min(fewest, fewest_rentals(gauges[..at] + gauges[at + 1..], needs[1..]))
+    }
+  }
+
+  fewest
 }

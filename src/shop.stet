@@ -64,3 +64,20 @@ pub fn Lab.return_day(self, departure: Day) -> Day {
 }
 
 pub data Shop { gauges: List<Gauge>, inspections: List<Inspection>, lab: Lab }
+
+pub fn Shop.suits(self, gauge: GaugeIndex, inspection: InspectionIndex) -> Bool {
+  @gauges[gauge].capability.covers(@inspections[inspection].need)
+}
+
+pub fn Shop.inspections_on(self, day: Day) -> List<InspectionIndex> {
+  claim every index, inspection in @inspections {
+    if inspection.days.first <= day <= inspection.days.last { result.has(index) }
+  }
+
+  var found = List<InspectionIndex>()
+  for index, inspection in @inspections {
+    if inspection.days.has(day) { found.push(index) }
+  }
+
+  found
+}

@@ -1,0 +1,130 @@
+// Decides which gauge each of one day's inspections gets.
+import graph
+import ./calendar { Day }
+import ./shop { GaugeIndex, InspectionIndex, Shop, is_suitable }
+import ./status
+
+// For each gauge, the days on which it leaves for the lab.
+pub type Departures = List<List<Day>>
+
+pub type Source = own(GaugeIndex) | rental
+pub data Assignment { inspection: InspectionIndex, source: Source }
+
+// The gauge is in the shop, in calibration and suitable.
+pub spec fn can_serve(
+  shop: Shop,
+  departures: Departures,
+  day: Day,
+  gauge: Int,
+  inspection: Int,
+) -> Bool {
+  0 <= gauge < min(shop.gauges.size, departures.size)
+    and 0 <= inspection < shop.inspections.size
+    and status.is_usable(shop.gauges[gauge], departures[gauge], shop.lab, day)
+    and is_suitable(shop.gauges[gauge].capability, shop.inspections[inspection].need)
+}
+
+pub spec fn uses_only_fit_gauges(
+  shop: Shop,
+  departures: Departures,
+  day: Day,
+  roster: [Assignment],
+) -> Bool {
+  every assignment in roster {
+    if assignment.source is :own(gauge) {
+      can_serve(shop, departures, day, gauge, assignment.inspection)
+    }
+  }
+}
+
+pub spec fn uses_no_gauge_twice(roster: [Assignment]) -> Bool {
+  every later in 0..roster.size {
+    every earlier in 0..later {
+      roster[later].source is :rental or roster[earlier].source != roster[later].source
+    }
+  }
+}
+
+pub spec fn misses_no_inspection(shop: Shop, day: Day, roster: [Assignment]) -> Bool {
+  every index, inspection in shop.inspections {
+    if inspection.days.first <= day <= inspection.days.last {
+      any assignment in roster { assignment.inspection == index }
+    }
+  }
+}
+
+// Rents as little as it can. Within that, it leaves as many inspections as it can with their usual
+// gauges, and then with the ones that they had yesterday.
+pub fn for_day(
+  shop: Shop,
+  departures: Departures,
+  day: Day,
+  yesterday: [Assignment],
+) -> List<Assignment> {
+  require departures.size == shop.gauges.size
+  claim uses_only_fit_gauges(shop, departures, day, result)
+  claim uses_no_gauge_twice(result)
+  claim misses_no_inspection(shop, day, result)
+
+  jobs = shop.inspections_on(day)
+  if jobs.is_empty() { return [] }
+
+  is_ready = ready_gauges(shop, departures, day)
+  job_of_gauge = cheapest_pairing(shop, jobs, is_ready, yesterday)
+  List.filled_by(jobs.size, job => {
+    inspection = jobs[job]
+    if job_of_gauge.find_where(paired => paired is some(other) and other == job) is some(gauge)
+        and is_ready[gauge]
+        and shop.suits(gauge, inspection) {
+      Assignment { inspection, source: :own(gauge) }
+    } else {
+      Assignment { inspection, source: :rental }
+    }
+  })
+}
+
+fn ready_gauges(shop: Shop, departures: Departures, day: Day) -> List<Bool> {
+  require departures.size == shop.gauges.size
+  claim result.size == shop.gauges.size
+  claim every gauge, is_ready in result {
+    is_ready == status.is_usable(shop.gauges[gauge], departures[gauge], shop.lab, day)
+  }
+
+  List.filled_by(shop.gauges.size, gauge => {
+    status.on_day(shop.gauges[gauge], departures[gauge], shop.lab, day) == :ready
+  })
+}
+
+// Returns a position in `jobs` for each gauge. The solver pairs all that it can, so a job that
+// needs a rental may be paired with a gauge that can't do it.
+fn cheapest_pairing(
+  shop: Shop,
+  jobs: [InspectionIndex],
+  is_ready: [Bool],
+  yesterday: [Assignment],
+) -> List<u32?> {
+  // Each cost outweighs any possible total of the smaller ones.
+  pairs = min(jobs.size, is_ready.size)
+  change_cost = 1
+  stand_in_cost = pairs * change_cost + 1
+  rental_cost = pairs * (stand_in_cost + change_cost) + 1
+
+  previous = Map.of(yesterday, assignment => (assignment.inspection, assignment.source))
+  var costs = List.filled(is_ready.size * jobs.size, u32(rental_cost))
+  for job, inspection in jobs {
+    for gauge in 0..is_ready.size {
+      if not (is_ready[gauge] and shop.suits(gauge, inspection)) { continue }
+      cost = if shop.inspections[inspection].usual_gauge == gauge {
+        0
+      } else if previous.get(inspection) == Source.own(gauge) {
+        stand_in_cost
+      } else {
+        stand_in_cost + change_cost
+      }
+
+      costs[gauge * jobs.size + job] = u32(cost)
+    }
+  }
+
+  graph.min_cost_assignment(is_ready.size, jobs.size, costs)
+}

@@ -1,0 +1,64 @@
+import sim
+import ./fixtures { Model, fewest_rentals, gauge_due, inspection_on, micrometer, shop_of }
+
+fn sources(
+  shop: Shop,
+  departures: Departures,
+  day: Day,
+  yesterday: [Assignment] = [],
+) -> List<Source> {
+  for_day(shop, departures, day, yesterday).map(assignment => assignment.source)
+}
+
+test "an inspection has its usual gauge, a stand-in while that's away, and else a rental" {
+  shop = shop_of([gauge_due(6), gauge_due(5)], [inspection_on(0, 20, usual_gauge: 1)])
+  departures: Departures = [[], [4]]
+  expect sources(shop, departures, 3) == [:own(1)]
+  expect sources(shop, departures, 6) == [:own(0)]
+  expect sources(shop, departures, 7) == [:rental]
+  expect sources(shop, departures, 11) == [:own(1)]
+  expect sources(shop, departures, 21).is_empty()
+}
+
+test "an inspection gives up its usual gauge if that saves a rental" {
+  shop = shop_of(
+    [gauge_due(9, micrometer(0, 50)), gauge_due(9)],
+    [inspection_on(0, 0, usual_gauge: 0), inspection_on(0, 0, micrometer(30, 40))],
+  )
+  expect sources(shop, [[], []], 0) == [:own(1), :own(0)]
+}
+
+test "but not if that only moves the rental" {
+  shop = shop_of([gauge_due(9)], [inspection_on(0, 0), inspection_on(0, 0, usual_gauge: 0)])
+  expect sources(shop, [[]], 0) == [:rental, :own(0)]
+}
+
+test "an inspection keeps yesterday's stand-in" {
+  shop = shop_of(List.filled(3, gauge_due(9)), [inspection_on(0, 1)])
+  source = Source.own(each(0..3))
+  expect sources(shop, [[], [], []], 1, [Assignment { inspection: 0, source }]) == [source]
+}
+
+test "no way of handing out the gauges rents fewer" (
+  stock: [(Model, Bool); 6],
+  work: [(Model, u8?); 5],
+) {
+  gauges = stock[..Sim.below(7)]
+  shop = shop_of(
+    gauges.map(
+      ((model, is_current)) => gauge_due(if is_current { 0 } else { -1 }, model.capability())
+    ),
+    work.map(((model, usual)) => {
+      usual_gauge: GaugeIndex? = if usual is some(gauge) and gauge < gauges.size {
+        Int(gauge)
+      } else {
+        none
+      }
+
+      inspection_on(0, 0, model.capability(), usual_gauge)
+    }),
+  )
+  ready = gauges.filter(gauge => gauge.1).map(gauge => gauge.0)
+  rentals = sources(shop, gauges.map(_ => List<Day>()), 0).count(source => source is :rental)
+  expect rentals == fewest_rentals(ready, work.map(job => job.0))
+}
