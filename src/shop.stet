@@ -81,3 +81,12 @@ pub fn Shop.inspections_on(self, day: Day) -> List<InspectionIndex> {
 
   found
 }
+
+pub fn Shop.gauges_for(self, inspection: InspectionIndex) -> List<GaugeIndex> {
+  var found = List<GaugeIndex>()
+  for gauge in 0..@gauges.size {
+    if @suits(gauge, inspection) { found.push(gauge) }
+  }
+
+  found
+}
