@@ -1,0 +1,146 @@
+// A schedule that's being worked on. It knows when each gauge may leave, and what it all costs.
+import ./calendar { Day, Period }
+import ./coverage { Coverage }
+import ./roster { Departures }
+import ./shop { Days, GaugeIndex, Money, Shop }
+
+// What the user asks of a plan.
+pub data Policy {
+  period: Period,
+  max_early: Days,        // how long before its due date a gauge may leave
+  rental_charge: Money?,  // for one gauge for one day
+}
+
+// When a gauge's next trip may start.
+pub data Window {
+  due: Day,
+  in_shop_from: Day,
+  days: Period,  // ends on a shipping day
+}
+
+type Trip {
+  departure: Day,
+  due: Day,         // of the calibration that this trip renews
+  absence: Period,  // includes any days that the gauge sits overdue before it leaves
+}
+
+fn Trip.is_late(self) -> Bool { @departure > @due }
+
+fn Trip.days_early(self) -> Int { max(@due - @departure, 0) }
+
+type Cost { rental_days: Int, shipments: Int, trips: Int, late_trips: Int, days_early: Int }
+
+// Lower is better, and an earlier item outweighs all the later ones.
+pub type Score = (i128, i128, Int, Int)
+
+pub type Draft {
+  shop: read Shop,
+  policy: Policy,
+  trips: List<List<Trip>>,  // for each gauge, in order
+  coverage: Coverage,
+  shipment_sizes: Map<Day, Int> = Map(),
+  trip_count: Int = 0,
+  late_trips: Int = 0,
+  days_early: Int = 0,
+}
+
+// Starts with no trips. A gauge counts as ready after its last trip, until its next is added.
+pub fn Draft.new(shop: Shop, policy: Policy) -> Draft {
+  Draft {
+    shop,
+    policy,
+    trips: shop.gauges.map(_ => List<Trip>()),
+    coverage: Coverage(shop, policy.period),
+  }
+}
+
+pub fn Draft.departures(self) -> Departures {
+  @trips.map(trips => trips.map(trip => trip.departure))
+}
+
+pub fn Draft.score(self) -> Score {
+  @score_of(Cost {
+    rental_days: @coverage.rental_days,
+    shipments: @shipment_sizes.size,
+    trips: @trip_count,
+    late_trips: @late_trips,
+    days_early: @days_early,
+  })
+}
+
+fn Draft.score_of(self, cost: Cost) -> Score {
+  rental_days = i128(cost.rental_days)
+  shipping = i128(cost.shipments) * @shop.lab.shipment_charge.units
+    + i128(cost.trips) * @shop.lab.gauge_charge.units
+  if @policy.rental_charge is some(charge) {
+    (shipping + rental_days * charge.units, rental_days, cost.late_trips, cost.days_early)
+  } else {
+    (rental_days, shipping, cost.late_trips, cost.days_early)
+  }
+}
+
+// Returns none if the gauge needs no further trip in this plan.
+pub fn Draft.next_window(self, gauge: GaugeIndex) -> Window? {
+  record = @shop.gauges[gauge]
+  period = @policy.period
+  (due, in_shop_from) = if @trips[gauge].last() is some(trip) {
+    (trip.departure + record.interval, trip.absence.last + 1)
+  } else {
+    (record.due, max(record.back else period.first, period.first))
+  }
+
+  if due >= period.last or in_shop_from > period.last { return none }
+
+  first = max(in_shop_from, due - @policy.max_early)
+  last = calendar.next_shipping_day(max(in_shop_from, due + 1), @shop.lab.closed)
+  Window { due, in_shop_from, days: Period { first, last } }
+}
+
+pub fn Draft.shipping_days(self, window: Window) -> List<Day> {
+  var days = List<Day>(), day = calendar.next_shipping_day(window.days.first, @shop.lab.closed)
+  while day <= window.days.last {
+    days.push(day)
+    day = calendar.next_shipping_day(day + 1, @shop.lab.closed)
+  }
+
+  days
+}
+
+fn Draft.trip_on(self, window: Window, departure: Day) -> Trip {
+  overdue_from = max(window.due + 1, window.in_shop_from)
+  absence = Period {
+    first: min(departure, overdue_from),
+    last: @shop.lab.return_day(departure) - 1,
+  }
+
+  Trip { departure, due: window.due, absence }
+}
+
+// Returns the day in the gauge's window that adds least to the score.
+pub fn Draft.best_departure(edit self, gauge: GaugeIndex, window: Window) -> Day {
+  reach = Period { first: window.days.first, last: @shop.lab.return_day(window.days.last) - 1 }
+  needed = @coverage.days_needed(gauge, reach)
+  @shipping_days(window).min_by(departure => {
+    trip = @trip_on(window, departure)
+    @score_of(Cost {
+      rental_days: needed.count(day => trip.absence.has(day)),
+      shipments: if @shipment_sizes.has(departure) { 0 } else { 1 },
+      trips: 1,
+      late_trips: if trip.is_late() { 1 } else { 0 },
+      days_early: trip.days_early(),
+    })
+  }) else panic("a window ends on a shipping day")
+}
+
+// `window` has to be the gauge's next.
+pub fn Draft.add_trip(edit self, gauge: GaugeIndex, window: Window, departure: Day) {
+  require window.days.has(departure)
+
+  trip = @trip_on(window, departure)
+  @coverage.take_out(gauge, trip.absence)
+  @shipment_sizes.increment(departure)
+  @trip_count += 1
+  if trip.is_late() { @late_trips += 1 }
+  @days_early += trip.days_early()
+  @trips[gauge].push(trip)
+}
