@@ -1,0 +1,57 @@
+// The finished plan. Its claims hold for every plan that can be made, and so for each that's
+// printed.
+import ./calendar { Day, Period }
+import ./roster { Assignment, Departures }
+import ./shop { GaugeIndex, Shop }
+import ./status { Spell, Status }
+
+pub type Plan {
+  pub readonly shop: Shop,
+  pub readonly period: Period,
+  pub readonly departures: Departures,
+  pub readonly rosters: List<List<Assignment>>,  // one for each day of the period
+}
+  claim @departures.size == @shop.gauges.size
+  claim @rosters.size == @period.last - @period.first + 1
+  claim every offset, assignments in @rosters {
+    roster.uses_only_fit_gauges(@shop, @departures, @period.first + offset, assignments)
+      and roster.uses_no_gauge_twice(assignments)
+      and roster.misses_no_inspection(@shop, @period.first + offset, assignments)
+  }
+
+pub fn Plan.new(take shop: Shop, period: Period, take departures: Departures) -> Plan {
+  require departures.size == shop.gauges.size
+
+  var rosters = List<List<Assignment>>()
+  for day in period.first..period.last + 1 {
+    rosters.push(roster.for_day(shop, departures, day, rosters.last() else []))
+  }
+
+  Plan { shop, period, departures, rosters }
+}
+
+pub fn Plan.status_on(self, gauge: GaugeIndex, day: Day) -> Status {
+  status.on_day(@shop.gauges[gauge], @departures[gauge], @shop.lab, day)
+}
+
+pub fn Plan.timeline(self, gauge: GaugeIndex) -> List<Spell> {
+  status.timeline(@shop.gauges[gauge], @departures[gauge], @shop.lab, @period)
+}
+
+pub data Shipment { departure: Day, gauges: List<GaugeIndex> }
+
+// In order of departure.
+pub fn Plan.shipments(self) -> List<Shipment> {
+  var packed = Map<Day, List<GaugeIndex>>()
+  for gauge, days in @departures {
+    for day in days { packed.get_or_insert(day, []).push(gauge) }
+  }
+
+  packed
+    .map((departure, gauges) => Shipment { departure, gauges })
+    .sorted_by(shipment => shipment.departure)
+}
+
+pub fn Plan.rental_days(self) -> Int {
+  @rosters.sum(assignments => assignments.count(assignment => assignment.source is :rental))
+}

@@ -1,0 +1,23 @@
+import ./fixtures { gauge_due, inspection_on, shop_of }
+
+fn example() -> Plan {
+  shop = shop_of(List.filled(3, gauge_due(8)), [inspection_on(-5, 40, usual_gauge: 1)])
+  Plan(shop, Period { first: 0, last: 30 }, [[7], [4, 25], [7]])
+}
+
+test "gauges that leave on the same day are packed together" {
+  expect example().shipments() == [
+    Shipment { departure: 4, gauges: [1] },
+    Shipment { departure: 7, gauges: [0, 2] },
+    Shipment { departure: 25, gauges: [1] },
+  ]
+}
+
+test "the shop rents only while every gauge is away" {
+  plan = example()
+  expect plan.rental_days() == 4
+  for day, assignments in plan.rosters {
+    expect assignments.size == 1
+    expect (assignments[0].source is :rental) == (7 <= day <= 10)
+  }
+}
