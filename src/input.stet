@@ -1,0 +1,152 @@
+// Reads the quality office's CSV files, and refuses whatever could make a plan mislead.
+import csv
+import time
+import unicode
+import ./calendar { Period }
+import ./shop { Capability, Gauge, GaugeIndex, Inspection, Lab, Measure, PositiveDays }
+
+const default_interval = 365
+
+pub data Problem { line: Int, message: Text }
+
+// What's wrong with a row. `each_row` adds the line.
+data BadRow { message: Text }
+
+type Name = Text where not it.is_empty(), "can't be blank"
+
+data GaugeRow {
+  id: Name,
+  kind: Name,
+  unit: Name,
+  low: Measure,
+  high: Measure,
+  accuracy: Measure,
+  due: time.Date,
+  interval_days: PositiveDays?,
+  back: time.Date?,
+}
+
+data InspectionRow {
+  id: Name,
+  date: time.Date,
+  last_date: time.Date?,
+  kind: Name,
+  unit: Name,
+  low: Measure,
+  high: Measure,
+  accuracy: Measure,
+  gauge: Text?,
+}
+
+GaugeRow is csv.Csv { low as "min", high as "max" }
+InspectionRow is csv.Csv { low as "min", high as "max" }
+
+pub fn read_gauges(text: Str, lab: Lab) -> List<Gauge> {
+  var gauges = List<Gauge>(), ids = Set<Text>()
+  each_row<GaugeRow>(text, ["interval_days", "back"], row => {
+    // One gauge on two rows could be given to two inspections at once.
+    if not ids.add(unicode.name_key(row.id)) {
+      fail BadRow { message: "gauge {row.id} is listed twice" }
+    }
+
+    gauges.push(row.to_gauge(lab))
+  })
+
+  gauges
+}
+
+pub fn read_inspections(text: Str, gauges: [Gauge]) -> List<Inspection> {
+  var gauge_by_id = Map<Text, GaugeIndex>(), inspections = List<Inspection>()
+  for index, gauge in gauges { gauge_by_id[unicode.name_key(gauge.id)] = index }
+
+  each_row<InspectionRow>(text, ["last_date", "gauge"], row => {
+    inspections.push(row.to_inspection(gauge_by_id))
+  })
+
+  inspections
+}
+
+fn GaugeRow.to_gauge(self, lab: Lab) -> Gauge {
+  interval = @interval_days else default_interval
+  if interval < lab.turnaround {
+    fail BadRow { message: "a {interval}-day calibration would run out before the lab returns it" }
+  }
+
+  if @back is some(back) and @due < back {
+    fail BadRow { message: "due is before back: give the due date of the new calibration" }
+  }
+
+  Gauge {
+    id: @id,
+    capability: capability(@kind, @unit, @low, @high, @accuracy),
+    due: @due.day_number(),
+    interval,
+    back: @back.map(date => Int(date.day_number())),
+  }
+}
+
+fn InspectionRow.to_inspection(self, gauge_by_id: Map<Text, GaugeIndex>) -> Inspection {
+  first = @date.day_number()
+  last = (@last_date else @date).day_number()
+  if last < first { fail BadRow { message: "last_date is before date" } }
+
+  var usual_gauge: GaugeIndex? = none
+  if @gauge is some(id) {
+    usual_gauge = gauge_by_id.get(unicode.name_key(id))
+      else fail BadRow { message: "there's no gauge {id}" }
+  }
+
+  Inspection {
+    id: @id,
+    days: Period { first, last },
+    need: capability(@kind, @unit, @low, @high, @accuracy),
+    usual_gauge,
+  }
+}
+
+// A unit keeps its case, since mN and MN differ.
+fn capability(kind: Str, unit: Str, low: Measure, high: Measure, accuracy: Measure) -> Capability {
+  if low > high { fail BadRow { message: "min is above max" } }
+  if accuracy <= 0 { fail BadRow { message: "accuracy must be above 0" } }
+  Capability { kind: unicode.name_key(kind), unit, low, high, accuracy }
+}
+
+fn each_row<T: csv.Csv + Owned>(text: Str, optional_columns: [Str], handle: fn(T) fails BadRow) {
+  var reader = csv.named_reader(text, ',') catch e { fail syntax_problem(e) }
+  reader.rename_columns(name => name.trim().lower_ascii()) catch e { fail syntax_problem(e) }
+  check_header(reader.names, csv.column_names<T>(), optional_columns) catch e {
+    fail Problem { line: reader.line, message: e.message }
+  }
+
+  options = csv.RecordOptions { allow_missing: optional_columns, trim_cells: true }
+  loop {
+    has_row = reader.next() catch e { fail syntax_problem(e) }
+    if not has_row { return }
+    if reader.row.all(cell => cell.is_blank()) { continue }
+
+    row = reader.decode<T>(options) catch e {
+      fail Problem { line: e.line, message: "{e.column}: {e.message}" }
+    }
+
+    handle(row) catch e { fail Problem { line: reader.line, message: e.message } }
+  }
+}
+
+// Unknown columns are refused, or a misspelled interval_days would silently become the default.
+fn check_header(names: [Text], columns: [Text], optional_columns: [Str]) {
+  for column in columns {
+    if not names.has(column) and not optional_columns.has(column) {
+      fail BadRow { message: "the column {column} is missing" }
+    }
+  }
+
+  for name in names {
+    if name != "note" and not columns.has(name) {
+      fail BadRow { message: "unknown column \"{name}\" (expected {columns.join(", ")} or note)" }
+    }
+  }
+}
+
+fn syntax_problem(error: csv.ParseError) -> Problem {
+  Problem { line: error.line, message: "{error.kind.message()}" }
+}
