@@ -38,6 +38,13 @@ pub fn Plan.timeline(self, gauge: GaugeIndex) -> List<Spell> {
   status.timeline(@shop.gauges[gauge], @departures[gauge], @shop.lab, @period)
 }
 
+// The due date of the calibration that the gauge has as it leaves on this day.
+pub fn Plan.due_before(self, gauge: GaugeIndex, departure: Day) -> Day {
+  record = @shop.gauges[gauge]
+  previous = @departures[gauge].filter(day => day < departure).max() else return record.due
+  previous + record.interval
+}
+
 pub data Shipment { departure: Day, gauges: List<GaugeIndex> }
 
 // In order of departure.

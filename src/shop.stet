@@ -63,6 +63,10 @@ pub fn Lab.return_day(self, departure: Day) -> Day {
   calendar.next_shipping_day(departure + @turnaround, @closed)
 }
 
+pub fn Lab.charge_for(self, gauge_count: Size) -> Money {
+  @shipment_charge + @gauge_charge * gauge_count
+}
+
 pub data Shop { gauges: List<Gauge>, inspections: List<Inspection>, lab: Lab }
 
 pub fn Shop.suits(self, gauge: GaugeIndex, inspection: InspectionIndex) -> Bool {
