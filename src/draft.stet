@@ -55,8 +55,18 @@ pub fn Draft.new(shop: Shop, policy: Policy) -> Draft {
 }
 
 pub fn Draft.departures(self) -> Departures {
-  @trips.map(trips => trips.map(trip => trip.departure))
+  List.filled_by(@trips.size, gauge => @departures_of(gauge))
 }
+
+pub fn Draft.departures_of(self, gauge: GaugeIndex) -> List<Day> {
+  @trips[gauge].map(trip => trip.departure)
+}
+
+pub fn Draft.leaves_during(self, gauge: GaugeIndex, days: Period) -> Bool {
+  @trips[gauge].any(trip => days.has(trip.departure))
+}
+
+pub fn Draft.shipment_size(self, departure: Day) -> Int { @shipment_sizes.get(departure) else 0 }
 
 pub fn Draft.score(self) -> Score {
   @score_of(Cost {
@@ -143,4 +153,24 @@ pub fn Draft.add_trip(edit self, gauge: GaugeIndex, window: Window, departure: D
   if trip.is_late() { @late_trips += 1 }
   @days_early += trip.days_early()
   @trips[gauge].push(trip)
+}
+
+pub fn Draft.trips_before(self, gauge: GaugeIndex, day: Day) -> Size {
+  @trips[gauge].count(trip => trip.departure < day)
+}
+
+// Removes all but the gauge's first `kept` trips, and returns their departures in order. Trips only
+// come off the end, since each one's window depends on the one before.
+pub fn Draft.cut_trips(edit self, gauge: GaugeIndex, kept: Size) -> List<Day> {
+  removed = @trips[gauge].split_off(kept)
+  for trip in removed {
+    @coverage.put_back(gauge, trip.absence)
+    @shipment_sizes[trip.departure] = @shipment_size(trip.departure) - 1
+    if @shipment_size(trip.departure) == 0 { _ = @shipment_sizes.swap_remove(trip.departure) }
+    @trip_count -= 1
+    if trip.is_late() { @late_trips -= 1 }
+    @days_early -= trip.days_early()
+  }
+
+  removed.map(trip => trip.departure)
 }

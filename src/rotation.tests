@@ -1,6 +1,5 @@
-import ./calendar { Period }
-import ./fixtures { gauge_due, inspection_on, shop_of }
-import ./shop { Gauge }
+import ./fixtures { Model, fewest_rentals, gauge_due, inspection_on, shop_of }
+import ./shop { Gauge, Money }
 
 fn until(last: Day) -> Policy {
   Policy { period: Period { first: 0, last }, max_early: 30, rental_charge: none }
@@ -12,8 +11,8 @@ test "gauges that fall due close together share a shipment, as late as it can be
 }
 
 test "no gauge leaves earlier than the policy allows" {
-  shop = shop_of([gauge_due(11), gauge_due(42)], [])
-  expect choose_departures(shop, until(60)) == [[11], [42]]
+  expect choose_departures(shop_of([gauge_due(11), gauge_due(42)], []), until(60)) == [[12], [12]]
+  expect choose_departures(shop_of([gauge_due(11), gauge_due(43)], []), until(60)) == [[11], [43]]
 }
 
 test "a gauge and its only substitute take turns" {
@@ -50,4 +49,78 @@ test "a gauge with a short interval goes each time it falls due" {
 test "a gauge at the lab doesn't leave again before it's back" {
   shop = shop_of([gauge_due(4), Gauge { ..gauge_due(20), back: 11 }], [])
   expect choose_departures(shop, until(60)) == [[4], [20]]
+}
+
+test "an urgent gauge leaves early to share with one that can't leave later" {
+  shop = shop_of([gauge_due(20, Model.large.capability()), gauge_due(25)], [inspection_on(19, 40)])
+  expect choose_departures(shop, until(60)) == [[12], [12]]
+}
+
+// A model of a shop whose gauges each make one trip, small enough to try every schedule.
+type DueDay = Int where -2 <= it <= 20
+type WorkDay = Int where 0 <= it <= 27
+data SmallShop { stock: [(Model, DueDay); 3], work: [(Model, WorkDay, WorkDay); 3] }
+
+const small_max_early = 9
+
+fn is_weekday(day: Day) -> Bool { day % 7 != 2 and day % 7 != 3 }
+
+fn allowed_departures(due: Day) -> List<Day> {
+  var days = List<Day>()
+  for day in max(0, due - small_max_early)..30 {
+    if not is_weekday(day) { continue }
+    days.push(day)
+    if day > due { break }
+  }
+
+  days
+}
+
+// Returns the rental days and the shipments.
+fn SmallShop.outcome(self, departures: [Day]) -> (Int, Int) {
+  var rental_days = 0
+  for day in 0..=27 {
+    var ready = List<Model>()
+    for at, (model, due) in @stock {
+      if day >= departures[at] + 7 or (day < departures[at] and day <= due) { ready.push(model) }
+    }
+
+    needs = @work.filter(job => min(job.1, job.2) <= day <= max(job.1, job.2)).map(job => job.0)
+    rental_days += fewest_rentals(ready, needs)
+  }
+
+  (rental_days, Set.of(departures).size)
+}
+
+fn SmallShop.every_outcome(self) -> List<(Int, Int)> {
+  var outcomes = List<(Int, Int)>()
+  for a in allowed_departures(@stock[0].1) {
+    for b in allowed_departures(@stock[1].1) {
+      for c in allowed_departures(@stock[2].1) { outcomes.push(@outcome([a, b, c])) }
+    }
+  }
+
+  outcomes
+}
+
+fn SmallShop.searched_outcome(self, rental_charge: Money?) -> (Int, Int) {
+  shop = shop_of(
+    @stock.map(((model, due)) => gauge_due(due, model.capability())),
+    @work.map(((model, a, b)) => inspection_on(min(a, b), max(a, b), model.capability())),
+  )
+  found = choose_departures(shop, Policy { ..until(27), max_early: small_max_early, rental_charge })
+  for at, (_, due) in @stock {
+    expect found[at] is [departure] and allowed_departures(due).has(departure)
+  }
+
+  @outcome(found.map(departures => departures[0]))
+}
+
+test "in a small shop, no schedule is better than the one that's found" (small: SmallShop) {
+  set_time_limit(120s)
+  outcomes = small.every_outcome()
+  expect small.searched_outcome(none) == outcomes.min()
+
+  (rental_days, shipments) = small.searched_outcome(15)
+  expect rental_days * 15 + shipments * 40 == outcomes.map(cost => cost.0 * 15 + cost.1 * 40).min()
 }
