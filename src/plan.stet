@@ -1,5 +1,4 @@
-// The finished plan. Its claims hold for every plan that can be made, and so for each that's
-// printed.
+// The finished plan. The report can only print one of these, so it always meets the claims below.
 import ./calendar { Day, Period }
 import ./roster { Assignment, Departures }
 import ./shop { GaugeIndex, Shop }
@@ -49,14 +48,44 @@ pub data Shipment { departure: Day, gauges: List<GaugeIndex> }
 
 // In order of departure.
 pub fn Plan.shipments(self) -> List<Shipment> {
-  var packed = Map<Day, List<GaugeIndex>>()
-  for gauge, days in @departures {
-    for day in days { packed.get_or_insert(day, []).push(gauge) }
+  // The packing lists send exactly the gauges that the rosters take to be away.
+  claim every shipment in result {
+    every gauge in shipment.gauges {
+      gauge < @departures.size and @departures[gauge].has(shipment.departure)
+    }
   }
 
-  packed
-    .map((departure, gauges) => Shipment { departure, gauges })
-    .sorted_by(shipment => shipment.departure)
+  claim every gauge, days in @departures {
+    every day in days {
+      any shipment in result { shipment.departure == day and shipment.gauges.has(gauge) }
+    }
+  }
+
+  @departure_days().map(departure => Shipment { departure, gauges: @gauges_leaving(departure) })
+}
+
+fn Plan.departure_days(self) -> List<Day> {
+  claim every days in @departures {
+    every day in days { result.has(day) }
+  }
+
+  var found = Set<Day>()
+  for days in @departures { found.extend(days) }
+  found.keys().sorted()
+}
+
+fn Plan.gauges_leaving(self, day: Day) -> List<GaugeIndex> {
+  claim every gauge in result { gauge < @departures.size and @departures[gauge].has(day) }
+  claim every gauge, days in @departures {
+    if days.has(day) { result.has(gauge) }
+  }
+
+  var found = List<GaugeIndex>()
+  for gauge, days in @departures {
+    if days.has(day) { found.push(gauge) }
+  }
+
+  found
 }
 
 pub fn Plan.rental_days(self) -> Int {
