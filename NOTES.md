@@ -15,3 +15,15 @@
 5. Every inspection has a gauge or a rental on each of its days.
 6. We never rent on a day when the gauges in the shop could do the work.
 7. Every gauge that falls due during the plan is on a packing list in time.
+
+## Other rules
+- A gauge is away on the day that it leaves, and can be used on the day that it's back.
+- A gauge that's due on the plan's last day, or later, isn't sent. One that's due just before may leave after that day.
+- An inspection gives up its usual gauge only if that saves a rental, or another inspection names the same gauge. It keeps yesterday's stand-in where it can, but may change gauges between days.
+- A usual gauge that doesn't suit its inspection isn't an error. The inspection gets a stand-in or a rental.
+- Inspections that ended before the plan's first day are left out, and the summary counts them.
+- Case doesn't matter in gauge ids, kinds and column names. It does in units, since mN isn't MN.
+- A range or an accuracy with more than nine decimal places is refused, and never rounded.
+- A calibration interval that's shorter than the turnaround is refused.
+- There's one lab, and a shipment holds any number of gauges.
+- The same files, options and first day always give the same plan.
