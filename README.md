@@ -79,5 +79,5 @@ These are proved of every plan, from the data that was read to the plan that's h
 These are only tested:
 - A day has no more rentals than its ready gauges make necessary. That's compared with trying every assignment.
 - Gauges leave in time, not too early and only on shipping days, and the plan reaches the last inspection.
-- The search finds the best schedule for shops of three gauges, where every schedule can be tried.
+- On generated shops of three gauges, where every schedule can be tried, the search finds the cheapest.
 - Reading the files, adding up the charges and printing. test/audit.py checks the built program's output against the rules, for shops of up to 2,000 gauges.

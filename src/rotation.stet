@@ -11,12 +11,12 @@ import ./shop { GaugeIndex, Shop }
 
 // Effort is counted in trips that are moved, and not in time, so that the same input always gives
 // the same plan.
-const base_effort = 3_000
+const base_effort = 30_000
 const effort_per_trip = 200
 const seed = 1
 
-// How many other gauges of its kind may be moved along with a gauge.
-const max_rivals = 4
+// How many other gauges may be moved along with a gauge.
+const max_neighbors = 4
 
 pub fn choose_departures(shop: Shop, policy: Policy) -> Departures {
   gauges = List.filled_by(shop.gauges.size, gauge => GaugeIndex(gauge))
@@ -38,7 +38,7 @@ pub fn choose_departures(shop: Shop, policy: Policy) -> Departures {
 // Schedules these gauges again, from a day on. The first `scattered` of them get a random day.
 type Change { gauges: List<GaugeIndex>, from_day: Day, scattered: Size }
 
-// Picks one of the lead gauge's trips, to be moved along with its shipment or with some rivals.
+// Picks one of the lead gauge's trips, to be moved along with its shipment or with some neighbors.
 fn propose(
   shop: Shop,
   policy: Policy,
@@ -48,25 +48,28 @@ fn propose(
   edit rng: Rng,
 ) -> Change {
   departure = rng.choice(schedule.departures_of(lead)) else panic("a traveler has a trip")
-  reach = policy.max_early + shop.lab.turnaround
+  span = policy.max_early + shop.lab.turnaround
 
   // A large shipment has more leads, so this gives each shipment about the same attention.
   if rng.below(schedule.shipment_size(departure) + 1) == 0 {
-    days = Period { first: departure, last: departure + rng.below(2) * rng.below(reach) }
+    days = Period { first: departure, last: departure + rng.below(2) * rng.below(span) }
     var gauges = travelers.filter(gauge => schedule.leaves_during(gauge, days))
     rng.shuffle(edit gauges)
     return Change { gauges, from_day: departure, scattered: rng.below(3) }
   }
 
-  nearby = Period { first: departure - reach, last: departure + reach }
+  // Two trips can meet even if they're now at the far ends of their windows. Gauges of any kinds
+  // can share a shipment, but only those of one kind can get in each other's way.
+  nearby = Period { first: departure - 2 * span, last: departure + 2 * span }
   kind = shop.gauges[lead].capability.kind
-  rivals = travelers.filter(gauge => {
+  is_any_kind = rng.below(3) == 0
+  neighbors = travelers.filter(gauge => {
     gauge != lead
-      and shop.gauges[gauge].capability.kind == kind
+      and (is_any_kind or shop.gauges[gauge].capability.kind == kind)
       and schedule.leaves_during(gauge, nearby)
   })
 
-  gauges = [lead] + rng.sample(rivals, min(rng.below(max_rivals + 1), rivals.size))
+  gauges = [lead] + rng.sample(neighbors, min(rng.below(max_neighbors + 1), neighbors.size))
   Change { gauges, from_day: nearby.first, scattered: rng.below(3) }
 }
 

@@ -1,5 +1,5 @@
-import ./fixtures { Model, fewest_rentals, gauge_due, inspection_on, shop_of }
-import ./shop { Gauge, Money }
+import ./fixtures { Model, fewest_rentals, gauge_due, inspection_on, micrometer, shop_of }
+import ./shop { Capability, Gauge, Money }
 
 fn until(last: Day) -> Policy {
   Policy { period: Period { first: 0, last }, max_early: 30, rental_charge: none }
@@ -54,6 +54,23 @@ test "a gauge at the lab doesn't leave again before it's back" {
 test "an urgent gauge leaves early to share with one that can't leave later" {
   shop = shop_of([gauge_due(20, Model.large.capability()), gauge_due(25)], [inspection_on(19, 40)])
   expect choose_departures(shop, until(60)) == [[12], [12]]
+}
+
+test "gauges of any kinds meet from the far ends of their windows" {
+  shop = shop_of(
+    [
+      gauge_due(0),
+      gauge_due(10),
+      gauge_due(18, Capability {
+        ..micrometer(),
+        kind: each("micrometer", "caliper"),
+        low: 25,
+        high: 50,
+      }),
+    ],
+    [inspection_on(7, 7), inspection_on(8, 8), inspection_on(8, 8)],
+  )
+  expect choose_departures(shop, Policy { ..until(27), max_early: 9 }) == [[0], [11], [11]]
 }
 
 // A model of a shop whose gauges each make one trip, small enough to try every schedule.
