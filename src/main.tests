@@ -89,3 +89,200 @@ test "bad input prints a reason and no plan" with scenarios {
     expect run_command("g.csv i.csv --turnaround 0 --shipment-charge 1").exit_code == 2
   })
 }
+
+// MIC-1 falls due on `due`, and its twin is at the lab until `back`.
+fn twins(due: Str, back: Str) -> Text {
+  """
+    id,kind,unit,min,max,accuracy,due,back
+    MIC-1,micrometer,mm,0,25,0.002,{due},
+    MIC-2,micrometer,mm,0,25,0.002,2028-01-04,{back}
+
+    """
+}
+
+const overdue_wrench = "TQ-1,torque wrench,Nm,10,100,2,2027-01-06,\n"
+
+fn plan_hinge_pins(
+  gauges: Str,
+  options: Str = "",
+  date: Str = "2027-01-11",
+  last_date: Str = "2027-02-26",
+) -> CommandResult {
+  scenarios.write_file("g.csv", gauges)
+  scenarios.write_file(
+    "i.csv",
+    """
+      id,date,last_date,kind,unit,min,max,accuracy,gauge
+      Hinge pins,{date},{last_date},micrometer,mm,6,20,0.004,MIC-1
+
+      """,
+  )
+  run_command("{usual} {options}")
+}
+
+test "a gauge stays while its only substitute is at the lab" with scenarios {
+  (options, rentals) =
+    each(("", "0 rental days"), ("--rental-charge 10", "0 rental days, costing 0.00"))
+  gauges = twins(due: "2027-02-05", back: "2027-01-18") + overdue_wrench
+  expected = """
+    Calibration plan for 2027-01-11 to 2027-02-26
+    2 shipments, costing 80.00
+    {rentals}
+
+    PACKING LISTS
+    Ship 2027-01-11, back 2027-01-18: 1 gauge, costing 40.00
+    Gauge  Description                    Due         Next due
+    TQ-1   torque wrench 10 to 100 Nm ±2  2027-01-06  2028-01-11
+
+    Ship 2027-02-05, back 2027-02-12: 1 gauge, costing 40.00
+    Gauge  Description                   Due         Next due
+    MIC-1  micrometer 0 to 25 mm ±0.002  2027-02-05  2028-02-05
+
+    STAND-INS
+    Dates                     Inspection  Needs                         Use    Because
+    2027-02-05 to 2027-02-11  Hinge pins  micrometer 6 to 20 mm ±0.004  MIC-2  MIC-1 is away
+
+    RENTALS
+    None.
+
+    """
+  with_tool(() => {
+    expect plan_hinge_pins(gauges, options) == CommandResult { stdout: expected }
+  })
+}
+
+test "unless renting is cheaper than a second shipment" with scenarios {
+  gauges = twins(due: "2027-02-05", back: "2027-01-18") + overdue_wrench
+  expected = """
+    Calibration plan for 2027-01-11 to 2027-02-26
+    1 shipment, costing 40.00
+    7 rental days, costing 35.00
+
+    PACKING LISTS
+    Ship 2027-01-11, back 2027-01-18: 2 gauges, costing 40.00
+    Gauge  Description                    Due         Next due
+    MIC-1  micrometer 0 to 25 mm ±0.002   2027-02-05  2028-01-11
+    TQ-1   torque wrench 10 to 100 Nm ±2  2027-01-06  2028-01-11
+
+    STAND-INS
+    None.
+
+    RENTALS
+    Dates                     Inspection  Rent                          Suitable gauges
+    2027-01-11 to 2027-01-17  Hinge pins  micrometer 6 to 20 mm ±0.004  2 away
+
+    """
+  with_tool(() => {
+    expect plan_hinge_pins(gauges, "--rental-charge 5") == CommandResult { stdout: expected }
+  })
+}
+
+test "a substitute that's back by the first day stands in from that day" with scenarios {
+  gauges = twins(due: "2027-02-05", back: each("2027-01-11", "2027-01-04")) + overdue_wrench
+  expected = """
+    Calibration plan for 2027-01-11 to 2027-02-26
+    1 shipment, costing 40.00
+    0 rental days
+
+    PACKING LISTS
+    Ship 2027-01-11, back 2027-01-18: 2 gauges, costing 40.00
+    Gauge  Description                    Due         Next due
+    MIC-1  micrometer 0 to 25 mm ±0.002   2027-02-05  2028-01-11
+    TQ-1   torque wrench 10 to 100 Nm ±2  2027-01-06  2028-01-11
+
+    STAND-INS
+    Dates                     Inspection  Needs                         Use    Because
+    2027-01-11 to 2027-01-17  Hinge pins  micrometer 6 to 20 mm ±0.004  MIC-2  MIC-1 is away
+
+    RENTALS
+    None.
+
+    """
+  with_tool(() => {
+    expect plan_hinge_pins(gauges) == CommandResult { stdout: expected }
+  })
+}
+
+test "a gauge leaves just after its due date, as its substitute returns" with scenarios {
+  gauges = twins(due: "2027-01-19", back: "2027-01-20")
+  expected = """
+    Calibration plan for 2027-01-11 to 2027-02-26
+    1 shipment, costing 40.00
+    0 rental days
+
+    PACKING LISTS
+    Ship 2027-01-20, back 2027-01-27: 1 gauge, costing 40.00
+    Gauge  Description                   Due         Next due
+    MIC-1  micrometer 0 to 25 mm ±0.002  2027-01-19  2028-01-20
+
+    STAND-INS
+    Dates                     Inspection  Needs                         Use    Because
+    2027-01-20 to 2027-01-26  Hinge pins  micrometer 6 to 20 mm ±0.004  MIC-2  MIC-1 is away
+
+    RENTALS
+    None.
+
+    GAUGE STATUS
+    Gauge  Dates                     Status
+    MIC-1  2027-01-11 to 2027-01-19  ready
+    MIC-1  2027-01-20 to 2027-01-26  away
+    MIC-1  2027-01-27 to 2027-02-26  ready
+    MIC-2  2027-01-11 to 2027-01-19  away
+    MIC-2  2027-01-20 to 2027-02-26  ready
+
+    """
+  with_tool(() => {
+    expect plan_hinge_pins(gauges, "--status") == CommandResult { stdout: expected }
+  })
+}
+
+test "a gauge leaves early if its substitute is away until after the plan" with scenarios {
+  gauges = twins(due: "2027-02-01", back: "2027-02-15")
+  expected = """
+    Calibration plan for 2027-01-11 to 2027-02-05
+    1 shipment, costing 40.00
+    0 rental days
+
+    PACKING LISTS
+    Ship 2027-01-25, back 2027-02-01: 1 gauge, costing 40.00
+    Gauge  Description                   Due         Next due
+    MIC-1  micrometer 0 to 25 mm ±0.002  2027-02-01  2028-01-25
+
+    STAND-INS
+    None.
+
+    RENTALS
+    None.
+
+    """
+  with_tool(() => {
+    expect plan_hinge_pins(gauges, date: "2027-02-01", last_date: "2027-02-05")
+      == CommandResult { stdout: expected }
+  })
+}
+
+test "a gauge that can't wait for its substitute stays as long as it may" with scenarios {
+  gauges = twins(due: "2027-01-14", back: "2027-01-20")
+  expected = """
+    Calibration plan for 2027-01-11 to 2027-02-26
+    1 shipment, costing 40.00
+    5 rental days
+
+    PACKING LISTS
+    Ship 2027-01-15, back 2027-01-22: 1 gauge, costing 40.00
+    Gauge  Description                   Due         Next due
+    MIC-1  micrometer 0 to 25 mm ±0.002  2027-01-14  2028-01-15
+
+    STAND-INS
+    Dates                     Inspection  Needs                         Use    Because
+    2027-01-20 to 2027-01-21  Hinge pins  micrometer 6 to 20 mm ±0.004  MIC-2  MIC-1 is away
+
+    RENTALS
+    Dates                     Inspection  Rent                          Suitable gauges
+    2027-01-15 to 2027-01-19  Hinge pins  micrometer 6 to 20 mm ±0.004  2 away
+
+    """
+  with_tool(() => {
+    expect plan_hinge_pins(gauges) == CommandResult { stdout: expected }
+  })
+}
