@@ -1,3 +1,4 @@
+import arrays
 import ./fixtures { Model, fewest_rentals, gauge_due, inspection_on, micrometer, shop_of }
 import ./shop { Capability, Gauge, Money }
 
@@ -76,18 +77,29 @@ test "gauges of any kinds meet from the far ends of their windows" {
 // A model of a shop whose gauges each make one trip, small enough to try every schedule.
 type DueDay = Int where -2 <= it <= 20
 type WorkDay = Int where 0 <= it <= 27
-data SmallShop { stock: [(Model, DueDay); 3], work: [(Model, WorkDay, WorkDay); 3] }
+type BackDay = Int where -2 <= it <= 30
+
+// The input refuses a gauge that's due before it's back.
+data SmallGauge { model: Model, due: DueDay, back: BackDay? } where (back else due) <= due
+
+data SmallShop {
+  stock: [SmallGauge; 3],
+  spare: (Model, BackDay)?,  // a further gauge, which is at the lab and needs no trip
+  work: [(Model, WorkDay, WorkDay); 3],
+}
 
 const small_max_early = 9
 
 fn is_weekday(day: Day) -> Bool { day % 7 != 2 and day % 7 != 3 }
 
-fn allowed_departures(due: Day) -> List<Day> {
+fn SmallGauge.is_still_at_lab(self, day: Day) -> Bool { @back is some(back) and day < back }
+
+fn SmallGauge.allowed_departures(self) -> List<Day> {
   var days = List<Day>()
-  for day in max(0, due - small_max_early)..30 {
-    if not is_weekday(day) { continue }
+  for day in max(0, @due - small_max_early)..30 {
+    if not is_weekday(day) or @is_still_at_lab(day) { continue }
     days.push(day)
-    if day > due { break }
+    if day > @due { break }
   }
 
   days
@@ -98,8 +110,12 @@ fn SmallShop.outcome(self, departures: [Day]) -> (Int, Int) {
   var rental_days = 0
   for day in 0..=27 {
     var ready = List<Model>()
-    for at, (model, due) in @stock {
-      if day >= departures[at] + 7 or (day < departures[at] and day <= due) { ready.push(model) }
+    if @spare is some((model, back)) and day >= back { ready.push(model) }
+    for at, gauge in @stock {
+      if gauge.is_still_at_lab(day) { continue }
+      if day >= departures[at] + 7 or (day < departures[at] and day <= gauge.due) {
+        ready.push(gauge.model)
+      }
     }
 
     needs = @work.filter(job => min(job.1, job.2) <= day <= max(job.1, job.2)).map(job => job.0)
@@ -111,9 +127,9 @@ fn SmallShop.outcome(self, departures: [Day]) -> (Int, Int) {
 
 fn SmallShop.every_outcome(self) -> List<(Int, Int)> {
   var outcomes = List<(Int, Int)>()
-  for a in allowed_departures(@stock[0].1) {
-    for b in allowed_departures(@stock[1].1) {
-      for c in allowed_departures(@stock[2].1) { outcomes.push(@outcome([a, b, c])) }
+  for a in @stock[0].allowed_departures() {
+    for b in @stock[1].allowed_departures() {
+      for c in @stock[2].allowed_departures() { outcomes.push(@outcome([a, b, c])) }
     }
   }
 
@@ -121,23 +137,45 @@ fn SmallShop.every_outcome(self) -> List<(Int, Int)> {
 }
 
 fn SmallShop.searched_outcome(self, rental_charge: Money?) -> (Int, Int) {
+  var gauges = @stock.map(gauge => {
+    Gauge { ..gauge_due(gauge.due, gauge.model.capability()), back: gauge.back }
+  })
+
+  if @spare is some((model, back)) {
+    gauges.push(Gauge { ..gauge_due(365, model.capability()), back })
+  }
+
   shop = shop_of(
-    @stock.map(((model, due)) => gauge_due(due, model.capability())),
+    gauges,
     @work.map(((model, a, b)) => inspection_on(min(a, b), max(a, b), model.capability())),
   )
   found = choose_departures(shop, Policy { ..until(27), max_early: small_max_early, rental_charge })
-  for at, (_, due) in @stock {
-    expect found[at] is [departure] and allowed_departures(due).has(departure)
+  for at, gauge in @stock {
+    expect found[at] is [departure] and gauge.allowed_departures().has(departure)
   }
 
-  @outcome(found.map(departures => departures[0]))
+  expect found[@stock.size..].all(departures => departures.is_empty())
+  @outcome(found[..@stock.size].map(departures => departures[0]))
 }
 
-test "in a small shop, no schedule is better than the one that's found" (small: SmallShop) {
-  set_time_limit(120s)
+fn expect_best_schedule(small: SmallShop) {
   outcomes = small.every_outcome()
   expect small.searched_outcome(none) == outcomes.min()
 
   (rental_days, shipments) = small.searched_outcome(15)
   expect rental_days * 15 + shipments * 40 == outcomes.map(cost => cost.0 * 15 + cost.1 * 40).min()
+}
+
+test "in a small shop, no schedule is better than the one that's found" (
+  stock: [(Model, DueDay); 3],
+  work: [(Model, WorkDay, WorkDay); 3],
+) {
+  set_time_limit(120s)
+  all_in_shop = arrays.map(stock, ((model, due)) => SmallGauge { model, due, back: none })
+  expect_best_schedule(SmallShop { stock: all_in_shop, spare: none, work })
+}
+
+test "nor is one better when gauges start at the lab" (small: SmallShop) {
+  set_time_limit(120s)
+  expect_best_schedule(small)
 }

@@ -1,0 +1,81 @@
+import sim
+import ./fixtures { Model, gauge_due, inspection_on, weekly_lab }
+import ./plan { Plan }
+import ./shop { Gauge, Lab }
+
+const month = Period { first: 0, last: 30 }
+
+// Before, during or after the plan.
+type NearDay = Int where -5 <= it <= 40
+type FewDays = Int where 0 <= it <= 20
+type OneOfFour = Int where 0 <= it < 4
+
+// Like the input, this rules out a calibration that ends before the gauge is back.
+data DrawnGauge { model: Model, due: NearDay, back: NearDay?, days_beyond_turnaround: FewDays }
+  where (back else due) <= due
+
+data DrawnShop {
+  stock: [DrawnGauge; 4],
+  work: [(Model, NearDay, NearDay); 4],
+  turnaround: Int where 1 <= it <= 10,
+  closed: [NearDay; 2],
+}
+
+fn DrawnShop.shop(self) -> Shop {
+  Shop {
+    gauges: @stock.map(gauge => Gauge {
+      ..gauge_due(gauge.due, gauge.model.capability()),
+      interval: @turnaround + gauge.days_beyond_turnaround,
+      back: gauge.back,
+    }),
+    inspections: @work.map(
+      ((model, a, b)) => inspection_on(min(a, b), max(a, b), model.capability())
+    ),
+    lab: Lab {
+      ..weekly_lab(),
+      turnaround: @turnaround,
+      closed: Set.of(@closed.map(day => Int(day))),
+    },
+  }
+}
+
+fn Draft.add_any_trips(edit self, gauge: GaugeIndex) {
+  while @next_window(gauge) is some(window) {
+    @add_trip(gauge, window, sim.one_of(@shipping_days(window)))
+  }
+}
+
+fn expect_true_score(schedule: Draft) {
+  plan = Plan(schedule.shop, schedule.policy.period, schedule.departures())
+  rental_days = plan.rental_days()
+  shipping = plan.shipments().sum(shipment => plan.shop.lab.charge_for(shipment.gauges.size))
+
+  (first_aim, second_aim, _, _) = schedule.score()
+  if schedule.policy.rental_charge is some(charge) {
+    expect first_aim == (shipping + charge * rental_days).units
+    expect second_aim == rental_days
+  } else {
+    expect first_aim == rental_days
+    expect second_aim == shipping.units
+  }
+}
+
+test "any finished schedule is scored by the rental days and charges that its plan prints" (
+  drawn: DrawnShop,
+  max_early: FewDays,
+  has_rental_charge: Bool,
+  moved: List<OneOfFour>,
+) {
+  shop = drawn.shop()
+  rental_charge: Money? = if has_rental_charge { 7.25 } else { none }
+  policy = Policy { period: month, max_early, rental_charge }
+  var schedule = Draft(shop, policy)
+  for gauge in 0..shop.gauges.size { schedule.add_any_trips(gauge) }
+  expect_true_score(schedule)
+
+  for gauge in moved {
+    _ = schedule.cut_trips(gauge, Sim.below(schedule.departures_of(gauge).size + 1))
+    schedule.add_any_trips(gauge)
+    expect_true_score(schedule)
+  }
+}
