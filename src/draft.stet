@@ -44,14 +44,18 @@ pub type Draft {
   days_early: Int = 0,
 }
 
-// Starts with no trips. A gauge counts as ready after its last trip, until its next is added.
+// Starts with no trips, and with each gauge that's already at the lab out until it's back. A gauge
+// counts as ready after its last trip, until its next is added.
 pub fn Draft.new(shop: Shop, policy: Policy) -> Draft {
-  Draft {
-    shop,
-    policy,
-    trips: shop.gauges.map(_ => List<Trip>()),
-    coverage: Coverage(shop, policy.period),
+  first = policy.period.first
+  var coverage = Coverage(shop, policy.period)
+  for gauge, record in shop.gauges {
+    if record.back is some(back) and back > first {
+      coverage.take_out(gauge, Period { first, last: back - 1 })
+    }
   }
+
+  Draft { shop, policy, trips: shop.gauges.map(_ => List<Trip>()), coverage }
 }
 
 pub fn Draft.departures(self) -> Departures {
