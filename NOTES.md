@@ -1,22 +1,23 @@
 # Notes
 
 ## Open questions
-- **How long does a new calibration last?** The spec gives only one due date for each gauge. We take an optional `interval_days` for each, and otherwise assume 365. It counts from the day that the gauge leaves, so it never ends later than the lab's certificate would.
-- **May a gauge be used on its due date?** We say yes. It's overdue from the next day.
-- **Must a gauge leave by its due date?** We let it leave as late as the first shipping day after. So one that's due on a Friday may sit overdue, and unused, until Monday.
-- **Is a rental worse than another shipment?** The spec gives no price for a rental. We say that it is, unless the user gives one.
-- **What is "at once"?** Inspections have dates and no hours, so a gauge serves one inspection a day.
+None.
 
 ## Rules that must always hold
 1. No inspection is given a gauge that's away or overdue.
 2. A gauge that's given to an inspection covers its whole range, at its accuracy or better.
-3. No gauge is in two places at once.
+3. No gauge is in two places at once: it serves one inspection a day.
 4. Every gauge has exactly one status on each day.
 5. Every inspection has a gauge or a rental on each of its days.
 6. We never rent on a day when the gauges in the shop could do the work.
 7. Every gauge that falls due during the plan is on a packing list in time.
+8. A schedule is chosen by the rental days and charges that it really has, which are the ones that the plan prints.
 
 ## Other rules
+- A new calibration lasts 365 days from the day that the gauge leaves, unless `interval_days` is given.
+- A gauge is usable on its due date, and may leave as late as the next shipping day.
+- Without a rental charge, avoiding rentals outranks shipping charges.
+- The order of aims is the same whether or not gauges are at the lab when the plan starts, even ones that come back after it ends. One that's back on or before the first day is in the shop from that day.
 - A gauge is away on the day that it leaves, and can be used on the day that it's back.
 - A gauge that's due on the plan's last day, or later, isn't sent. One that's due just before may leave after that day.
 - An inspection gives up its usual gauge only if that saves a rental, or another inspection names the same gauge. It keeps yesterday's stand-in where it can, but may change gauges between days.

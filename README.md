@@ -63,7 +63,7 @@ Both are CSV in UTF-8, with a header. Columns may come in any order. One called 
 It exits with 0 when it has printed a plan, even one with rentals, with 2 for a wrong option or file, and with 3 if the output couldn't be written.
 
 ## How it chooses
-A gauge whose calibration would run out during the plan leaves no later than the first shipping day after its due date, or as soon as it can if it's already overdue. Within that, the command aims first for the fewest rental days, then for the lowest shipping charges, then to send gauges by their due dates, and then to send them as late as it can.
+A gauge whose calibration would run out during the plan leaves no later than the first shipping day after its due date, or as soon as it can if it's already overdue. Within that, the command aims first for the fewest rental days, then for the lowest shipping charges, then to send gauges by their due dates, and then to send them as late as it can. It doesn't count on a gauge that's already at the lab until the day that it's `back`.
 
 It's a search, so a better plan may exist. A year with 2,000 gauges and 20,000 inspections takes about 3 seconds, and one with five times as many of each takes about 90.
 
@@ -79,5 +79,6 @@ These are proved of every plan, from the data that was read to the plan that's h
 These are only tested:
 - A day has no more rentals than its ready gauges make necessary. That's compared with trying every assignment.
 - Gauges leave in time, not too early and only on shipping days, and the plan reaches the last inspection.
-- On generated shops of three gauges, where every schedule can be tried, the search finds the cheapest.
+- The search judges a schedule by the rental days and charges that its plan prints. That's tried on generated shops and schedules.
+- On generated shops with three gauges to send, where every schedule can be tried, the search finds the cheapest, whether or not gauges start at the lab.
 - Reading the files, adding up the charges and printing. test/audit.py checks the built program's output against the rules, for shops of up to 2,000 gauges.
