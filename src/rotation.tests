@@ -1,4 +1,3 @@
-import arrays
 import ./fixtures { Model, fewest_rentals, gauge_due, inspection_on, micrometer, shop_of }
 import ./shop { Capability, Gauge, Money }
 
@@ -171,8 +170,8 @@ test "in a small shop, no schedule is better than the one that's found" (
   work: [(Model, WorkDay, WorkDay); 3],
 ) {
   set_time_limit(120s)
-  all_in_shop = arrays.map(stock, ((model, due)) => SmallGauge { model, due, back: none })
-  expect_best_schedule(SmallShop { stock: all_in_shop, spare: none, work })
+  gauges = stock.map(((model, due)) => SmallGauge { model, due, back: none })
+  expect_best_schedule(SmallShop { stock: [gauges[0], gauges[1], gauges[2]], spare: none, work })
 }
 
 test "nor is one better when gauges start at the lab" (small: SmallShop) {
