@@ -18,9 +18,15 @@ pub fn Period.overlap(self, other: Period) -> Period? {
 // Day 0 was a Thursday.
 fn is_weekend(day: Day) -> Bool { day.floor_mod(7) is 2 | 3 }
 
+// Monday to Friday, unless it's a holiday. Day 4 was a Monday.
+pub spec fn is_shipping_day(day: Int, closed: Set<Day>) -> Bool {
+  (day - 4).floor_mod(7) < 5 and not closed.has(day)
+}
+
 // Returns the first day, from `earliest` on, that's neither at a weekend nor closed.
 pub fn next_shipping_day(earliest: Day, closed: Set<Day>) -> Day {
-  claim result >= earliest
+  claim result >= earliest and is_shipping_day(result, closed)
+  claim every day in earliest..result { not is_shipping_day(day, closed) }
 
   var day = earliest
   while is_weekend(day) or closed.has(day) { day += 1 }

@@ -1,5 +1,5 @@
 // What the quality office tells us: its gauges, its inspections and its lab's terms.
-import ./calendar { Day, Period }
+import ./calendar { Day, Period, is_shipping_day }
 
 // Exact, so that a gauge that just meets a requirement is never lost to rounding.
 pub type Measure = Decimal(9)
@@ -58,7 +58,8 @@ pub data Lab {
 
 // The first day on which a gauge that left on `departure` can be used again.
 pub fn Lab.return_day(self, departure: Day) -> Day {
-  claim result >= departure + @turnaround
+  claim result >= departure + @turnaround and is_shipping_day(result, @closed)
+  claim every day in departure + @turnaround..result { not is_shipping_day(day, @closed) }
 
   calendar.next_shipping_day(departure + @turnaround, @closed)
 }
