@@ -16,6 +16,7 @@ pub type Plan {
     roster.uses_only_fit_gauges(@shop, @departures, @period.first + offset, assignments)
       and roster.uses_no_gauge_twice(assignments)
       and roster.misses_no_inspection(@shop, @period.first + offset, assignments)
+      and roster.adds_no_inspection(@shop, @period.first + offset, assignments)
   }
 
 pub fn Plan.new(take shop: Shop, period: Period, take departures: Departures) -> Plan {
@@ -61,6 +62,15 @@ pub fn Plan.shipments(self) -> List<Shipment> {
     }
   }
 
+  // Nothing is packed or charged for twice, and no empty box is sent.
+  claim every later in 0..result.size {
+    every earlier in 0..later { result[earlier].departure < result[later].departure }
+  }
+
+  claim every shipment in result {
+    not shipment.gauges.is_empty() and shipment.gauges.all_distinct(gauge => gauge)
+  }
+
   @departure_days().map(departure => Shipment { departure, gauges: @gauges_leaving(departure) })
 }
 
@@ -69,12 +79,21 @@ fn Plan.departure_days(self) -> List<Day> {
     every day in days { result.has(day) }
   }
 
+  claim every day in result {
+    any days in @departures { days.has(day) }
+  }
+
+  claim every later in 0..result.size {
+    every earlier in 0..later { result[earlier] < result[later] }
+  }
+
   var found = Set<Day>()
   for days in @departures { found.extend(days) }
   found.keys().sorted()
 }
 
 fn Plan.gauges_leaving(self, day: Day) -> List<GaugeIndex> {
+  claim result.all_distinct(gauge => gauge)
   claim every gauge in result { gauge < @departures.size and @departures[gauge].has(day) }
   claim every gauge, days in @departures {
     if days.has(day) { result.has(gauge) }

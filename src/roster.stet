@@ -1,7 +1,7 @@
 // Decides which gauge each of one day's inspections gets.
 import graph
 import ./calendar { Day }
-import ./shop { GaugeIndex, InspectionIndex, Shop, is_suitable }
+import ./shop { GaugeIndex, InspectionIndex, Shop, is_suitable, is_under_way }
 import ./status
 
 // For each gauge, the days on which it leaves for the lab.
@@ -53,6 +53,12 @@ pub spec fn misses_no_inspection(shop: Shop, day: Day, roster: [Assignment]) -> 
   }
 }
 
+// No inspection is listed twice, or on a day that isn't its own.
+pub spec fn adds_no_inspection(shop: Shop, day: Day, roster: [Assignment]) -> Bool {
+  roster.all_distinct(assignment => assignment.inspection)
+    and every assignment in roster { is_under_way(shop, assignment.inspection, day) }
+}
+
 // Rents as little as it can. Within that, it leaves as many inspections as it can with their usual
 // gauges, and then with the ones that they had yesterday.
 pub fn for_day(
@@ -65,6 +71,7 @@ pub fn for_day(
   claim uses_only_fit_gauges(shop, departures, day, result)
   claim uses_no_gauge_twice(result)
   claim misses_no_inspection(shop, day, result)
+  claim adds_no_inspection(shop, day, result)
 
   jobs = shop.inspections_on(day)
   if jobs.is_empty() { return [] }

@@ -74,7 +74,14 @@ pub fn Shop.suits(self, gauge: GaugeIndex, inspection: InspectionIndex) -> Bool 
   @gauges[gauge].capability.covers(@inspections[inspection].need)
 }
 
+pub spec fn is_under_way(shop: Shop, inspection: Int, day: Int) -> Bool {
+  0 <= inspection < shop.inspections.size
+    and shop.inspections[inspection].days.first <= day <= shop.inspections[inspection].days.last
+}
+
 pub fn Shop.inspections_on(self, day: Day) -> List<InspectionIndex> {
+  claim every index in result { is_under_way(self, index, day) }
+  claim result.all_distinct(index => index)
   claim every index, inspection in @inspections {
     if inspection.days.first <= day <= inspection.days.last { result.has(index) }
   }
