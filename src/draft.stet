@@ -2,14 +2,7 @@
 import ./calendar { Day, Period }
 import ./coverage { Coverage }
 import ./roster { Departures }
-import ./shop { Days, GaugeIndex, Money, Shop }
-
-// What the user asks of a plan.
-pub data Policy {
-  period: Period,
-  max_early: Days,        // how long before its due date a gauge may leave
-  rental_charge: Money?,  // for one gauge for one day
-}
+import ./shop { GaugeIndex, Policy, Shop }
 
 // When a gauge's next trip may start.
 pub data Window {

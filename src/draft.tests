@@ -1,7 +1,7 @@
 import sim
 import ./fixtures { Model, gauge_due, inspection_on, weekly_lab }
 import ./plan { Plan }
-import ./shop { Gauge, Lab }
+import ./shop { Gauge, Lab, Money }
 
 const month = Period { first: 0, last: 30 }
 

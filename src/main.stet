@@ -5,12 +5,11 @@ import system
 import time
 import zone
 import ./calendar { Day, Period }
-import ./draft { Policy }
 import ./input
 import ./plan { Plan }
 import ./report
 import ./rotation
-import ./shop { Days, Lab, Money, PositiveDays, Shop }
+import ./shop { Days, Lab, Money, Policy, PositiveDays, Shop }
 
 // The upper limit keeps totals from overflowing.
 type Charge = Money where 0 <= it <= 1_000_000_000

@@ -5,9 +5,9 @@
 // back another way, keeping each result that's no worse.
 import random { Rng }
 import ./calendar { Day, Period }
-import ./draft { Draft, Policy }
+import ./draft { Draft }
 import ./roster { Departures }
-import ./shop { GaugeIndex, Shop }
+import ./shop { GaugeIndex, Policy, Shop }
 
 // Effort is counted in trips that are moved, and not in time, so that the same input always gives
 // the same plan.

@@ -102,3 +102,10 @@ pub fn Shop.gauges_for(self, inspection: InspectionIndex) -> List<GaugeIndex> {
 
   found
 }
+
+// What the user asks of a plan.
+pub data Policy {
+  period: Period,
+  max_early: Days,        // how long before its due date a gauge may leave
+  rental_charge: Money?,  // for one gauge for one day
+}

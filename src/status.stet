@@ -1,12 +1,17 @@
 // Where a gauge stands on each day, given the days on which it leaves for the lab.
-import ./calendar { Day, Period }
+import ./calendar { Day, Period, is_shipping_day }
 import ./shop { Gauge, Lab }
 
 pub type Status = ready | away | overdue
 
+// A gauge that left on `departure` has had its turnaround, and a shipping day to come back on.
+pub spec fn is_back(departure: Day, lab: Lab, day: Day) -> Bool {
+  any arrival in departure + lab.turnaround..=day { is_shipping_day(arrival, lab.closed) }
+}
+
 pub spec fn is_away(gauge: Gauge, departures: [Day], lab: Lab, day: Day) -> Bool {
   (gauge.back is some(back) and day < back)
-    or any departure in departures { departure <= day < lab.return_day(departure) }
+    or any departure in departures { departure <= day and not is_back(departure, lab, day) }
 }
 
 // A calibration is replaced as soon as the gauge leaves for another.
