@@ -1,8 +1,9 @@
 // A schedule that's being worked on. It knows when each gauge may leave, and what it all costs.
-import ./calendar { Day, Period }
+import ./calendar { Day, Period, is_shipping_day }
 import ./coverage { Coverage }
 import ./roster { Departures }
-import ./shop { GaugeIndex, Policy, Shop }
+import ./shop { Gauge, GaugeIndex, Lab, Policy, Shop, is_return_day }
+import ./timing
 
 // When a gauge's next trip may start.
 pub data Window {
@@ -17,6 +18,18 @@ type Trip {
   absence: Period,  // includes any days that the gauge sits overdue before it leaves
 }
 
+spec fn departures_in(trips: [Trip]) -> [Day] { trips.map(trip => trip.departure) }
+
+// Each trip is allowed, and the dates that it keeps are right.
+spec fn are_sound(trips: [Trip], gauge: Gauge, lab: Lab, policy: Policy) -> Bool {
+  every at, trip in trips {
+    previous = departures_in(trips).get(at - 1)
+    timing.may_leave(gauge, previous, lab, policy, trip.departure)
+      and trip.due == timing.due_after(gauge, previous)
+      and is_return_day(lab, trip.departure, trip.absence.last + 1)
+  }
+}
+
 fn Trip.is_late(self) -> Bool { @departure > @due }
 
 fn Trip.days_early(self) -> Int { max(@due - @departure, 0) }
@@ -27,8 +40,8 @@ type Cost { rental_days: Int, shipments: Int, trips: Int, late_trips: Int, days_
 pub type Score = (i128, i128, Int, Int)
 
 pub type Draft {
-  shop: read Shop,
-  policy: Policy,
+  pub readonly shop: read Shop,
+  pub readonly policy: Policy,
   trips: List<List<Trip>>,  // for each gauge, in order
   coverage: Coverage,
   shipment_sizes: Map<Day, Int> = Map(),
@@ -36,10 +49,47 @@ pub type Draft {
   late_trips: Int = 0,
   days_early: Int = 0,
 }
+  claim @trips.size == @shop.gauges.size
+  claim every gauge, trips in @trips { are_sound(trips, @shop.gauges[gauge], @shop.lab, @policy) }
+
+// The days on which the gauge leaves.
+pub spec fn Draft.days(self, gauge: Int) -> [Day] {
+  if 0 <= gauge < @trips.size { departures_in(@trips[gauge]) } else { [] }
+}
+
+pub spec fn Draft.needs_trip(self, gauge: Int) -> Bool {
+  @shop.gauges.get(gauge) is some(record)
+    and timing.needs_trip(record, @days(gauge).last(), @shop.lab, @policy.period)
+}
+
+// The window's shipping days are exactly those on which the gauge's next trip may start.
+pub spec fn Draft.is_next(self, gauge: Int, window: Window) -> Bool {
+  record = @shop.gauges.get(gauge) else return false
+  previous = @days(gauge).last()
+  window.due == timing.due_after(record, previous) and every day: Day {
+    timing.may_leave(record, previous, @shop.lab, @policy, day) == window.allows(day, @shop.lab)
+  }
+}
+
+pub spec fn Window.allows(self, day: Day, lab: Lab) -> Bool {
+  @days.first <= day <= @days.last and is_shipping_day(day, lab.closed)
+}
+
+pub spec fn Draft.has_same_task(self, other: Draft) -> Bool {
+  identical(@shop, other.shop) and @policy == other.policy
+}
+
+pub spec fn Draft.differs_only_in(self, other: Draft, changed: Int) -> Bool {
+  @has_same_task(other) and every gauge in 0..@shop.gauges.size {
+    gauge == changed or @days(gauge) == other.days(gauge)
+  }
+}
 
 // Starts with no trips, and with each gauge that's already at the lab out until it's back. A gauge
 // counts as ready after its last trip, until its next is added.
 pub fn Draft.new(shop: Shop, policy: Policy) -> Draft {
+  claim identical(result.shop, shop) and result.policy == policy
+
   first = policy.period.first
   var coverage = Coverage(shop, policy.period)
   for gauge, record in shop.gauges {
@@ -52,10 +102,17 @@ pub fn Draft.new(shop: Shop, policy: Policy) -> Draft {
 }
 
 pub fn Draft.departures(self) -> Departures {
+  claim result.size == @shop.gauges.size
+  claim every gauge, days in result {
+    days == @days(gauge) and timing.is_allowed(@shop.gauges[gauge], days, @shop.lab, @policy)
+  }
+
   List.filled_by(@trips.size, gauge => @departures_of(gauge))
 }
 
 pub fn Draft.departures_of(self, gauge: GaugeIndex) -> List<Day> {
+  claim result == @days(gauge)
+
   @trips[gauge].map(trip => trip.departure)
 }
 
@@ -88,6 +145,9 @@ fn Draft.score_of(self, cost: Cost) -> Score {
 
 // Returns none if the gauge needs no further trip in this plan.
 pub fn Draft.next_window(self, gauge: GaugeIndex) -> Window? {
+  claim (result is not none) == @needs_trip(gauge)
+  claim if result is some(window) { @is_next(gauge, window) }
+
   record = @shop.gauges[gauge]
   period = @policy.period
   (due, in_shop_from) = if @trips[gauge].last() is some(trip) {
@@ -104,6 +164,8 @@ pub fn Draft.next_window(self, gauge: GaugeIndex) -> Window? {
 }
 
 pub fn Draft.shipping_days(self, window: Window) -> List<Day> {
+  claim every day in result { window.allows(day, @shop.lab) }
+
   var days = List<Day>(), day = calendar.next_shipping_day(window.days.first, @shop.lab.closed)
   while day <= window.days.last {
     days.push(day)
@@ -125,6 +187,9 @@ fn Draft.trip_on(self, window: Window, departure: Day) -> Trip {
 
 // Returns the day in the gauge's window that adds least to the score.
 pub fn Draft.best_departure(edit self, gauge: GaugeIndex, window: Window) -> Day {
+  claim window.allows(result, @shop.lab)
+  claim @differs_only_in(old self, gauge) and @days(gauge) == old @days(gauge)
+
   reach = Period { first: window.days.first, last: @shop.lab.return_day(window.days.last) - 1 }
   needed = @coverage.days_needed(gauge, reach)
   @shipping_days(window).min_by(departure => {
@@ -139,9 +204,9 @@ pub fn Draft.best_departure(edit self, gauge: GaugeIndex, window: Window) -> Day
   }) else panic("a window ends on a shipping day")
 }
 
-// `window` has to be the gauge's next.
 pub fn Draft.add_trip(edit self, gauge: GaugeIndex, window: Window, departure: Day) {
-  require window.days.has(departure)
+  proved require @is_next(gauge, window) and window.allows(departure, @shop.lab)
+  claim @differs_only_in(old self, gauge) and @days(gauge) == old @days(gauge) + [departure]
 
   trip = @trip_on(window, departure)
   @coverage.take_out(gauge, trip.absence)
@@ -159,11 +224,14 @@ pub fn Draft.trips_before(self, gauge: GaugeIndex, day: Day) -> Size {
 // Removes all but the gauge's first `kept` trips, and returns their departures in order. Trips only
 // come off the end, since each one's window depends on the one before.
 pub fn Draft.cut_trips(edit self, gauge: GaugeIndex, kept: Size) -> List<Day> {
+  claim @differs_only_in(old self, gauge)
+  claim @days(gauge).size == kept and @days(gauge) + result == old @days(gauge)
+
   removed = @trips[gauge].split_off(kept)
   for trip in removed {
     @coverage.put_back(gauge, trip.absence)
-    @shipment_sizes[trip.departure] = @shipment_size(trip.departure) - 1
-    if @shipment_size(trip.departure) == 0 { _ = @shipment_sizes.swap_remove(trip.departure) }
+    @shipment_sizes[trip.departure] -= 1
+    if @shipment_sizes[trip.departure] == 0 { _ = @shipment_sizes.swap_remove(trip.departure) }
     @trip_count -= 1
     if trip.is_late() { @late_trips -= 1 }
     @days_early -= trip.days_early()

@@ -8,6 +8,7 @@ import ./calendar { Day, Period }
 import ./draft { Draft }
 import ./roster { Departures }
 import ./shop { GaugeIndex, Policy, Shop }
+import ./timing
 
 // Effort is counted in trips that are moved, and not in time, so that the same input always gives
 // the same plan.
@@ -19,6 +20,8 @@ const seed = 1
 const max_neighbors = 4
 
 pub fn choose_departures(shop: Shop, policy: Policy) -> Departures {
+  claim timing.is_valid_schedule(shop, policy, result)
+
   gauges = List.filled_by(shop.gauges.size, gauge => GaugeIndex(gauge))
   var schedule = Draft(shop, policy)
   complete(edit schedule, gauges)
@@ -27,6 +30,8 @@ pub fn choose_departures(shop: Shop, policy: Policy) -> Departures {
   var rng = random.new(seed)
   var effort = base_effort + effort_per_trip * schedule.departures().sum(days => days.size)
   while effort > 0 {
+    invariant identical(schedule.shop, shop) and schedule.policy == policy and is_finished(schedule)
+
     lead = rng.choice(travelers) else break
     change = propose(shop, policy, schedule, lead, travelers, edit rng)
     effort -= try_change(edit schedule, change, edit rng)
@@ -34,6 +39,12 @@ pub fn choose_departures(shop: Shop, policy: Policy) -> Departures {
 
   schedule.departures()
 }
+
+spec fn is_finished(schedule: Draft) -> Bool {
+  every gauge in 0..schedule.shop.gauges.size { not schedule.needs_trip(gauge) }
+}
+
+spec fn are_distinct(gauges: [GaugeIndex]) -> Bool { gauges.all_distinct(gauge => gauge) }
 
 // Schedules these gauges again, from a day on. The first `scattered` of them get a random day.
 type Change { gauges: List<GaugeIndex>, from_day: Day, scattered: Size }
@@ -47,6 +58,9 @@ fn propose(
   travelers: [GaugeIndex],
   edit rng: Rng,
 ) -> Change {
+  proved require are_distinct(travelers)
+  claim are_distinct(result.gauges)
+
   departure = rng.choice(schedule.departures_of(lead)) else panic("a traveler has a trip")
   span = policy.max_early + shop.lab.turnaround
 
@@ -78,31 +92,103 @@ type Cut { gauge: GaugeIndex, kept: Size, departures: List<Day> }
 
 // Makes the change, and undoes it if the schedule is worse. Returns how many trips it took out.
 fn try_change(edit schedule: Draft, change: Change, edit rng: Rng) -> Int {
+  proved require is_finished(schedule) and are_distinct(change.gauges)
+  claim schedule.has_same_task(old schedule) and is_finished(schedule)
+
   score_before = schedule.score()
-  cuts = change.gauges.map(gauge => {
-    kept = schedule.trips_before(gauge, change.from_day)
-    Cut { gauge, kept, departures: schedule.cut_trips(gauge, kept) }
-  })
-
-  for gauge in change.gauges.first_items(change.scattered) {
-    window = schedule.next_window(gauge) else panic("the trip that was removed is still needed")
-    departure =
-      rng.choice(schedule.shipping_days(window)) else panic("a window ends on a shipping day")
-    schedule.add_trip(gauge, window, departure)
-  }
-
+  cuts = cut_out(edit schedule, change)
+  scatter(edit schedule, change.gauges.first_items(change.scattered), edit rng)
   complete(edit schedule, change.gauges)
   if schedule.score() > score_before {
-    for cut in cuts { restore(edit schedule, cut) }
+    spec tried = schedule
+    for at, cut in cuts {
+      invariant schedule.has_same_task(tried)
+      invariant every gauge in 0..schedule.shop.gauges.size {
+        schedule.days(gauge)
+          == if change.gauges[..at].has(gauge) {
+            (old schedule).days(gauge)
+          } else {
+            tried.days(gauge)
+          }
+      }
+
+      restore(edit schedule, cut)
+    }
   }
 
   cuts.sum(cut => cut.departures.size)
 }
 
+fn cut_out(edit schedule: Draft, change: Change) -> List<Cut> {
+  proved require are_distinct(change.gauges)
+  claim only_adds_trips(schedule, old schedule, change.gauges)
+  claim result.size == change.gauges.size
+  claim every at, cut in result {
+    cut.gauge == change.gauges[at] and cut.turns(old schedule, schedule)
+  }
+
+  var cuts = List<Cut>()
+  for at, gauge in change.gauges {
+    invariant only_adds_trips(schedule, old schedule, change.gauges[..at]) and cuts.size == at
+    invariant every done, cut in cuts {
+      cut.gauge == change.gauges[done] and cut.turns(old schedule, schedule)
+    }
+
+    kept = schedule.trips_before(gauge, change.from_day)
+    cuts.push(Cut { gauge, kept, departures: schedule.cut_trips(gauge, kept) })
+  }
+
+  cuts
+}
+
+// Making this cut turns the gauge's trips in `from` into those in `to`.
+spec fn Cut.turns(self, from: Draft, to: Draft) -> Bool {
+  @gauge < from.shop.gauges.size
+    and to.days(@gauge).size == @kept
+    and to.days(@gauge) + @departures == from.days(@gauge)
+}
+
+// `after` is `before`, perhaps with further trips for these gauges.
+spec fn only_adds_trips(before: Draft, after: Draft, gauges: [GaugeIndex]) -> Bool {
+  after.has_same_task(before) and every gauge in 0..before.shop.gauges.size {
+    before.days(gauge).is_prefix_of(after.days(gauge))
+      and (gauges.has(gauge) or before.days(gauge) == after.days(gauge))
+  }
+}
+
+// Gives each of these gauges its next trip, on a random day.
+fn scatter(edit schedule: Draft, gauges: [GaugeIndex], edit rng: Rng) {
+  claim only_adds_trips(old schedule, schedule, gauges)
+
+  for gauge in gauges {
+    invariant only_adds_trips(old schedule, schedule, gauges)
+
+    window = schedule.next_window(gauge) else panic("the trip that was removed is still needed")
+    departure =
+      rng.choice(schedule.shipping_days(window)) else panic("a window ends on a shipping day")
+    schedule.add_trip(gauge, window, departure)
+  }
+}
+
 fn restore(edit schedule: Draft, cut: Cut) {
+  proved require cut.gauge < schedule.shop.gauges.size and cut.kept <= schedule.days(cut.gauge).size
+  spec restored = (old schedule).days(cut.gauge)[..cut.kept] + cut.departures
+  proved require timing.is_allowed(
+    schedule.shop.gauges[cut.gauge],
+    restored,
+    schedule.shop.lab,
+    schedule.policy,
+  )
+  claim schedule.differs_only_in(old schedule, cut.gauge) and schedule.days(cut.gauge) == restored
+
   Cut { gauge, kept, departures } = cut
   _ = schedule.cut_trips(gauge, kept)
-  for departure in departures {
+  for at, departure in departures {
+    invariant schedule.differs_only_in(old schedule, gauge)
+    invariant schedule.days(gauge) == restored[..kept + at]
+
+    prove restored[kept + at] == departure
+      and restored.get(kept + at - 1) == schedule.days(gauge).last()
     window = schedule.next_window(gauge) else panic("the trip that was removed is still needed")
     schedule.add_trip(gauge, window, departure)
   }
@@ -111,10 +197,24 @@ fn restore(edit schedule: Draft, cut: Cut) {
 // Adds the trips that these gauges still need. The most urgent goes first, so that the others can
 // join its shipment.
 fn complete(edit schedule: Draft, gauges: [GaugeIndex]) {
+  claim only_adds_trips(old schedule, schedule, gauges)
+  claim every gauge in gauges { not schedule.needs_trip(gauge) }
+
   var waiting = Heap<(Day, GaugeIndex)>()
-  for gauge in gauges { enqueue(edit waiting, schedule, gauge) }
+  for at, gauge in gauges {
+    invariant every entry in waiting.items() { gauges.has(entry.1) }
+    invariant every other in gauges[..at] {
+      is_waiting(waiting, other) or not schedule.needs_trip(other)
+    }
+
+    enqueue(edit waiting, schedule, gauge)
+  }
 
   while waiting.pop((a, b) => a < b) is some((_, gauge)) {
+    invariant only_adds_trips(old schedule, schedule, gauges)
+    invariant every entry in waiting.items() { gauges.has(entry.1) }
+    invariant every other in gauges { is_waiting(waiting, other) or not schedule.needs_trip(other) }
+
     window = schedule.next_window(gauge) else panic("a gauge waits only if it needs a trip")
     departure = schedule.best_departure(gauge, window)
     schedule.add_trip(gauge, window, departure)
@@ -122,7 +222,16 @@ fn complete(edit schedule: Draft, gauges: [GaugeIndex]) {
   }
 }
 
+spec fn is_waiting(waiting: Heap<(Day, GaugeIndex)>, gauge: GaugeIndex) -> Bool {
+  any entry in waiting.items() { entry.1 == gauge }
+}
+
 fn enqueue(edit waiting: Heap<(Day, GaugeIndex)>, schedule: Draft, gauge: GaugeIndex) {
+  claim every other: GaugeIndex {
+    is_waiting(waiting, other)
+      == (is_waiting(old waiting, other) or (other == gauge and schedule.needs_trip(gauge)))
+  }
+
   window = schedule.next_window(gauge) else return
   waiting.push((window.due, gauge), (a, b) => a < b)
 }

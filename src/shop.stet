@@ -56,10 +56,17 @@ pub data Lab {
   closed: Set<Day>,
 }
 
+// It's the first shipping day once the turnaround is over.
+pub spec fn is_return_day(lab: Lab, departure: Day, day: Int) -> Bool {
+  earliest = departure + lab.turnaround
+  day >= earliest
+    and is_shipping_day(day, lab.closed)
+    and every sooner in earliest..day { not is_shipping_day(sooner, lab.closed) }
+}
+
 // The first day on which a gauge that left on `departure` can be used again.
 pub fn Lab.return_day(self, departure: Day) -> Day {
-  claim result >= departure + @turnaround and is_shipping_day(result, @closed)
-  claim every day in departure + @turnaround..result { not is_shipping_day(day, @closed) }
+  claim is_return_day(self, departure, result)
 
   calendar.next_shipping_day(departure + @turnaround, @closed)
 }

@@ -3,7 +3,8 @@
 //
 // `previous` is the day on which the gauge last left in this plan, if it has.
 import ./calendar { Day, Period, is_shipping_day }
-import ./shop { Gauge, Lab, Policy }
+import ./roster { Departures }
+import ./shop { Gauge, Lab, Policy, Shop }
 import ./status { is_away, is_back, is_calibrated }
 
 pub spec fn due_after(gauge: Gauge, previous: Day?) -> Int {
@@ -46,6 +47,11 @@ pub spec fn is_allowed(gauge: Gauge, departures: [Day], lab: Lab, policy: Policy
 pub spec fn is_complete(gauge: Gauge, departures: [Day], lab: Lab, policy: Policy) -> Bool {
   is_allowed(gauge, departures, lab, policy)
     and not needs_trip(gauge, departures.last(), lab, policy.period)
+}
+
+pub spec fn is_valid_schedule(shop: Shop, policy: Policy, departures: Departures) -> Bool {
+  departures.size == shop.gauges.size
+    and every gauge, days in departures { is_complete(shop.gauges[gauge], days, shop.lab, policy) }
 }
 
 // A gauge never sits in the shop overdue on a day when it could have been sent.
