@@ -46,7 +46,7 @@ fn Draft.add_any_trips(edit self, gauge: GaugeIndex) {
 }
 
 fn expect_true_score(schedule: Draft) {
-  plan = Plan(schedule.shop, schedule.policy.period, schedule.departures())
+  plan = Plan(schedule.shop, schedule.policy, schedule.departures())
   rental_days = plan.rental_days()
   shipping = plan.shipments().sum(shipment => plan.shop.lab.charge_for(shipment.gauges.size))
 

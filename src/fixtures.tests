@@ -1,6 +1,6 @@
 // Small shops for the tests. Day 0 is a Thursday, so days 4, 11, 18 and 25 are Mondays.
 import ./calendar { Day, Period }
-import ./shop { Capability, Gauge, GaugeIndex, Inspection, Lab, Measure, Shop }
+import ./shop { Capability, Gauge, GaugeIndex, Inspection, Lab, Measure, Policy, Shop }
 
 pub fn micrometer(low: Measure = 0, high: Measure = 25, accuracy: Measure = 0.002) -> Capability {
   Capability { kind: "micrometer", unit: "mm", low, high, accuracy }
@@ -25,6 +25,10 @@ pub fn weekly_lab() -> Lab {
 
 pub fn shop_of(take gauges: List<Gauge>, take inspections: List<Inspection>) -> Shop {
   Shop { gauges, inspections, lab: weekly_lab() }
+}
+
+pub fn until(last: Day) -> Policy {
+  Policy { period: Period { first: 0, last }, max_early: 30, rental_charge: none }
 }
 
 // A few capabilities that overlap in different ways, for generated shops.

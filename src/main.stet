@@ -89,9 +89,9 @@ fn run(options: Options) -> Text {
   period = period_to_plan(options, shop)
   policy = Policy { period, max_early: options.max_early, rental_charge: options.rental_charge }
   departures = rotation.choose_departures(shop, policy)
-  plan = Plan(shop, period, departures)
+  plan = Plan(shop, policy, departures)
 
-  text = report.plan_text(plan, policy.rental_charge)
+  text = report.plan_text(plan)
   if options.status { text + report.status_text(plan) } else { text }
 }
 

@@ -1,41 +1,53 @@
 // The finished plan. The report can only print one of these, so it always meets the claims below.
-import ./calendar { Day, Period }
+import ./calendar { Day, is_shipping_day }
 import ./roster { Assignment, Departures }
-import ./shop { GaugeIndex, Shop }
+import ./shop { GaugeIndex, Policy, Shop }
 import ./status { Spell, Status }
+import ./timing
 
 pub type Plan {
   pub readonly shop: Shop,
-  pub readonly period: Period,
+  pub readonly policy: Policy,
   pub readonly departures: Departures,
   pub readonly rosters: List<List<Assignment>>,  // one for each day of the period
 }
-  claim @departures.size == @shop.gauges.size
-  claim @rosters.size == @period.last - @period.first + 1
+  claim timing.is_valid_schedule(@shop, @policy, @departures)
+  claim @rosters.size == @policy.period.last - @policy.period.first + 1
   claim every offset, assignments in @rosters {
-    roster.uses_only_fit_gauges(@shop, @departures, @period.first + offset, assignments)
-      and roster.uses_no_gauge_twice(assignments)
-      and roster.misses_no_inspection(@shop, @period.first + offset, assignments)
-      and roster.adds_no_inspection(@shop, @period.first + offset, assignments)
+    roster.is_valid(@shop, @departures, @policy.period.first + offset, assignments)
   }
 
-pub fn Plan.new(take shop: Shop, period: Period, take departures: Departures) -> Plan {
-  require departures.size == shop.gauges.size
+pub fn Plan.new(take shop: Shop, policy: Policy, take departures: Departures) -> Plan {
+  proved require timing.is_valid_schedule(shop, policy, departures)
+  claim identical(result.shop, shop) and result.policy == policy and result.departures == departures
 
   var rosters = List<List<Assignment>>()
-  for day in period.first..period.last + 1 {
+  for day in policy.period.first..policy.period.last + 1 {
     rosters.push(roster.for_day(shop, departures, day, rosters.last() else []))
   }
 
-  Plan { shop, period, departures, rosters }
+  Plan { shop, policy, departures, rosters }
 }
 
 pub fn Plan.status_on(self, gauge: GaugeIndex, day: Day) -> Status {
+  // A gauge never sits in the shop overdue on a day when it could have been sent.
+  claim if @policy.period.has(day) and is_shipping_day(day, @shop.lab.closed) {
+    result != :overdue
+  } by {
+    timing.never_overdue_on_a_shipping_day(
+      @shop.gauges[gauge],
+      @departures[gauge],
+      @shop.lab,
+      @policy,
+      day,
+    )
+  }
+
   status.on_day(@shop.gauges[gauge], @departures[gauge], @shop.lab, day)
 }
 
 pub fn Plan.timeline(self, gauge: GaugeIndex) -> List<Spell> {
-  status.timeline(@shop.gauges[gauge], @departures[gauge], @shop.lab, @period)
+  status.timeline(@shop.gauges[gauge], @departures[gauge], @shop.lab, @policy.period)
 }
 
 // The due date of the calibration that the gauge has as it leaves on this day.
@@ -69,6 +81,11 @@ pub fn Plan.shipments(self) -> List<Shipment> {
 
   claim every shipment in result {
     not shipment.gauges.is_empty() and shipment.gauges.all_distinct(gauge => gauge)
+  }
+
+  claim every shipment in result {
+    is_shipping_day(shipment.departure, @shop.lab.closed)
+      and shipment.departure >= @policy.period.first
   }
 
   @departure_days().map(departure => Shipment { departure, gauges: @gauges_leaving(departure) })

@@ -1,8 +1,10 @@
-import ./fixtures { gauge_due, inspection_on, shop_of }
+import ./fixtures { gauge_due, inspection_on, shop_of, until }
+import ./shop { Gauge }
 
 fn example() -> Plan {
-  shop = shop_of(List.filled(3, gauge_due(8)), [inspection_on(-5, 40, usual_gauge: 1)])
-  Plan(shop, Period { first: 0, last: 30 }, [[7], [4, 25], [7]])
+  gauges = [gauge_due(8), Gauge { ..gauge_due(8), interval: 21 }, gauge_due(8)]
+  shop = shop_of(gauges, [inspection_on(-5, 40, usual_gauge: 1)])
+  Plan(shop, until(30), [[7], [4, 25], [7]])
 }
 
 test "gauges that leave on the same day are packed together" {

@@ -3,15 +3,15 @@ import unicode
 import ./calendar { Day, Period, date_of }
 import ./plan { Plan, Shipment }
 import ./roster { Assignment }
-import ./shop { Capability, GaugeIndex, InspectionIndex, Measure, Money }
+import ./shop { Capability, GaugeIndex, InspectionIndex, Measure }
 import ./status { Status }
 
 type Row = List<Text>
 
-pub fn plan_text(plan: Plan, rental_charge: Money?) -> Text {
+pub fn plan_text(plan: Plan) -> Text {
   shipments = plan.shipments()
   stints = unusual_stints(plan)
-  summary(plan, shipments, rental_charge)
+  summary(plan, shipments)
     + section("PACKING LISTS", shipments.map(shipment => packing_list(plan, shipment)).join("\n"))
     + section("STAND-INS", stand_in_table(plan, stints))
     + section("RENTALS", rental_table(plan, stints))
@@ -28,16 +28,16 @@ pub fn status_text(plan: Plan) -> Text {
   section("GAUGE STATUS", columns(["Gauge", "Dates", "Status"], rows))
 }
 
-fn summary(plan: Plan, shipments: [Shipment], rental_charge: Money?) -> Text {
+fn summary(plan: Plan, shipments: [Shipment]) -> Text {
   shipping = shipments.sum(shipment => plan.shop.lab.charge_for(shipment.gauges.size))
   rental_days = plan.rental_days()
-  var text = "Calibration plan for {dates(plan.period)}\n"
+  var text = "Calibration plan for {dates(plan.policy.period)}\n"
   text += "{shipments.size.with_noun("shipment", "shipments")}, costing {shipping}\n"
   text += rental_days.with_noun("rental day", "rental days")
-  if rental_charge is some(charge) { text += ", costing {charge * rental_days}" }
+  if plan.policy.rental_charge is some(charge) { text += ", costing {charge * rental_days}" }
   text += "\n"
 
-  past = plan.shop.inspections.count(inspection => inspection.days.last < plan.period.first)
+  past = plan.shop.inspections.count(inspection => inspection.days.last < plan.policy.period.first)
   if past > 0 {
     text += "{past.with_noun("earlier inspection", "earlier inspections")} left out\n"
   }
@@ -68,7 +68,7 @@ type Stint { days: Period, assignment: Assignment, reason: Text }
 fn unusual_stints(plan: Plan) -> List<Stint> {
   var stints = List<Stint>(), latest = Map<InspectionIndex, Size>()
   for offset, assignments in plan.rosters {
-    day = plan.period.first + offset
+    day = plan.policy.period.first + offset
     for assignment in assignments {
       reason = reason_for(plan, assignment, day) else continue
       if latest.get(assignment.inspection) is some(at)

@@ -1,18 +1,18 @@
-import ./fixtures { gauge_due, inspection_on, micrometer, shop_of }
-import ./shop { Gauge, Inspection }
+import ./fixtures { gauge_due, inspection_on, micrometer, shop_of, until }
+import ./shop { Gauge, Inspection, Policy }
 
 // A leaves on January 5 and again on the 19th. B is overdue on the 7th, and leaves on the 8th.
 fn plan_with(take inspections: List<Inspection>) -> Plan {
   shop = shop_of(
-    [Gauge { ..gauge_due(4), id: "A", interval: 15 }, Gauge { ..gauge_due(5), id: "B" }],
+    [Gauge { ..gauge_due(4), id: "A", interval: 13 }, Gauge { ..gauge_due(5), id: "B" }],
     inspections,
   )
-  Plan(shop, Period { first: 0, last: 18 }, [[4, 18], [7]])
+  Plan(shop, Policy { ..until(18), rental_charge: 2.50 }, [[4, 18], [7]])
 }
 
 test "a whole report" {
   plan = plan_with([inspection_on(0, 18, usual_gauge: 0), inspection_on(-3, -1)])
-  expect plan_text(plan, 2.50) == """
+  expect plan_text(plan) == """
     Calibration plan for 1970-01-01 to 1970-01-19
     3 shipments, costing 135.00
     5 rental days, costing 12.50
@@ -21,7 +21,7 @@ test "a whole report" {
     PACKING LISTS
     Ship 1970-01-05, back 1970-01-12: 1 gauge, costing 45.00
     Gauge  Description                   Due         Next due
-    A      micrometer 0 to 25 mm ±0.002  1970-01-05  1970-01-20
+    A      micrometer 0 to 25 mm ±0.002  1970-01-05  1970-01-18
 
     Ship 1970-01-08, back 1970-01-15: 1 gauge, costing 45.00
     Gauge  Description                   Due         Next due
@@ -29,7 +29,7 @@ test "a whole report" {
 
     Ship 1970-01-19, back 1970-01-26: 1 gauge, costing 45.00
     Gauge  Description                   Due         Next due
-    A      micrometer 0 to 25 mm ±0.002  1970-01-20  1970-02-03
+    A      micrometer 0 to 25 mm ±0.002  1970-01-18  1970-02-01
 
     STAND-INS
     Dates                     Inspection  Needs                         Use  Because
@@ -55,7 +55,7 @@ test "the other reasons for a stand-in or a rental" {
       inspection_on(3, 3, micrometer(0, 100)),
     ],
   )
-  plan = Plan(shop, Period { first: 0, last: 3 }, [[], []])
+  plan = Plan(shop, until(3), [[], []])
   expect unusual_stints(plan).map(stint => stint.reason)
     == ["G is in use", "no gauge was named", "G is unsuitable", "1 in use", "none owned"]
 }

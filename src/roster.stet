@@ -59,6 +59,13 @@ pub spec fn adds_no_inspection(shop: Shop, day: Day, roster: [Assignment]) -> Bo
     and every assignment in roster { is_under_way(shop, assignment.inspection, day) }
 }
 
+pub spec fn is_valid(shop: Shop, departures: Departures, day: Day, roster: [Assignment]) -> Bool {
+  uses_only_fit_gauges(shop, departures, day, roster)
+    and uses_no_gauge_twice(roster)
+    and misses_no_inspection(shop, day, roster)
+    and adds_no_inspection(shop, day, roster)
+}
+
 // Rents as little as it can. Within that, it leaves as many inspections as it can with their usual
 // gauges, and then with the ones that they had yesterday.
 pub fn for_day(

@@ -1,9 +1,5 @@
-import ./fixtures { Model, fewest_rentals, gauge_due, inspection_on, micrometer, shop_of }
+import ./fixtures { Model, fewest_rentals, gauge_due, inspection_on, micrometer, shop_of, until }
 import ./shop { Capability, Gauge, Money }
-
-fn until(last: Day) -> Policy {
-  Policy { period: Period { first: 0, last }, max_early: 30, rental_charge: none }
-}
 
 test "gauges that fall due close together share a shipment, as late as it can be" {
   shop = shop_of([gauge_due(25), gauge_due(11), gauge_due(41), gauge_due(42)], [])
