@@ -50,11 +50,51 @@ pub fn Plan.timeline(self, gauge: GaugeIndex) -> List<Spell> {
   status.timeline(@shop.gauges[gauge], @departures[gauge], @shop.lab, @policy.period)
 }
 
+// Someone who goes by `due` is right about whether the gauge is in calibration on this day.
+pub spec fn Plan.status_agrees(self, gauge: GaugeIndex, due: Day, day: Day) -> Bool {
+  record = @shop.gauges.get(gauge) else return false
+  status.is_calibrated(record, @departures[gauge], day) == (day <= due)
+}
+
 // The due date of the calibration that the gauge has as it leaves on this day.
 pub fn Plan.due_before(self, gauge: GaugeIndex, departure: Day) -> Day {
+  spec days = @departures[gauge]
+
+  // It's the date that the office gave, or the next due date of the trip before.
+  claim every trip, day in days {
+    if day == departure {
+      result == if trip == 0 { @shop.gauges[gauge].due } else { @due_after(gauge, days[trip - 1]) }
+    }
+  }
+
+  // The gauge's status follows it, from that trip until this one.
+  claim every day: Day {
+    if day < departure and not days.any(other => day < other < departure) {
+      @status_agrees(gauge, result, day)
+    }
+  }
+
   record = @shop.gauges[gauge]
+  proof timing.trips_are_spaced(record, days, @shop.lab, @policy)
   previous = @departures[gauge].filter(day => day < departure).max() else return record.due
-  previous + record.interval
+  @due_after(gauge, previous)
+}
+
+// The due date of the calibration that the gauge gets by leaving on this day.
+pub fn Plan.due_after(self, gauge: GaugeIndex, departure: Day) -> Day {
+  spec days = @departures[gauge]
+  claim result == timing.due_after(@shop.gauges[gauge], departure)
+
+  // The gauge's status follows it, from this trip until the next.
+  claim every day: Day {
+    if days.has(departure)
+        and day >= departure
+        and not days.any(other => departure < other <= day) {
+      @status_agrees(gauge, result, day)
+    }
+  }
+
+  departure + @shop.gauges[gauge].interval
 }
 
 pub data Shipment { departure: Day, gauges: List<GaugeIndex> }

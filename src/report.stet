@@ -52,7 +52,7 @@ fn packing_list(plan: Plan, shipment: Shipment) -> Text {
   for index in shipment.gauges {
     gauge = plan.shop.gauges[index]
     due = date_of(plan.due_before(index, departure))
-    next_due = date_of(departure + gauge.interval)
+    next_due = date_of(plan.due_after(index, departure))
     rows.push([gauge.id, describe(gauge.capability), "{due}", "{next_due}"])
   }
 
