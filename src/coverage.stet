@@ -4,109 +4,53 @@
 // for each day and repairs it after each change. It only guides the search: what's printed comes
 // from the roster.
 import ./calendar { Day, Period }
-import ./shop { GaugeIndex, InspectionIndex, Shop }
-
-// For each inspection, the gauges that suit it.
-type Candidates = List<List<GaugeIndex>>
-
-type Duty = idle | out | serving(InspectionIndex)
-
-type Matching { duties: List<Duty>, unserved: List<InspectionIndex> }
-
-// Finds the inspection a gauge, moving others along if it has to. Changes no duty if it can't.
-fn Matching.serve(
-  edit self,
-  candidates: Candidates,
-  inspection: InspectionIndex,
-  edit tried: List<Bool>,
-) -> Bool {
-  if candidates[inspection].first_where(gauge => @duties[gauge] is :idle) is some(gauge) {
-    @duties[gauge] = :serving(inspection)
-    return true
-  }
-
-  for gauge in candidates[inspection] {
-    :serving(other) = @duties[gauge] else continue
-    if tried[gauge] { continue }
-    tried[gauge] = true
-    if @serve(candidates, other, edit tried) {
-      @duties[gauge] = :serving(inspection)
-      return true
-    }
-  }
-
-  false
-}
-
-fn Matching.add(edit self, candidates: Candidates, inspection: InspectionIndex) {
-  var tried = List.filled(@duties.size, false)
-  if not @serve(candidates, inspection, edit tried) { @unserved.push(inspection) }
-}
-
-fn Matching.take_out(edit self, candidates: Candidates, gauge: GaugeIndex) {
-  require @duties[gauge] is not :out
-
-  if replace(edit @duties[gauge], :out) is :serving(inspection) { @add(candidates, inspection) }
-}
-
-fn Matching.put_back(edit self, candidates: Candidates, gauge: GaugeIndex) {
-  require @duties[gauge] is :out
-
-  @duties[gauge] = :idle
-  if @unserved.is_empty() { return }
-
-  // One more gauge can serve at most one more inspection.
-  var tried = List.filled(@duties.size, false)
-  for at in 0..@unserved.size {
-    if @serve(candidates, @unserved[at], edit tried) {
-      _ = @unserved.swap_remove(at)
-      return
-    }
-  }
-}
+import ./matching { Candidates, Matching }
+import ./shop { GaugeIndex, Shop }
 
 pub type Coverage {
   period: Period,
   candidates: Candidates,
-  matchings: Map<Day, Matching> = Map(),  // only for days that have inspections
-  pub readonly rental_days: Int = 0,
+  matchings: Map<Day, Matching>,  // only for days that have inspections
+  pub readonly rental_days: Int,
 }
 
 // Starts with every gauge in the shop on every day.
 pub fn Coverage.new(shop: Shop, period: Period) -> Coverage {
   candidates = List.filled_by(shop.inspections.size, inspection => shop.gauges_for(inspection))
-  var coverage = Coverage { period, candidates }
-  for index, inspection in shop.inspections {
-    days = inspection.days.overlap(period) else continue
-    for day in days.first..=days.last {
-      edit matching = coverage.matchings.get_or_insert_by(day, () => {
-        Matching { duties: List.filled(shop.gauges.size, Duty.idle), unserved: [] }
-      })
-
-      matching.add(coverage.candidates, index)
-    }
+  is_ready = List.filled(shop.gauges.size, true)
+  var matchings = Map<Day, Matching>(), rental_days = 0
+  for day in period.first..period.last + 1 {
+    jobs = shop.inspections_on(day)
+    if jobs.is_empty() { continue }
+    matching = Matching(candidates, jobs, is_ready)
+    rental_days += matching.rentals()
+    matchings[day] = matching
   }
 
-  for _, matching in coverage.matchings { coverage.rental_days += matching.unserved.size }
-  coverage
+  Coverage { period, candidates, matchings, rental_days }
 }
 
 // The gauge mustn't already be out on any of these days.
 pub fn Coverage.take_out(edit self, gauge: GaugeIndex, absence: Period) {
-  @change_days(absence, (edit matching, candidates) => matching.take_out(candidates, gauge))
+  @set_ready(gauge, absence, false)
 }
 
 pub fn Coverage.put_back(edit self, gauge: GaugeIndex, absence: Period) {
-  @change_days(absence, (edit matching, candidates) => matching.put_back(candidates, gauge))
+  @set_ready(gauge, absence, true)
 }
 
-fn Coverage.change_days(edit self, absence: Period, change: fn(edit Matching, Candidates)) {
-  days = absence.overlap(@period) else return
-  for day in days.first..=days.last {
+fn Coverage.set_ready(edit self, gauge: GaugeIndex, during: Period, is_ready: Bool) {
+  days = during.overlap(@period) else return
+  for day in days.first..days.last + 1 {
     edit matching = @matchings.get(day) else continue
-    before = matching.unserved.size
-    change(edit matching, @candidates)
-    @rental_days += matching.unserved.size - before
+    before = matching.rentals()
+    if is_ready {
+      matching.put_back(@candidates, gauge)
+    } else {
+      matching.take_out(@candidates, gauge)
+    }
+
+    @rental_days += matching.rentals() - before
   }
 }
 
@@ -116,10 +60,10 @@ pub fn Coverage.days_needed(edit self, gauge: GaugeIndex, among: Period) -> List
   var needed = List<Day>()
   for day in days.first..=days.last {
     edit matching = @matchings.get(day) else continue
-    if matching.duties[gauge] is :idle { continue }
-    before = matching.unserved.size
+    if matching.is_idle(gauge) { continue }
+    before = matching.rentals()
     matching.take_out(@candidates, gauge)
-    if matching.unserved.size > before { needed.push(day) }
+    if matching.rentals() > before { needed.push(day) }
     matching.put_back(@candidates, gauge)
   }
 
