@@ -77,7 +77,17 @@ pub fn Lab.charge_for(self, gauge_count: Size) -> Money {
 
 pub data Shop { gauges: List<Gauge>, inspections: List<Inspection>, lab: Lab }
 
+pub spec fn fits(shop: Shop, gauge: Int, inspection: Int) -> Bool {
+  opaque
+
+  0 <= gauge < shop.gauges.size
+    and 0 <= inspection < shop.inspections.size
+    and is_suitable(shop.gauges[gauge].capability, shop.inspections[inspection].need)
+}
+
 pub fn Shop.suits(self, gauge: GaugeIndex, inspection: InspectionIndex) -> Bool {
+  claim result == fits(self, gauge, inspection)
+
   @gauges[gauge].capability.covers(@inspections[inspection].need)
 }
 
