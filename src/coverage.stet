@@ -13,6 +13,7 @@ pub type Coverage {
   matchings: Map<Day, Matching>,  // only for days that have inspections
   pub readonly rental_days: Int,
 }
+  claim every _, matching in @matchings { matching.can_use(@candidates) }
 
 // Starts with every gauge in the shop on every day.
 pub fn Coverage.new(shop: Shop, period: Period) -> Coverage {
@@ -22,7 +23,7 @@ pub fn Coverage.new(shop: Shop, period: Period) -> Coverage {
   for day in period.first..period.last + 1 {
     jobs = shop.inspections_on(day)
     if jobs.is_empty() { continue }
-    matching = Matching(candidates, jobs, is_ready)
+    matching = Matching(shop, candidates, jobs, is_ready)
     rental_days += matching.rentals()
     matchings[day] = matching
   }

@@ -1,51 +1,163 @@
 // Serves as many of one day's inspections as can be served, while gauges come and go.
-import ./shop { GaugeIndex, InspectionIndex }
+import ./shop { GaugeIndex, InspectionIndex, Shop, fits }
+import ./workday { Duty, Workday, served }
 
 // For each inspection, the gauges that suit it.
 pub type Candidates = List<List<GaugeIndex>>
 
-type Duty = idle | out | serving(InspectionIndex)
+pub spec fn is_listed(candidates: Candidates, shop: Shop, job: InspectionIndex) -> Bool {
+  job < candidates.size
+    and every gauge: GaugeIndex { candidates[job].has(gauge) == fits(shop, gauge, job) }
+}
 
-pub type Matching { duties: List<Duty>, unserved: List<InspectionIndex> }
+pub type Matching {
+  duties: List<Duty>,
+  unserved: List<InspectionIndex>,
+  pub readonly work: ProofOnly<Workday>,
+}
+  claim @work.allows(@duties)
+  claim every gauge, duty in @duties { (duty is not :out) == @work.is_ready[gauge] }
+  claim every job: InspectionIndex {
+    @duties.count_of(:serving(job)) + @unserved.count_of(job) == Int(@work.jobs.has(job))
+  }
+  claim served(@duties) + @unserved.size == @work.jobs.size
+  claim served(@duties) >= @work.most_served()
 
-pub fn Matching.new(candidates: Candidates, jobs: [InspectionIndex], is_ready: [Bool]) -> Matching {
+pub spec fn Matching.can_use(self, candidates: Candidates) -> Bool {
+  every job in @work.jobs { is_listed(candidates, @work.shop, job) }
+}
+
+pub fn Matching.new(
+  shop: Shop,
+  candidates: Candidates,
+  jobs: [InspectionIndex],
+  is_ready: [Bool],
+) -> Matching {
+  proved require jobs.all_distinct(job => job)
+  proved require every job in jobs { is_listed(candidates, shop, job) }
+  claim identical(result.work, Workday { shop, jobs, is_ready })
+
   duties = is_ready.map(ready => if ready { Duty.idle } else { Duty.out })
-  var matching = Matching { duties, unserved: [] }
-  for inspection in jobs { matching.add(candidates, inspection) }
+  var matching = Matching {
+    duties,
+    unserved: [],
+    work: proof_only(Workday { shop, jobs: [], is_ready }),
+  }
+
+  for at, inspection in jobs {
+    invariant identical(matching.work, Workday { shop, jobs: jobs[..at], is_ready })
+
+    matching.add(candidates, inspection)
+  }
+
   matching
 }
 
-pub fn Matching.rentals(self) -> Int { @unserved.size }
+pub fn Matching.rentals(self) -> Int {
+  claim result == @work.fewest_rentals()
+
+  proof workday.none_serves_more(@work, @duties)
+  @unserved.size
+}
 
 pub fn Matching.is_idle(self, gauge: GaugeIndex) -> Bool { @duties[gauge] is :idle }
 
 fn Matching.add(edit self, candidates: Candidates, inspection: InspectionIndex) {
+  proved require @can_use(candidates) and is_listed(candidates, @work.shop, inspection)
+  proved require not @work.jobs.has(inspection)
+  claim identical(@work, (old @work).with_job(inspection))
+
+  proof workday.a_job_adds_at_most_one(@work, inspection)
+  @work = proof_only(@work.with_job(inspection))
   var tried = List.filled(@duties.size, false)
-  if not serve(edit @duties, candidates, inspection, edit tried) { @unserved.push(inspection) }
+  if not serve(edit @duties, candidates, inspection, edit tried, @work) {
+    proof workday.a_confined_job_adds_nothing(old @work, @duties, tried, inspection)
+    @unserved.push(inspection)
+  }
+
+  proof no_job_is_shared(@duties)
 }
 
 pub fn Matching.take_out(edit self, candidates: Candidates, gauge: GaugeIndex) {
   require @duties[gauge] is not :out
+  proved require @can_use(candidates)
+  claim identical(@work, (old @work).with_gauge(gauge, false))
 
+  proof workday.a_gauge_adds_at_most_one(@work, gauge, false)
+  @work = proof_only(@work.with_gauge(gauge, false))
   :serving(inspection) = replace(edit @duties[gauge], :out) else return
   var tried = List.filled(@duties.size, false)
-  if not serve(edit @duties, candidates, inspection, edit tried) { @unserved.push(inspection) }
+  if not serve(edit @duties, candidates, inspection, edit tried, @work) {
+    proof workday.a_bottleneck_has_no_spare(
+      old @work,
+      old @duties,
+      tried.with_item_at(gauge, true),
+      gauge,
+    )
+    @unserved.push(inspection)
+  }
+
+  proof no_job_is_shared(@duties)
 }
 
 pub fn Matching.put_back(edit self, candidates: Candidates, gauge: GaugeIndex) {
   require @duties[gauge] is :out
+  proved require @can_use(candidates)
+  claim identical(@work, (old @work).with_gauge(gauge, true))
 
+  proof workday.a_gauge_adds_at_most_one(@work, gauge, true)
+  @work = proof_only(@work.with_gauge(gauge, true))
   @duties[gauge] = :idle
-  if @unserved.is_empty() { return }
+  spec duties = @duties
+  prove every job in @work.jobs { duties.has(:serving(job)) or @unserved.has(job) }
+  prove every job in @unserved { @work.jobs.has(job) }
+  if @unserved.is_empty() {
+    proof workday.confined_jobs_stay_unserved(@work, duties, duties.map(_ => false))
+    return
+  }
 
   // One more gauge can serve at most one more inspection.
   var tried = List.filled(@duties.size, false)
   for at in 0..@unserved.size {
-    if serve(edit @duties, candidates, @unserved[at], edit tried) {
+    invariant @duties == duties and @work.is_bottleneck(duties, tried)
+    invariant every job in @unserved[..at] { @work.is_confined(job, tried) }
+
+    if serve(edit @duties, candidates, @unserved[at], edit tried, @work) {
       _ = @unserved.swap_remove(at)
+      proof no_job_is_shared(@duties)
       return
     }
   }
+
+  proof workday.confined_jobs_stay_unserved(@work, duties, tried)
+}
+
+// Like `Workday.allows`, but a job may have two gauges, as it does while it's being moved.
+spec fn are_fit(duties: [Duty], work: Workday) -> Bool {
+  duties.size == work.is_ready.size and every gauge, duty in duties {
+    (duty is not :out) == work.is_ready[gauge]
+      and if duty is :serving(job) { work.jobs.has(job) and fits(work.shop, gauge, job) }
+  }
+}
+
+// Each gauge that has been tried since `before` has a job that only tried gauges can do.
+spec fn are_dead_ends(work: Workday, duties: [Duty], before: [Bool], tried: [Bool]) -> Bool {
+  before.size == duties.size and tried.size == duties.size and every gauge, duty in duties {
+    if before[gauge] {
+      tried[gauge]
+    } else {
+      not tried[gauge] or (duty is :serving(job) and work.is_confined(job, tried))
+    }
+  }
+}
+
+proof fn no_job_is_shared(duties: [Duty]) {
+  require every job: InspectionIndex { duties.count_of(:serving(job)) <= 1 }
+  claim every later, duty in duties {
+    every earlier in 0..later { duty is not :serving(_) or duties[earlier] != duty }
+  }
+
+  if duties.size > 0 { no_job_is_shared(duties[..duties.size - 1]) }
 }
 
 // Finds the inspection a gauge, moving others along if it has to. Changes no duty if it can't.
@@ -54,17 +166,41 @@ fn serve(
   candidates: Candidates,
   inspection: InspectionIndex,
   edit tried: List<Bool>,
+  work: ProofOnly<Workday>,
 ) -> Bool {
+  proved require are_fit(duties, work) and tried.size == duties.size and work.jobs.has(inspection)
+  proved require every job in work.jobs { is_listed(candidates, work.shop, job) }
+  claim are_fit(duties, work) and served(duties) == served(old duties) + Int(result)
+  claim every gauge, was_tried in old tried {
+    if was_tried and (old duties)[gauge] is :serving(_) { duties[gauge] == (old duties)[gauge] }
+  }
+
+  claim every job: InspectionIndex {
+    duties.count_of(:serving(job))
+      == (old duties).count_of(:serving(job)) + Int(result and job == inspection)
+  }
+
+  claim if not result {
+    duties == old duties
+      and work.is_confined(inspection, tried)
+      and are_dead_ends(work, duties, old tried, tried)
+  }
+
   if candidates[inspection].first_where(gauge => duties[gauge] is :idle) is some(gauge) {
     duties[gauge] = :serving(inspection)
     return true
   }
 
-  for gauge in candidates[inspection] {
+  for at, gauge in candidates[inspection] {
+    invariant duties == old duties and are_dead_ends(work, duties, old tried, tried)
+    invariant every passed in candidates[inspection][..at] {
+      passed < duties.size and (tried[passed] or duties[passed] is :out)
+    }
+
     :serving(other) = duties[gauge] else continue
     if tried[gauge] { continue }
     tried[gauge] = true
-    if serve(edit duties, candidates, other, edit tried) {
+    if serve(edit duties, candidates, other, edit tried, work) {
       duties[gauge] = :serving(inspection)
       return true
     }

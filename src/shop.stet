@@ -112,6 +112,8 @@ pub fn Shop.inspections_on(self, day: Day) -> List<InspectionIndex> {
 }
 
 pub fn Shop.gauges_for(self, inspection: InspectionIndex) -> List<GaugeIndex> {
+  claim every gauge: GaugeIndex { result.has(gauge) == fits(self, gauge, inspection) }
+
   var found = List<GaugeIndex>()
   for gauge in 0..@gauges.size {
     if @suits(gauge, inspection) { found.push(gauge) }
