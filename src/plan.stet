@@ -14,7 +14,10 @@ pub type Plan {
   claim timing.is_valid_schedule(@shop, @policy, @departures)
   claim @rosters.size == @policy.period.last - @policy.period.first + 1
   claim every offset, assignments in @rosters {
-    roster.is_valid(@shop, @departures, @policy.period.first + offset, assignments)
+    day = @policy.period.first + offset
+    roster.is_valid(@shop, @departures, day, assignments)
+      and roster.rents_least(@shop, @departures, day, assignments)
+      and roster.rentals_in(assignments) == roster.work_on(@shop, @departures, day).fewest_rentals()
   }
 
 pub fn Plan.new(take shop: Shop, policy: Policy, take departures: Departures) -> Plan {
@@ -23,7 +26,9 @@ pub fn Plan.new(take shop: Shop, policy: Policy, take departures: Departures) ->
 
   var rosters = List<List<Assignment>>()
   for day in policy.period.first..policy.period.last + 1 {
-    rosters.push(roster.for_day(shop, departures, day, rosters.last() else []))
+    assignments = roster.for_day(shop, departures, day, rosters.last() else [])
+    proof roster.fewest_is_least(shop, departures, day, assignments)
+    rosters.push(assignments)
   }
 
   Plan { shop, policy, departures, rosters }

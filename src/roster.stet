@@ -1,8 +1,12 @@
 // Decides which gauge each of one day's inspections gets.
+part proofs/roster
+
 import graph
 import ./calendar { Day }
-import ./shop { GaugeIndex, InspectionIndex, Shop, is_suitable, is_under_way }
+import ./matching { Candidates, Matching }
+import ./shop { GaugeIndex, InspectionIndex, Shop, is_suitable, is_under_way, jobs_on }
 import ./status
+import ./workday { Duty, Workday, served }
 
 // For each gauge, the days on which it leaves for the lab.
 pub type Departures = List<List<Day>>
@@ -66,6 +70,29 @@ pub spec fn is_valid(shop: Shop, departures: Departures, day: Day, roster: [Assi
     and adds_no_inspection(shop, day, roster)
 }
 
+pub spec fn rentals_in(roster: [Assignment]) -> Int {
+  roster.count(assignment => assignment.source is :rental)
+}
+
+pub spec fn rents_least(
+  shop: Shop,
+  departures: Departures,
+  day: Day,
+  roster: [Assignment],
+) -> Bool {
+  every rival: List<Assignment> {
+    if is_valid(shop, departures, day, rival) { rentals_in(roster) <= rentals_in(rival) }
+  }
+}
+
+pub spec fn work_on(shop: Shop, departures: Departures, day: Day) -> Workday {
+  is_ready = range_list(0, shop.gauges.size).map(gauge => {
+    status.is_usable(shop.gauges[gauge], departures.get(gauge) else [], shop.lab, day)
+  })
+
+  Workday { shop, jobs: jobs_on(shop, day), is_ready }
+}
+
 // Rents as little as it can. Within that, it leaves as many inspections as it can with their usual
 // gauges, and then with the ones that they had yesterday.
 pub fn for_day(
@@ -79,13 +106,14 @@ pub fn for_day(
   claim uses_no_gauge_twice(result)
   claim misses_no_inspection(shop, day, result)
   claim adds_no_inspection(shop, day, result)
+  claim rentals_in(result) <= max(work_on(shop, departures, day).fewest_rentals(), 0)
 
   jobs = shop.inspections_on(day)
   if jobs.is_empty() { return [] }
 
   is_ready = ready_gauges(shop, departures, day)
   job_of_gauge = cheapest_pairing(shop, jobs, is_ready, yesterday)
-  List.filled_by(jobs.size, job => {
+  roster = List.filled_by(jobs.size, job => {
     inspection = jobs[job]
     if job_of_gauge.find_where(paired => paired is some(other) and other == job) is some(gauge)
         and is_ready[gauge]
@@ -95,6 +123,29 @@ pub fn for_day(
       Assignment { inspection, source: :rental }
     }
   })
+
+  // The library's solver isn't proved, so its answer is checked against a count that is.
+  rentals = roster.count(assignment => assignment.source is :rental)
+  prove is_ready == work_on(shop, departures, day).is_ready
+  if rentals > 0 and rentals > least_rentals(shop, jobs, is_ready) {
+    panic("the solver rents no more than it has to")
+  }
+
+  roster
+}
+
+fn least_rentals(shop: Shop, jobs: [InspectionIndex], is_ready: [Bool]) -> Int {
+  proved require jobs.all_distinct(job => job)
+  claim result == Workday { shop, jobs, is_ready }.fewest_rentals()
+
+  var candidates: Candidates = shop.inspections.map(_ => List<GaugeIndex>())
+  for at, job in jobs {
+    invariant every done in jobs[..at] { matching.is_listed(candidates, shop, done) }
+
+    candidates[job] = shop.gauges_for(job)
+  }
+
+  Matching(shop, candidates, jobs, is_ready).rentals()
 }
 
 fn ready_gauges(shop: Shop, departures: Departures, day: Day) -> List<Bool> {

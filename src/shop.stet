@@ -96,7 +96,14 @@ pub spec fn is_under_way(shop: Shop, inspection: Int, day: Int) -> Bool {
     and shop.inspections[inspection].days.first <= day <= shop.inspections[inspection].days.last
 }
 
+pub spec fn jobs_on(shop: Shop, day: Int) -> [Int] {
+  claim every index: InspectionIndex { result.has(index) == is_under_way(shop, index, day) }
+
+  range_list(0, shop.inspections.size).filter(index => is_under_way(shop, index, day))
+}
+
 pub fn Shop.inspections_on(self, day: Day) -> List<InspectionIndex> {
+  claim result == jobs_on(self, day)
   claim every index in result { is_under_way(self, index, day) }
   claim result.all_distinct(index => index)
   claim every index, inspection in @inspections {

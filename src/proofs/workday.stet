@@ -137,3 +137,13 @@ proof fn fewer_jobs_serve_fewer(work: Workday, fewer: [Duty], duties: [Duty]) {
     duties.filter(duty => duty is :serving(_)),
   )
 }
+
+pub proof fn rentals_are_never_negative(work: Workday) {
+  claim work.fewest_rentals() >= 0
+
+  prove every rival: List<Duty> {
+    if work.allows(rival) { served(rival) <= work.jobs.size }
+  } by {
+    fewer_jobs_serve_fewer(work, rival, work.jobs.map(job => Duty.serving(job)))
+  }
+}
