@@ -60,7 +60,18 @@ pub fn Matching.rentals(self) -> Int {
   @unserved.size
 }
 
-pub fn Matching.is_idle(self, gauge: GaugeIndex) -> Bool { @duties[gauge] is :idle }
+// Whether losing the gauge would mean one more rental.
+pub fn Matching.needs(edit self, candidates: Candidates, gauge: GaugeIndex) -> Bool {
+  proved require @can_use(candidates)
+  claim identical(@work, old @work)
+
+  if @duties[gauge] is :idle { return false }
+  before = @rentals()
+  @take_out(candidates, gauge)
+  is_missed = @rentals() > before
+  @put_back(candidates, gauge)
+  is_missed
+}
 
 fn Matching.add(edit self, candidates: Candidates, inspection: InspectionIndex) {
   proved require @can_use(candidates) and is_listed(candidates, @work.shop, inspection)

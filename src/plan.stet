@@ -170,5 +170,7 @@ fn Plan.gauges_leaving(self, day: Day) -> List<GaugeIndex> {
 }
 
 pub fn Plan.rental_days(self) -> Int {
+  claim result == roster.fewest_rental_days(@shop, @departures, @policy.period)
+
   @rosters.sum(assignments => assignments.count(assignment => assignment.source is :rental))
 }

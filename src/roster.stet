@@ -2,7 +2,7 @@
 part proofs/roster
 
 import graph
-import ./calendar { Day }
+import ./calendar { Day, Period }
 import ./matching { Candidates, Matching }
 import ./shop { GaugeIndex, InspectionIndex, Shop, is_suitable, is_under_way, jobs_on }
 import ./status
@@ -91,6 +91,11 @@ pub spec fn work_on(shop: Shop, departures: Departures, day: Day) -> Workday {
   })
 
   Workday { shop, jobs: jobs_on(shop, day), is_ready }
+}
+
+pub spec fn fewest_rental_days(shop: Shop, departures: Departures, period: Period) -> Int {
+  range_list(period.first, period.last + 1)
+    .sum(day => work_on(shop, departures, day).fewest_rentals())
 }
 
 // Rents as little as it can. Within that, it leaves as many inspections as it can with their usual
