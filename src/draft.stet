@@ -1,8 +1,11 @@
 // A schedule that's being worked on. It knows when each gauge may leave, and what it all costs.
+part proofs/draft
+
 import ./calendar { Day, Period, is_shipping_day }
 import ./coverage { Coverage }
 import ./roster { Departures }
 import ./shop { Gauge, GaugeIndex, Lab, Policy, Shop, is_return_day }
+import ./status
 import ./timing
 
 // When a gauge's next trip may start.
@@ -24,10 +27,23 @@ spec fn departures_in(trips: [Trip]) -> [Day] { trips.map(trip => trip.departure
 spec fn are_sound(trips: [Trip], gauge: Gauge, lab: Lab, policy: Policy) -> Bool {
   every at, trip in trips {
     previous = departures_in(trips).get(at - 1)
+    home = home_after(trips, at, gauge, policy.period)
     timing.may_leave(gauge, previous, lab, policy, trip.departure)
       and trip.due == timing.due_after(gauge, previous)
+      and trip.absence.first == min(trip.departure, max(trip.due + 1, home))
       and is_return_day(lab, trip.departure, trip.absence.last + 1)
   }
+}
+
+// The first day that the gauge is in the shop, once it has made `count` of its trips.
+spec fn home_after(trips: [Trip], count: Int, gauge: Gauge, period: Period) -> Int {
+  trip = trips.get(count - 1) else return max(gauge.back else period.first, period.first)
+  trip.absence.last + 1
+}
+
+spec fn is_out(trips: [Trip], gauge: Gauge, day: Day) -> Bool {
+  (gauge.back is some(back) and day < back)
+    or any trip in trips { trip.absence.first <= day <= trip.absence.last }
 }
 
 fn Trip.is_late(self) -> Bool { @departure > @due }
@@ -51,6 +67,12 @@ pub type Draft {
 }
   claim @trips.size == @shop.gauges.size
   claim every gauge, trips in @trips { are_sound(trips, @shop.gauges[gauge], @shop.lab, @policy) }
+  claim identical(@coverage.shop, @shop) and @coverage.period == @policy.period
+  claim every gauge, trips in @trips {
+    every day in @policy.period.first..=@policy.period.last {
+      @coverage.is_ready(gauge, day) != is_out(trips, @shop.gauges[gauge], day)
+    }
+  }
 
 // The days on which the gauge leaves.
 pub spec fn Draft.days(self, gauge: Int) -> [Day] {
@@ -62,13 +84,19 @@ pub spec fn Draft.needs_trip(self, gauge: Int) -> Bool {
     and timing.needs_trip(record, @days(gauge).last(), @shop.lab, @policy.period)
 }
 
+pub spec fn Draft.is_finished(self) -> Bool {
+  every gauge in 0..@shop.gauges.size { not @needs_trip(gauge) }
+}
+
 // The window's shipping days are exactly those on which the gauge's next trip may start.
 pub spec fn Draft.is_next(self, gauge: Int, window: Window) -> Bool {
   record = @shop.gauges.get(gauge) else return false
   previous = @days(gauge).last()
-  window.due == timing.due_after(record, previous) and every day: Day {
-    timing.may_leave(record, previous, @shop.lab, @policy, day) == window.allows(day, @shop.lab)
-  }
+  window.due == timing.due_after(record, previous)
+    and window.in_shop_from == home_after(@trips[gauge], @trips[gauge].size, record, @policy.period)
+    and every day: Day {
+      timing.may_leave(record, previous, @shop.lab, @policy, day) == window.allows(day, @shop.lab)
+    }
 }
 
 pub spec fn Window.allows(self, day: Day, lab: Lab) -> Bool {
@@ -93,6 +121,13 @@ pub fn Draft.new(shop: Shop, policy: Policy) -> Draft {
   first = policy.period.first
   var coverage = Coverage(shop, policy.period)
   for gauge, record in shop.gauges {
+    invariant identical(coverage.shop, shop) and coverage.period == policy.period
+    invariant every other, each in shop.gauges {
+      every day in first..=policy.period.last {
+        coverage.is_ready(other, day) != (other < gauge and is_out([], each, day))
+      }
+    }
+
     if record.back is some(back) and back > first {
       coverage.take_out(gauge, Period { first, last: back - 1 })
     }
@@ -105,6 +140,12 @@ pub fn Draft.departures(self) -> Departures {
   claim result.size == @shop.gauges.size
   claim every gauge, days in result {
     days == @days(gauge) and timing.is_allowed(@shop.gauges[gauge], days, @shop.lab, @policy)
+  }
+
+  claim if @is_finished() {
+    @coverage.rental_days == roster.fewest_rental_days(@shop, result, @policy.period)
+  } by {
+    rentals_are_true(self, result)
   }
 
   List.filled_by(@trips.size, gauge => @departures_of(gauge))
@@ -228,7 +269,19 @@ pub fn Draft.cut_trips(edit self, gauge: GaugeIndex, kept: Size) -> List<Day> {
   claim @days(gauge).size == kept and @days(gauge) + result == old @days(gauge)
 
   removed = @trips[gauge].split_off(kept)
-  for trip in removed {
+  proof absences_are_apart((old @trips)[gauge], @shop.gauges[gauge], @shop.lab, @policy)
+  for at, trip in removed {
+    invariant @coverage.has_same_task(old @coverage)
+    invariant every other, trips in @trips {
+      every day in @policy.period.first..=@policy.period.last {
+        is_still_out = other == gauge and any later in at..removed.size {
+          removed[later].absence.first <= day <= removed[later].absence.last
+        }
+
+        @coverage.is_ready(other, day) != (is_out(trips, @shop.gauges[other], day) or is_still_out)
+      }
+    }
+
     @coverage.put_back(gauge, trip.absence)
     @shipment_sizes[trip.departure] -= 1
     if @shipment_sizes[trip.departure] == 0 { _ = @shipment_sizes.swap_remove(trip.departure) }

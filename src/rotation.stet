@@ -30,7 +30,9 @@ pub fn choose_departures(shop: Shop, policy: Policy) -> Departures {
   var rng = random.new(seed)
   var effort = base_effort + effort_per_trip * schedule.departures().sum(days => days.size)
   while effort > 0 {
-    invariant identical(schedule.shop, shop) and schedule.policy == policy and is_finished(schedule)
+    invariant identical(schedule.shop, shop)
+      and schedule.policy == policy
+      and schedule.is_finished()
 
     lead = rng.choice(travelers) else break
     change = propose(shop, policy, schedule, lead, travelers, edit rng)
@@ -38,10 +40,6 @@ pub fn choose_departures(shop: Shop, policy: Policy) -> Departures {
   }
 
   schedule.departures()
-}
-
-spec fn is_finished(schedule: Draft) -> Bool {
-  every gauge in 0..schedule.shop.gauges.size { not schedule.needs_trip(gauge) }
 }
 
 spec fn are_distinct(gauges: [GaugeIndex]) -> Bool { gauges.all_distinct(gauge => gauge) }
@@ -92,8 +90,8 @@ type Cut { gauge: GaugeIndex, kept: Size, departures: List<Day> }
 
 // Makes the change, and undoes it if the schedule is worse. Returns how many trips it took out.
 fn try_change(edit schedule: Draft, change: Change, edit rng: Rng) -> Int {
-  proved require is_finished(schedule) and are_distinct(change.gauges)
-  claim schedule.has_same_task(old schedule) and is_finished(schedule)
+  proved require schedule.is_finished() and are_distinct(change.gauges)
+  claim schedule.has_same_task(old schedule) and schedule.is_finished()
 
   score_before = schedule.score()
   cuts = cut_out(edit schedule, change)

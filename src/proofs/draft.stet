@@ -1,0 +1,55 @@
+// Why a finished draft's running totals are those of its plan.
+part of draft
+
+proof fn absences_are_apart(trips: [Trip], gauge: Gauge, lab: Lab, policy: Policy) {
+  require are_sound(trips, gauge, lab, policy)
+  claim every trip in trips { trip.absence.first >= (gauge.back else policy.period.first) }
+  claim every later in 0..trips.size {
+    every earlier in 0..later { trips[earlier].absence.last < trips[later].absence.first }
+  }
+
+  prove every at in 1..trips.size { trips[at - 1].absence.last < trips[at].absence.first }
+
+  if trips.size > 0 {
+    absences_are_apart(trips[..trips.size - 1], gauge, lab, policy)
+  }
+}
+
+proof fn out_means_unusable(trips: [Trip], gauge: Gauge, lab: Lab, policy: Policy, day: Day) {
+  spec days = departures_in(trips)
+
+  require are_sound(trips, gauge, lab, policy) and policy.period.first <= day <= policy.period.last
+  require not timing.needs_trip(gauge, days.last(), lab, policy.period)
+
+  claim is_out(trips, gauge, day) == not status.is_usable(gauge, days, lab, day)
+
+  absences_are_apart(trips, gauge, lab, policy)
+  next = days.find_where(departure => departure > day) else days.size
+  prove every at, departure in days { (departure <= day) == (at < next) }
+  home = home_after(trips, next, gauge, policy.period)
+  due = timing.due_after(gauge, days.get(next - 1))
+  prove status.is_away(gauge, days, lab, day) == (day < home)
+  prove status.is_calibrated(gauge, days, day) == (day <= due)
+  prove is_out(trips, gauge, day) == (day < home or day > due)
+}
+
+proof fn rentals_are_true(schedule: Draft, departures: Departures) {
+  spec shop = schedule.shop
+  spec period = schedule.policy.period
+
+  require schedule.is_finished() and departures.size == shop.gauges.size
+  require every gauge, days in departures { days == schedule.days(gauge) }
+
+  claim schedule.coverage.rental_days == roster.fewest_rental_days(shop, departures, period)
+
+  prove every gauge, trips in schedule.trips {
+    every day in period.first..=period.last {
+      is_out(trips, shop.gauges[gauge], day)
+        == not status.is_usable(shop.gauges[gauge], departures[gauge], shop.lab, day)
+    }
+  } by {
+    out_means_unusable(trips, shop.gauges[gauge], shop.lab, schedule.policy, day)
+  }
+
+  coverage.counts_truly(schedule.coverage, departures)
+}
