@@ -1,6 +1,7 @@
 // A schedule that's being worked on. It knows when each gauge may leave, and what it all costs.
 part proofs/draft
 
+import ./aims
 import ./calendar { Day, Period, is_shipping_day }
 import ./coverage { Coverage }
 import ./roster { Departures }
@@ -73,6 +74,32 @@ pub type Draft {
       @coverage.is_ready(gauge, day) != is_out(trips, @shop.gauges[gauge], day)
     }
   }
+  claim counts_departures(@shipment_sizes, @trips)
+  claim @trip_count == @trips.sum(trips => trips.size)
+  claim @late_trips == @trips.sum(trips => late_in(trips))
+  claim @days_early == @trips.sum(trips => days_early_in(trips))
+
+spec fn late_in(trips: [Trip]) -> Int { trips.count(trip => trip.departure > trip.due) }
+
+spec fn days_early_in(trips: [Trip]) -> Int { trips.sum(trip => max(trip.due - trip.departure, 0)) }
+
+spec fn leaving_on(trips: [Trip], day: Day) -> Int { trips.count(trip => trip.departure == day) }
+
+spec fn counts_departures(sizes: Map<Day, Int>, by_gauge: [List<Trip>]) -> Bool {
+  every day: Day {
+    sizes.get(day) != 0 and (sizes.get(day) else 0) == by_gauge.sum(trips => leaving_on(trips, day))
+  }
+}
+
+pub spec fn Draft.all_days(self) -> [[Day]] {
+  claim result.size == @shop.gauges.size and every gauge, days in result { days == @days(gauge) }
+
+  @trips.map(trips => departures_in(trips))
+}
+
+pub spec fn Draft.true_score(self) -> (Int, Int, Int, Int) {
+  aims.score(@shop, @policy, @all_days())
+}
 
 // The days on which the gauge leaves.
 pub spec fn Draft.days(self, gauge: Int) -> [Day] {
@@ -142,12 +169,6 @@ pub fn Draft.departures(self) -> Departures {
     days == @days(gauge) and timing.is_allowed(@shop.gauges[gauge], days, @shop.lab, @policy)
   }
 
-  claim if @is_finished() {
-    @coverage.rental_days == roster.fewest_rental_days(@shop, result, @policy.period)
-  } by {
-    rentals_are_true(self, result)
-  }
-
   List.filled_by(@trips.size, gauge => @departures_of(gauge))
 }
 
@@ -164,6 +185,8 @@ pub fn Draft.leaves_during(self, gauge: GaugeIndex, days: Period) -> Bool {
 pub fn Draft.shipment_size(self, departure: Day) -> Int { @shipment_sizes.get(departure) else 0 }
 
 pub fn Draft.score(self) -> Score {
+  claim if @is_finished() { result == @true_score() } by { totals_are_true(self) }
+
   @score_of(Cost {
     rental_days: @coverage.rental_days,
     shipments: @shipment_sizes.size,
@@ -251,7 +274,7 @@ pub fn Draft.add_trip(edit self, gauge: GaugeIndex, window: Window, departure: D
 
   trip = @trip_on(window, departure)
   @coverage.take_out(gauge, trip.absence)
-  @shipment_sizes.increment(departure)
+  @shipment_sizes.get_or_insert(departure, 0) += 1
   @trip_count += 1
   if trip.is_late() { @late_trips += 1 }
   @days_early += trip.days_early()
@@ -281,6 +304,12 @@ pub fn Draft.cut_trips(edit self, gauge: GaugeIndex, kept: Size) -> List<Day> {
         @coverage.is_ready(other, day) != (is_out(trips, @shop.gauges[other], day) or is_still_out)
       }
     }
+
+    invariant @trip_count == @trips.sum(trips => trips.size) + removed.size - at
+    invariant @late_trips == @trips.sum(trips => late_in(trips)) + late_in(removed[at..])
+    invariant @days_early
+      == @trips.sum(trips => days_early_in(trips)) + days_early_in(removed[at..])
+    invariant counts_departures(@shipment_sizes, @trips + [removed[at..]])
 
     @coverage.put_back(gauge, trip.absence)
     @shipment_sizes[trip.departure] -= 1

@@ -53,3 +53,40 @@ proof fn rentals_are_true(schedule: Draft, departures: Departures) {
 
   coverage.counts_truly(schedule.coverage, departures)
 }
+
+proof fn totals_are_true(schedule: Draft) {
+  spec shop = schedule.shop
+  spec departures = schedule.all_days()
+  spec margins = aims.all_margins(shop, departures)
+
+  require schedule.is_finished()
+
+  claim schedule.coverage.rental_days
+    == roster.fewest_rental_days(shop, departures, schedule.policy.period)
+  claim schedule.shipment_sizes.size == aims.shipment_days(departures).size
+  claim schedule.trip_count == departures.sum(days => days.size)
+  claim schedule.late_trips == margins.sum(each => each.count(margin => margin < 0))
+  claim schedule.days_early == margins.sum(each => each.sum(margin => max(margin, 0)))
+
+  rentals_are_true(schedule, departures)
+  prove every day: Day {
+    schedule.shipment_sizes.has(day) == any trips in schedule.trips { leaving_on(trips, day) > 0 }
+  }
+
+  prove every gauge, days in departures {
+    every day in days {
+      leaving_on(schedule.trips[gauge], day) > 0 and schedule.shipment_sizes.has(day)
+    }
+  }
+
+  aims.counts_shipments(departures, schedule.shipment_sizes.keys())
+  prove every gauge, trips in schedule.trips {
+    margins[gauge] == trips.map(trip => trip.due - trip.departure)
+  }
+
+  prove every gauge, trips in schedule.trips {
+    margins[gauge].sum(margin => max(margin, 0)) == days_early_in(trips)
+  }
+
+  prove margins == schedule.trips.map(trips => trips.map(trip => trip.due - trip.departure))
+}
