@@ -1,7 +1,10 @@
 // The finished plan. The report can only print one of these, so it always meets the claims below.
+part proofs/plan
+
+import ./aims
 import ./calendar { Day, is_shipping_day }
 import ./roster { Assignment, Departures }
-import ./shop { GaugeIndex, Policy, Shop }
+import ./shop { GaugeIndex, Money, Policy, Shop }
 import ./status { Spell, Status }
 import ./timing
 
@@ -173,4 +176,15 @@ pub fn Plan.rental_days(self) -> Int {
   claim result == roster.fewest_rental_days(@shop, @departures, @policy.period)
 
   @rosters.sum(assignments => assignments.count(assignment => assignment.source is :rental))
+}
+
+// The total of the packing lists' charges.
+pub fn Plan.shipping_charges(self) -> Money {
+  claim result.units == aims.shipping(@shop.lab, @departures)
+
+  shipments = @shipments()
+  proof aims.counts_shipments(@departures, shipments.map(shipment => shipment.departure))
+  proof each_trip_is_packed_once(self, shipments)
+  proof charges_add_up(shipments, @shop.lab.shipment_charge.units, @shop.lab.gauge_charge.units)
+  shipments.sum(shipment => @shop.lab.charge_for(shipment.gauges.size))
 }

@@ -29,7 +29,7 @@ pub fn status_text(plan: Plan) -> Text {
 }
 
 fn summary(plan: Plan, shipments: [Shipment]) -> Text {
-  shipping = shipments.sum(shipment => plan.shop.lab.charge_for(shipment.gauges.size))
+  shipping = plan.shipping_charges()
   rental_days = plan.rental_days()
   var text = "Calibration plan for {dates(plan.policy.period)}\n"
   text += "{shipments.size.with_noun("shipment", "shipments")}, costing {shipping}\n"

@@ -93,6 +93,9 @@ fn try_change(edit schedule: Draft, change: Change, edit rng: Rng) -> Int {
   proved require schedule.is_finished() and are_distinct(change.gauges)
   claim schedule.has_same_task(old schedule) and schedule.is_finished()
 
+  // No change is kept that would make the printed plan worse.
+  claim schedule.true_score() <= (old schedule).true_score()
+
   score_before = schedule.score()
   cuts = cut_out(edit schedule, change)
   scatter(edit schedule, change.gauges.first_items(change.scattered), edit rng)
@@ -112,6 +115,8 @@ fn try_change(edit schedule: Draft, change: Change, edit rng: Rng) -> Int {
 
       restore(edit schedule, cut)
     }
+
+    prove schedule.all_days() == (old schedule).all_days()
   }
 
   cuts.sum(cut => cut.departures.size)
