@@ -117,7 +117,8 @@ pub fn for_day(
   if jobs.is_empty() { return [] }
 
   is_ready = ready_gauges(shop, departures, day)
-  job_of_gauge = cheapest_pairing(shop, jobs, is_ready, yesterday)
+  candidates = candidates_for(shop, jobs)
+  job_of_gauge = cheapest_pairing(shop, candidates, jobs, is_ready, yesterday)
   roster = List.filled_by(jobs.size, job => {
     inspection = jobs[job]
     if job_of_gauge.find_where(paired => paired is some(other) and other == job) is some(gauge)
@@ -132,16 +133,16 @@ pub fn for_day(
   // The library's solver isn't proved, so its answer is checked against a count that is.
   rentals = roster.count(assignment => assignment.source is :rental)
   prove is_ready == work_on(shop, departures, day).is_ready
-  if rentals > 0 and rentals > least_rentals(shop, jobs, is_ready) {
+  if rentals > 0 and rentals > Matching(shop, candidates, jobs, is_ready).rentals() {
     panic("the solver rents no more than it has to")
   }
 
   roster
 }
 
-fn least_rentals(shop: Shop, jobs: [InspectionIndex], is_ready: [Bool]) -> Int {
-  proved require jobs.all_distinct(job => job)
-  claim result == Workday { shop, jobs, is_ready }.fewest_rentals()
+// Leaves the lists of other days' inspections empty.
+fn candidates_for(shop: Shop, jobs: [InspectionIndex]) -> Candidates {
+  claim every job in jobs { matching.is_listed(result, shop, job) }
 
   var candidates: Candidates = shop.inspections.map(_ => List<GaugeIndex>())
   for at, job in jobs {
@@ -150,7 +151,7 @@ fn least_rentals(shop: Shop, jobs: [InspectionIndex], is_ready: [Bool]) -> Int {
     candidates[job] = shop.gauges_for(job)
   }
 
-  Matching(shop, candidates, jobs, is_ready).rentals()
+  candidates
 }
 
 fn ready_gauges(shop: Shop, departures: Departures, day: Day) -> List<Bool> {
@@ -169,6 +170,7 @@ fn ready_gauges(shop: Shop, departures: Departures, day: Day) -> List<Bool> {
 // needs a rental may be paired with a gauge that can't do it.
 fn cheapest_pairing(
   shop: Shop,
+  candidates: Candidates,
   jobs: [InspectionIndex],
   is_ready: [Bool],
   yesterday: [Assignment],
@@ -182,8 +184,8 @@ fn cheapest_pairing(
   previous = Map.of(yesterday, assignment => (assignment.inspection, assignment.source))
   var costs = List.filled(is_ready.size * jobs.size, u32(rental_cost))
   for job, inspection in jobs {
-    for gauge in 0..is_ready.size {
-      if not (is_ready[gauge] and shop.suits(gauge, inspection)) { continue }
+    for gauge in candidates[inspection] {
+      if not is_ready[gauge] { continue }
       cost = if shop.inspections[inspection].usual_gauge == gauge {
         0
       } else if previous.get(inspection) == Source.own(gauge) {
