@@ -50,7 +50,13 @@ fn expect_true_score(schedule: Draft) {
   rental_days = plan.rental_days()
   shipping = plan.shipments().sum(shipment => plan.shop.lab.charge_for(shipment.gauges.size))
 
-  (first_aim, second_aim, _, _) = schedule.score()
+  margins = plan.shipments().flat_map(shipment => {
+    shipment.gauges.map(gauge => plan.due_before(gauge, shipment.departure) - shipment.departure)
+  })
+
+  (first_aim, second_aim, late_trips, days_early) = schedule.score()
+  expect late_trips == margins.count(margin => margin < 0)
+  expect days_early == margins.sum(margin => max(margin, 0))
   if schedule.policy.rental_charge is some(charge) {
     expect first_aim == (shipping + charge * rental_days).units
     expect second_aim == rental_days
@@ -77,5 +83,32 @@ test "any finished schedule is scored by the rental days and charges that its pl
     _ = schedule.cut_trips(gauge, Sim.below(schedule.departures_of(gauge).size + 1))
     schedule.add_any_trips(gauge)
     expect_true_score(schedule)
+  }
+}
+
+fn Draft.score_with(edit self, gauge: GaugeIndex, window: Window, departure: Day) -> Score {
+  kept = @departures_of(gauge).size
+  @add_trip(gauge, window, departure)
+  score = @score()
+  _ = @cut_trips(gauge, kept)
+  score
+}
+
+test "no day in a window scores better than the best departure" (
+  drawn: DrawnShop,
+  max_early: FewDays,
+  has_rental_charge: Bool,
+) {
+  shop = drawn.shop()
+  rental_charge: Money? = if has_rental_charge { 7.25 } else { none }
+  var schedule = Draft(shop, Policy { period: month, max_early, rental_charge })
+  for gauge in 0..shop.gauges.size {
+    while schedule.next_window(gauge) is some(window) {
+      days = schedule.shipping_days(window)
+      scores = days.map(day => schedule.score_with(gauge, window, day))
+      best = schedule.best_departure(gauge, window)
+      expect schedule.score_with(gauge, window, best) == scores.min()
+      schedule.add_trip(gauge, window, sim.one_of(days))
+    }
   }
 }
