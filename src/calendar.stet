@@ -33,6 +33,19 @@ pub fn next_shipping_day(earliest: Day, closed: Set<Day>) -> Day {
   day
 }
 
+// The most days from one shipping day to the next.
+pub fn longest_wait(closed: Set<Day>) -> Int {
+  var longest = 3  // from Friday to Monday
+  for holiday in closed {
+    // The wait may begin with the weekend before the holiday.
+    for day in holiday - 3..holiday {
+      longest = max(longest, next_shipping_day(day + 1, closed) - day)
+    }
+  }
+
+  longest
+}
+
 pub data OutsideCalendar {}
 
 pub fn date_of(day: Day) -> time.Date {
@@ -46,4 +59,11 @@ test "weekends agree with the calendar" (date: time.Date) {
 test "a closed Friday puts shipping off until Monday" {
   expect next_shipping_day(1, Set()) == 1
   expect next_shipping_day(1, Set.of([1])) == 4
+}
+
+test "holidays lengthen the wait only where they join up" {
+  expect longest_wait(Set()) == 3
+  expect longest_wait(Set.of([6])) == 3
+  expect longest_wait(Set.of([each(1, 4)])) == 4
+  expect longest_wait(Set.of([4, 5, 6, 7, 8])) == 10
 }

@@ -1,5 +1,5 @@
-// Chooses the days on which gauges leave for the lab. No safety rule depends on what it chooses,
-// since the roster works from each gauge's status, whatever its departures are.
+// Chooses the days on which gauges leave for the lab. Whatever it chooses, no inspection gets an
+// unfit gauge, since the roster works from each gauge's status.
 //
 // It builds a schedule greedily, and then keeps taking out a few related trips and putting them
 // back another way, keeping each result that's no worse.
@@ -26,6 +26,8 @@ pub fn choose_departures(shop: Shop, policy: Policy) -> Departures {
   var schedule = Draft(shop, policy)
   complete(edit schedule, gauges)
 
+  // At least as long as any window, which runs on to the shipping day after the due date.
+  span = policy.max_early + max(shop.lab.turnaround, calendar.longest_wait(shop.lab.closed))
   travelers = gauges.filter(gauge => not schedule.departures_of(gauge).is_empty())
   var rng = random.new(seed)
   var effort = base_effort + effort_per_trip * schedule.departures().sum(days => days.size)
@@ -35,7 +37,7 @@ pub fn choose_departures(shop: Shop, policy: Policy) -> Departures {
       and schedule.is_finished()
 
     lead = rng.choice(travelers) else break
-    change = propose(shop, policy, schedule, lead, travelers, edit rng)
+    change = propose(shop, span, schedule, lead, travelers, edit rng)
     effort -= try_change(edit schedule, change, edit rng)
   }
 
@@ -50,7 +52,7 @@ type Change { gauges: List<GaugeIndex>, from_day: Day, scattered: Size }
 // Picks one of the lead gauge's trips, to be moved along with its shipment or with some neighbors.
 fn propose(
   shop: Shop,
-  policy: Policy,
+  span: Int,
   schedule: Draft,
   lead: GaugeIndex,
   travelers: [GaugeIndex],
@@ -60,7 +62,6 @@ fn propose(
   claim are_distinct(result.gauges)
 
   departure = rng.choice(schedule.departures_of(lead)) else panic("a traveler has a trip")
-  span = policy.max_early + shop.lab.turnaround
 
   // A large shipment has more leads, so this gives each shipment about the same attention.
   if rng.below(schedule.shipment_size(departure) + 1) == 0 {

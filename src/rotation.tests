@@ -69,6 +69,13 @@ test "gauges of any kinds meet from the far ends of their windows" {
   expect choose_departures(shop, Policy { ..until(27), max_early: 9 }) == [[0], [11], [11]]
 }
 
+test "and across a long weekend, even if the lab is quick" {
+  var shop = shop_of([gauge_due(15), gauge_due(20)], [])
+  shop.lab.turnaround = 1
+  shop.lab.closed = Set.of([18])
+  expect choose_departures(shop, Policy { ..until(23), max_early: 1 }) == [[19], [19]]
+}
+
 // A model of a shop whose gauges each make one trip, small enough to try every schedule.
 type DueDay = Int where -2 <= it <= 20
 type WorkDay = Int where 0 <= it <= 27
