@@ -1,5 +1,5 @@
 import ./fixtures { Model, fewest_rentals, gauge_due, inspection_on, micrometer, shop_of, until }
-import ./shop { Capability, Gauge, Money }
+import ./shop { Capability, Gauge, Lab, Money }
 
 test "gauges that fall due close together share a shipment, as late as it can be" {
   shop = shop_of([gauge_due(25), gauge_due(11), gauge_due(41), gauge_due(42)], [])
@@ -107,8 +107,10 @@ fn SmallGauge.allowed_departures(self) -> List<Day> {
   days
 }
 
-// Returns the rental days and the shipments.
-fn SmallShop.outcome(self, departures: [Day]) -> (Int, Int) {
+// The rental days, the shipments, the late trips and the days early.
+type Outcome = (Int, Int, Int, Int)
+
+fn SmallShop.outcome(self, departures: [Day]) -> Outcome {
   var rental_days = 0
   for day in 0..=27 {
     var ready = List<Model>()
@@ -124,11 +126,13 @@ fn SmallShop.outcome(self, departures: [Day]) -> (Int, Int) {
     rental_days += fewest_rentals(ready, needs)
   }
 
-  (rental_days, Set.of(departures).size)
+  margins = List.filled_by(@stock.size, at => @stock[at].due - departures[at])
+  late_trips = margins.count(margin => margin < 0)
+  (rental_days, Set.of(departures).size, late_trips, margins.sum(margin => max(margin, 0)))
 }
 
-fn SmallShop.every_outcome(self) -> List<(Int, Int)> {
-  var outcomes = List<(Int, Int)>()
+fn SmallShop.every_outcome(self) -> List<Outcome> {
+  var outcomes = List<Outcome>()
   for a in @stock[0].allowed_departures() {
     for b in @stock[1].allowed_departures() {
       for c in @stock[2].allowed_departures() { outcomes.push(@outcome([a, b, c])) }
@@ -138,7 +142,7 @@ fn SmallShop.every_outcome(self) -> List<(Int, Int)> {
   outcomes
 }
 
-fn SmallShop.searched_outcome(self, rental_charge: Money?) -> (Int, Int) {
+fn SmallShop.searched_outcome(self, rental_charge: Money?) -> Outcome {
   var gauges = @stock.map(gauge => {
     Gauge { ..gauge_due(gauge.due, gauge.model.capability()), back: gauge.back }
   })
@@ -160,12 +164,15 @@ fn SmallShop.searched_outcome(self, rental_charge: Money?) -> (Int, Int) {
   @outcome(found[..@stock.size].map(departures => departures[0]))
 }
 
+fn with_rent(outcome: Outcome) -> (Int, Int, Int, Int) {
+  (rental_days, shipments, late_trips, days_early) = outcome
+  (rental_days * 15 + shipments * 40, rental_days, late_trips, days_early)
+}
+
 fn expect_best_schedule(small: SmallShop) {
   outcomes = small.every_outcome()
   expect small.searched_outcome(none) == outcomes.min()
-
-  (rental_days, shipments) = small.searched_outcome(15)
-  expect rental_days * 15 + shipments * 40 == outcomes.map(cost => cost.0 * 15 + cost.1 * 40).min()
+  expect with_rent(small.searched_outcome(15)) == outcomes.map(with_rent).min()
 }
 
 test "in a small shop, no schedule is better than the one that's found" (
@@ -180,4 +187,186 @@ test "in a small shop, no schedule is better than the one that's found" (
 test "nor is one better when gauges start at the lab" (small: SmallShop) {
   set_time_limit(120s)
   expect_best_schedule(small)
+}
+
+// A second model, whose gauges may go several times, and whose lab has holidays and both charges.
+// Its windows are narrow, so that every schedule can still be tried.
+const busy_last_day = 23
+
+data BusyGauge { model: Model, due: DueDay, back: BackDay?, interval: Int where 10 <= it <= 20 }
+  where (back else due) <= due
+
+data BusyShop {
+  stock: [BusyGauge; 2],
+  work: [(Model, WorkDay, WorkDay); 2],
+  holidays: [WorkDay; 3],
+  turnaround: Int where 1 <= it <= 9,
+  max_early: Int where 0 <= it <= 4,
+  shipment_cents: u8,
+  gauge_cents: u8,
+  rental_cents: u8?,
+}
+
+// One gauge's trips so far, and where they leave it.
+data Itinerary {
+  due: Day,
+  home: Day,
+  departures: List<Day> = [],
+  ready_spells: List<(Day, Day)> = [],  // before the last departure
+  late_trips: Int = 0,
+  days_early: Int = 0,
+}
+
+fn Itinerary.is_ready(self, day: Day) -> Bool {
+  @home <= day <= @due or @ready_spells.any(spell => spell.0 <= day <= spell.1)
+}
+
+fn BusyShop.is_open(self, day: Day) -> Bool {
+  is_weekday(day) and not @holidays.any(holiday => holiday == day)
+}
+
+// Every way to carry on from `start`.
+fn BusyShop.itineraries(self, start: Itinerary, interval: Int) -> List<Itinerary> {
+  if start.due >= busy_last_day or start.home > busy_last_day { return [start] }
+
+  var found = List<Itinerary>()
+  for day in max(start.home, start.due - @max_early)..99 {
+    if not @is_open(day) { continue }
+    var home = day + @turnaround
+    while not @is_open(home) { home += 1 }
+    next = Itinerary {
+      due: day + interval,
+      home,
+      departures: start.departures + [day],
+      ready_spells: start.ready_spells + [(start.home, min(start.due, day - 1))],
+      late_trips: start.late_trips + Int(day > start.due),
+      days_early: start.days_early + max(start.due - day, 0),
+    }
+
+    found.append(@itineraries(next, interval))
+    if day > start.due { break }
+  }
+
+  found
+}
+
+// The four aims, in README.md's order.
+fn BusyShop.outcome(self, chosen: [Itinerary]) -> (Int, Int, Int, Int) {
+  var rental_days = 0
+  for day in 0..=busy_last_day {
+    var ready = List<Model>()
+    for at, gauge in @stock {
+      if chosen[at].is_ready(day) { ready.push(gauge.model) }
+    }
+
+    needs = @work.filter(job => min(job.1, job.2) <= day <= max(job.1, job.2)).map(job => job.0)
+    rental_days += fewest_rentals(ready, needs)
+  }
+
+  departures = chosen.flat_map(itinerary => itinerary.departures)
+  charges = Set.of(departures).size * @shipment_cents + departures.size * @gauge_cents
+  late_trips = chosen.sum(itinerary => itinerary.late_trips)
+  days_early = chosen.sum(itinerary => itinerary.days_early)
+  if @rental_cents is some(cents) {
+    (charges + rental_days * cents, rental_days, late_trips, days_early)
+  } else {
+    (rental_days, charges, late_trips, days_early)
+  }
+}
+
+fn BusyShop.search(self) -> Departures {
+  shop = Shop {
+    gauges: @stock.map(gauge => Gauge {
+      ..gauge_due(gauge.due, gauge.model.capability()),
+      interval: gauge.interval,
+      back: gauge.back,
+    }),
+    inspections: @work.map(
+      ((model, a, b)) => inspection_on(min(a, b), max(a, b), model.capability())
+    ),
+    lab: Lab {
+      turnaround: @turnaround,
+      shipment_charge: Money.units(@shipment_cents),
+      gauge_charge: Money.units(@gauge_cents),
+      closed: Set.of(@holidays.map(day => Int(day))),
+    },
+  }
+
+  rental_charge = @rental_cents.map(cents => Money.units(cents))
+  choose_departures(shop, Policy { ..until(busy_last_day), max_early: @max_early, rental_charge })
+}
+
+fn BusyShop.every_schedule(self) -> List<[Itinerary; 2]> {
+  choices = @stock.map(gauge => {
+    @itineraries(Itinerary { due: gauge.due, home: max(gauge.back else 0, 0) }, gauge.interval)
+  })
+
+  choices[0].flat_map(first => choices[1].map(second => [first, second]))
+}
+
+// Returns the schedule that the search finds, and all those that are better.
+fn BusyShop.compare(self) -> ([Itinerary; 2], List<[Itinerary; 2]>) {
+  departures = @search()
+  schedules = @every_schedule()
+  found = schedules.first_where(schedule => schedule.map(each => each.departures) == departures)
+    else panic("the model doesn't allow these departures")
+  outcome = @outcome(found)
+  (found, schedules.filter(schedule => @outcome(schedule) < outcome))
+}
+
+fn Itinerary.differs_only_in_last_trip(self, other: Itinerary) -> Bool {
+  shared = max(@departures.size - 1, 0)
+  @departures.size == other.departures.size and @departures[..shared] == other.departures[..shared]
+}
+
+// The search moves nearby trips, one for each gauge, and fills in the later ones greedily. So it
+// can miss a schedule that only pays once an early trip and a later one have both moved.
+test "with repeated trips, holidays and a gauge charge, no other last trips are better on any aim" (
+  busy: BusyShop,
+) {
+  set_time_limit(120s)
+  (found, better) = busy.compare()
+  for schedule in better {
+    expect not (schedule[0].differs_only_in_last_trip(found[0])
+      and schedule[1].differs_only_in_last_trip(found[1]))
+  }
+}
+
+fn busy_shop(number: u64) -> BusyShop {
+  var rng = random.new(number)
+  stock = List.filled_by(2, _ => {
+    due = rng.below(23) - 2
+    BusyGauge {
+      model: Model.all[rng.below(4)],
+      due,
+      back: if rng.below(4) == 0 { min(rng.below(10), due) } else { none },
+      interval: 10 + rng.below(11),
+    }
+  })
+
+  work = List.filled_by(
+    2,
+    _ => (Model.all[rng.below(4)], WorkDay(rng.below(28)), WorkDay(rng.below(28))),
+  )
+  BusyShop {
+    stock: [stock[0], stock[1]],
+    work: [work[0], work[1]],
+    holidays: [rng.below(28), rng.below(28), rng.below(28)],
+    turnaround: 1 + rng.below(9),
+    max_early: rng.below(5),
+    shipment_cents: u8(rng.below(100)),
+    gauge_cents: u8(rng.below(100)),
+    rental_cents: if rng.below(2) == 0 { u8(rng.below(50)) } else { none },
+  }
+}
+
+test "of 200 such shops, only one has any better schedule" {
+  set_time_limit(120s)
+  var missed = List<Int>()
+  for number in 0..200 {
+    (_, better) = busy_shop(u64(number)).compare()
+    if not better.is_empty() { missed.push(number) }
+  }
+
+  expect missed.size <= 1
 }

@@ -8,15 +8,16 @@ import os
 import random
 import re
 import subprocess
-from collections import defaultdict, namedtuple
+from collections import Counter, defaultdict, namedtuple
 from datetime import date
+from decimal import Decimal
 
 START = date(2027, 1, 9).toordinal()  # a Saturday
 
-Capability = namedtuple("Capability", "kind low high accuracy")
+Capability = namedtuple("Capability", "unit kind low high accuracy")
 Gauge = namedtuple("Gauge", "capability due interval back")
-Inspection = namedtuple("Inspection", "need first last usual")
-Shop = namedtuple("Shop", "gauges inspections last turnaround max_early closed")
+Inspection = namedtuple("Inspection", "name need first last usual")
+Shop = namedtuple("Shop", "gauges inspections last turnaround max_early closed rental_charge")
 
 
 def iso(day):
@@ -32,8 +33,12 @@ def days_of(text):
 
 
 def suits(offer, need):
-    return (offer.kind == need.kind and offer.low <= need.low and need.high <= offer.high
-            and offer.accuracy <= need.accuracy)
+    return (offer.kind == need.kind and offer.unit == need.unit and offer.low <= need.low
+            and need.high <= offer.high and offer.accuracy <= need.accuracy)
+
+
+def describe(capability):
+    return "{kind} {low} to {high} {unit} ±{accuracy}".format(**capability._asdict())
 
 
 def next_shipping_day(shop, day):
@@ -48,38 +53,44 @@ def make_shop(seed, gauge_count, inspection_count, length):
     def capability():
         kind = f"k{rng.randrange(2 + gauge_count // 25)}"
         low = rng.choice([-25, 0])
-        return Capability(kind, low, low + rng.choice([25, 50]), rng.choice([0.001, 0.01]))
+        unit = rng.choice(["mN", "mN", "mN", "mN", "MN", "lbf"])
+        return Capability(unit, kind, low, low + rng.choice([25, 50]), rng.choice([0.001, 0.01]))
 
-    gauges, inspections = {}, {}
+    gauges, inspections = {}, []
     for number in range(gauge_count):
         due = START + rng.randint(-5, length + 5)
         back = START + rng.randint(-2, 9) if due > START + 9 and rng.random() < 0.1 else 0
         gauges[f"G{number}"] = Gauge(capability(), due, rng.choice([length // 3, 365]), back)
 
     names = list(gauges)
-    for number in range(inspection_count):
-        first = START + rng.randint(-5, length - 9)
-        usual = rng.choice(names) if names and rng.random() < 0.9 else ""
-        need = gauges[usual].capability if usual and rng.random() < 0.9 else capability()
-        inspections[f"I{number}"] = Inspection(need, first, first + rng.choice([0, 0, 2, 9]), usual)
+    while len(inspections) < inspection_count:
+        name, first = f"I{len(inspections)}", START + rng.randint(-5, length - 9)
+        for row in range(rng.choice([1, 1, 2, 3])):
+            usual = rng.choice(names) if names and rng.random() < 0.9 else ""
+            if row == 0 or rng.random() < 0.5:  # or else it needs a second gauge of the same sort
+                need = gauges[usual].capability if usual and rng.random() < 0.9 else capability()
+            inspections.append(Inspection(name, need, first, first + rng.choice([0, 0, 2, 9]), usual))
 
     closed = {START + rng.randrange(length) for _ in range(8)}
-    return Shop(gauges, inspections, START + length, rng.randint(1, 14), rng.choice([0, 30, 30]), closed)
+    return Shop(gauges, inspections, START + length, rng.randint(1, 14), rng.choice([0, 30, 30]),
+                closed, rng.choice([None, None, "0.00", "2.35", "90.00"]))
 
 
 def run(shop):
     with open("gauges.csv", "w") as file:
         print("id,unit,kind,min,max,accuracy,due,interval_days,back", file=file)
         for name, (capability, due, interval, back) in shop.gauges.items():
-            print(name, "mm", *capability, iso(due), interval, iso(back), sep=",", file=file)
+            print(name, *capability, iso(due), interval, iso(back), sep=",", file=file)
     with open("inspections.csv", "w") as file:
         print("id,unit,kind,min,max,accuracy,date,last_date,gauge", file=file)
-        for name, (need, first, last, usual) in shop.inspections.items():
-            print(name, "mm", *need, iso(first), iso(last), usual, sep=",", file=file)
+        for name, need, first, last, usual in shop.inspections:
+            print(name, *need, iso(first), iso(last), usual, sep=",", file=file)
 
     options = (f"--from {iso(START)} --until {iso(shop.last)} --turnaround {shop.turnaround} "
                f"--max-early {shop.max_early} --shipment-charge 40 --gauge-charge 5 --status")
     options += "".join(f" --closed {iso(day)}" for day in shop.closed)
+    if shop.rental_charge:
+        options += f" --rental-charge {shop.rental_charge}"
     command = [os.environ["PROGRAM"], "gauges.csv", "inspections.csv", *options.split()]
     return subprocess.check_output(command, encoding="utf-8")
 
@@ -93,14 +104,19 @@ def audit_packing_lists(shop, summary, section):
     trips = defaultdict(dict)
     due = {name: gauge.due for name, gauge in shop.gauges.items()}
     home = {name: max(gauge.back, START) for name, gauge in shop.gauges.items()}
-    total = 0
+    total, departures = 0, []
     for packing_list in section.split("Ship ")[1:]:
         heading, table = packing_list.split("\n", 1)
         leaves, back = map(day_of, re.findall(r"\d+-\d+-\d+", heading))
         assert leaves == next_shipping_day(shop, leaves), heading
         assert back == next_shipping_day(shop, leaves + shop.turnaround), heading
-        total += 40 + 5 * len(rows(table))
-        for name, _, printed_due, next_due in rows(table):
+        count = len(rows(table))
+        assert count and re.search(f": {count:,} gauges?, costing {40 + 5 * count}.00$", heading)
+        total += 40 + 5 * count
+        departures.append(leaves)
+        for name, description, printed_due, next_due in rows(table):
+            assert description == describe(shop.gauges[name].capability), name
+            assert due[name] < shop.last, name
             assert leaves >= max(home[name], due[name] - shop.max_early), name
             assert leaves <= next_shipping_day(shop, max(home[name], due[name] + 1)), name
             assert day_of(printed_due) == due[name], name
@@ -109,7 +125,8 @@ def audit_packing_lists(shop, summary, section):
             trips[name][leaves] = back
 
     assert all(due[name] >= shop.last or home[name] > shop.last for name in shop.gauges)
-    assert f", costing {total}.00\n" in summary
+    assert departures == sorted(set(departures))
+    assert re.search(f"\n{len(departures):,} shipments?, costing {total}.00\n", summary)
     return trips
 
 
@@ -132,26 +149,74 @@ def audit_statuses(shop, trips, section):
     return ready
 
 
-def audit_assignments(shop, ready, summary, stand_ins, rentals):
-    listed = [(row[1], day, row[3]) for row in rows(stand_ins) for day in days_of(row[0])]
-    rented = [(row[1], day, None) for row in rows(rentals) for day in days_of(row[0])]
-    changes = {(name, day): gauge for name, day, gauge in listed + rented}
-    assert len(changes) == len(listed) + len(rented)
-    assert f"\n{len(rented)} rental day" in summary.replace(",", "")
+def lines_by_day(table, gauge_in):
+    """Returns the gauges that a table lists, by day and then by inspection and need."""
+    lines = defaultdict(lambda: defaultdict(list))
+    for row in rows(table):
+        for day in days_of(row[0]):
+            lines[day][row[1], row[2]].append(gauge_in(row))
+    return lines
 
-    in_use = defaultdict(set)
-    for name, inspection in shop.inspections.items():
-        for day in range(max(inspection.first, START), inspection.last + 1):
-            gauge = changes.pop((name, day), inspection.usual)
-            if gauge is not None:
-                assert gauge in ready[day] and gauge not in in_use[day], (name, iso(day))
-                assert suits(shop.gauges[gauge].capability, inspection.need), (name, iso(day))
-                in_use[day].add(gauge)
-    assert not changes
 
-    for name, day, _ in rented:
-        need = shop.inspections[name].need
-        assert not any(suits(shop.gauges[idle].capability, need) for idle in ready[day] - in_use[day])
+def most_served(choices):
+    """Returns how many of these lists can each be given a different one of their own gauges."""
+    holder = {}
+
+    def serve(job, tried):
+        for gauge in choices[job]:
+            if gauge not in tried:
+                tried.add(gauge)
+                if gauge not in holder or serve(holder[gauge], tried):
+                    holder[gauge] = job
+                    return True
+        return False
+
+    return sum(serve(job, set()) for job in range(len(choices)))
+
+
+def audit_day(jobs, fit, stand_ins, rentals):
+    """`fit` has the ready gauges that suit each need. Returns the number of rentals."""
+    # A line names an inspection and a need, so rows that share both are audited as a group.
+    groups = defaultdict(list)
+    for job in jobs:
+        groups[job.name, describe(job.need)].append(job)
+    assert stand_ins.keys() | rentals.keys() <= groups.keys()
+
+    standing_in = Counter(gauge for gauges in stand_ins.values() for gauge in gauges)
+    assert all(count == 1 for count in standing_in.values())
+
+    unlisted = []
+    for key, group in groups.items():
+        usable = fit[group[0].need]
+        assert usable.issuperset(stand_ins[key]), key
+        count = len(group) - len(stand_ins[key]) - len(rentals[key])
+        assert count >= 0, key
+        unlisted += [({job.usual for job in group} & usable) - standing_in.keys()] * count
+    assert most_served(unlisted) == len(unlisted), "a row that isn't listed has its usual gauge"
+
+    rented = sum(map(len, rentals.values()))
+    assert rented == len(jobs) - most_served([fit[job.need] for job in jobs])
+    return rented
+
+
+def audit_assignments(shop, ready, summary, stand_in_table, rental_table):
+    stand_ins = lines_by_day(stand_in_table, lambda row: row[3])
+    rentals = lines_by_day(rental_table, lambda row: None)
+    suitable = {need: {name for name, gauge in shop.gauges.items() if suits(gauge.capability, need)}
+                for need in {job.need for job in shop.inspections}}
+
+    rental_days = 0
+    for day in range(START, shop.last + 1):
+        jobs = [job for job in shop.inspections if job.first <= day <= job.last]
+        fit = {job.need: suitable[job.need] & ready[day] for job in jobs}
+        try:
+            rental_days += audit_day(jobs, fit, stand_ins[day], rentals[day])
+        except AssertionError as error:
+            raise AssertionError(iso(day)) from error
+    assert all(START <= day <= shop.last for day in stand_ins.keys() | rentals.keys())
+
+    cost = f", costing {Decimal(shop.rental_charge) * rental_days}" if shop.rental_charge else ""
+    assert re.search(f"\n{rental_days:,} rental days?{cost}\n", summary), summary
 
 
 def audit(seed, gauge_count, inspection_count, length):
