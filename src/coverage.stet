@@ -93,10 +93,6 @@ pub fn Coverage.new(shop: Shop, period: Period) -> Coverage {
         and made.work.is_ready == is_ready
     }
 
-    invariant every done in period.first..day {
-      matchings.has(done) or jobs_on(shop, done).is_empty()
-    }
-
     invariant rental_days == total(matchings, period.first, period.last + 1)
 
     spec earlier = matchings

@@ -69,6 +69,7 @@ pub type Draft {
   claim @trips.size == @shop.gauges.size
   claim every gauge, trips in @trips { are_sound(trips, @shop.gauges[gauge], @shop.lab, @policy) }
   claim identical(@coverage.shop, @shop) and @coverage.period == @policy.period
+  // The count of rentals knows of every absence, including one that began before the plan.
   claim every gauge, trips in @trips {
     every day in @policy.period.first..=@policy.period.last {
       @coverage.is_ready(gauge, day) != is_out(trips, @shop.gauges[gauge], day)
@@ -148,7 +149,6 @@ pub fn Draft.new(shop: Shop, policy: Policy) -> Draft {
   first = policy.period.first
   var coverage = Coverage(shop, policy.period)
   for gauge, record in shop.gauges {
-    invariant identical(coverage.shop, shop) and coverage.period == policy.period
     invariant every other, each in shop.gauges {
       every day in first..=policy.period.last {
         coverage.is_ready(other, day) != (other < gauge and is_out([], each, day))

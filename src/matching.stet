@@ -17,10 +17,12 @@ pub type Matching {
 }
   claim @work.allows(@duties)
   claim every gauge, duty in @duties { (duty is not :out) == @work.is_ready[gauge] }
+  // Each of the day's jobs is either served or unserved, once.
   claim every job: InspectionIndex {
     @duties.count_of(:serving(job)) + @unserved.count_of(job) == Int(@work.jobs.has(job))
   }
   claim served(@duties) + @unserved.size == @work.jobs.size
+  // No other way of handing out the gauges serves more.
   claim served(@duties) >= @work.most_served()
 
 pub spec fn Matching.can_use(self, candidates: Candidates) -> Bool {
@@ -56,7 +58,6 @@ pub fn Matching.new(
 pub fn Matching.rentals(self) -> Int {
   claim result == @work.fewest_rentals()
 
-  proof workday.none_serves_more(@work, @duties)
   @unserved.size
 }
 
@@ -121,7 +122,6 @@ pub fn Matching.put_back(edit self, candidates: Candidates, gauge: GaugeIndex) {
   @duties[gauge] = :idle
   spec duties = @duties
   prove every job in @work.jobs { duties.has(:serving(job)) or @unserved.has(job) }
-  prove every job in @unserved { @work.jobs.has(job) }
   if @unserved.is_empty() {
     proof workday.confined_jobs_stay_unserved(@work, duties, duties.map(_ => false))
     return
@@ -130,6 +130,7 @@ pub fn Matching.put_back(edit self, candidates: Candidates, gauge: GaugeIndex) {
   // One more gauge can serve at most one more inspection.
   var tried = List.filled(@duties.size, false)
   for at in 0..@unserved.size {
+    // The attempts can share `tried`, since a gauge that was a dead end for one is for them all.
     invariant @duties == duties and @work.is_bottleneck(duties, tried)
     invariant every job in @unserved[..at] { @work.is_confined(job, tried) }
 

@@ -145,11 +145,7 @@ fn candidates_for(shop: Shop, jobs: [InspectionIndex]) -> Candidates {
   claim every job in jobs { matching.is_listed(result, shop, job) }
 
   var candidates: Candidates = shop.inspections.map(_ => List<GaugeIndex>())
-  for at, job in jobs {
-    invariant every done in jobs[..at] { matching.is_listed(candidates, shop, done) }
-
-    candidates[job] = shop.gauges_for(job)
-  }
+  for job in jobs { candidates[job] = shop.gauges_for(job) }
 
   candidates
 }

@@ -1,4 +1,4 @@
-// What the quality office tells us: its gauges, its inspections and its lab's terms.
+// What the quality office tells us: its gauges, its inspections, its lab's terms and its policy.
 import ./calendar { Day, Period, is_shipping_day }
 
 // Exact, so that a gauge that just meets a requirement is never lost to rounding.

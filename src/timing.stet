@@ -70,9 +70,6 @@ pub proof fn never_overdue_on_a_shipping_day(
   prove if next < departures.size {
     may_leave(gauge, departures.get(next - 1), lab, policy, departures[next])
   }
-
-  prove day <= due_after(gauge, departures.get(next - 1))
-    or not can_ship(gauge, departures.get(next - 1), lab, policy.period, day)
 }
 
 // Nobody is told to pack a gauge that's still at the lab.
@@ -85,17 +82,11 @@ pub proof fn in_the_shop_when_packed(
 ) {
   require is_allowed(gauge, departures, lab, policy) and trip < departures.size
   claim not is_away(gauge, departures.without(trip), lab, departures[trip])
-
-  trips_are_spaced(gauge, departures, lab, policy)
 }
 
 pub proof fn trips_are_spaced(gauge: Gauge, departures: [Day], lab: Lab, policy: Policy) {
   require is_allowed(gauge, departures, lab, policy)
   claim every later in 0..departures.size {
     every earlier in 0..later { departures[earlier] + lab.turnaround <= departures[later] }
-  }
-
-  prove every trip in 1..departures.size {
-    departures[trip - 1] + lab.turnaround <= departures[trip]
   }
 }

@@ -26,8 +26,6 @@ pub proof fn counts_truly(coverage: Coverage, departures: Departures) {
 
       prove matching.work.is_ready == work.is_ready
       prove identical(matching.work, work)
-    } else {
-      workday.rentals_are_never_negative(work)
     }
   }
 }

@@ -8,8 +8,6 @@ proof fn absences_are_apart(trips: [Trip], gauge: Gauge, lab: Lab, policy: Polic
     every earlier in 0..later { trips[earlier].absence.last < trips[later].absence.first }
   }
 
-  prove every at in 1..trips.size { trips[at - 1].absence.last < trips[at].absence.first }
-
   if trips.size > 0 {
     absences_are_apart(trips[..trips.size - 1], gauge, lab, policy)
   }
@@ -27,9 +25,10 @@ proof fn out_means_unusable(trips: [Trip], gauge: Gauge, lab: Lab, policy: Polic
   next = days.find_where(departure => departure > day) else days.size
   prove every at, departure in days { (departure <= day) == (at < next) }
   home = home_after(trips, next, gauge, policy.period)
-  due = timing.due_after(gauge, days.get(next - 1))
   prove status.is_away(gauge, days, lab, day) == (day < home)
-  prove status.is_calibrated(gauge, days, day) == (day <= due)
+
+  // Both sides come down to the gauge not being home yet, or being past its due date.
+  due = timing.due_after(gauge, days.get(next - 1))
   prove is_out(trips, gauge, day) == (day < home or day > due)
 }
 

@@ -10,11 +10,6 @@ pub proof fn fewest_is_least(shop: Shop, departures: Departures, day: Day, roste
 
   workday.rentals_are_never_negative(work_on(shop, departures, day))
   none_rents_less(shop, departures, day, roster)
-  prove every rival: List<Assignment> {
-    if is_valid(shop, departures, day, rival) { fewest <= rentals_in(rival) }
-  } by {
-    none_rents_less(shop, departures, day, rival)
-  }
 }
 
 proof fn none_rents_less(shop: Shop, departures: Departures, day: Day, roster: [Assignment]) {

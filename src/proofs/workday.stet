@@ -14,8 +14,6 @@ pub proof fn a_job_adds_at_most_one(work: Workday, job: InspectionIndex) {
   } by {
     if rival.find(:serving(job)) is some(gauge) {
       none_serves_more(work, rival.with_item_at(gauge, :idle))
-    } else {
-      none_serves_more(work, rival)
     }
   }
 }
@@ -62,8 +60,6 @@ proof fn merging_loses_nothing(duties: [Duty], rival: [Duty], group: [Bool]) {
   }
 
   claim served(merged(duties, rival, group)) >= served(rival)
-
-  busier_serves_more(rival, merged(duties, rival, group))
 }
 
 proof fn busier_serves_more(duties: [Duty], busier: [Duty]) {
@@ -118,7 +114,6 @@ pub proof fn confined_jobs_stay_unserved(work: Workday, duties: [Duty], group: [
   prove every rival: List<Duty> {
     if work.allows(rival) { served(rival) <= served(duties) }
   } by {
-    merging_loses_nothing(duties, rival, group)
     fewer_jobs_serve_fewer(work, merged(duties, rival, group), duties)
   }
 }
