@@ -73,6 +73,10 @@ fn today() -> time.Date {
 }
 
 fn period_to_plan(options: Options, shop: Shop) -> Period {
+  claim if succeeds {
+    every inspection in shop.inspections { inspection.days.last <= result.last }
+  }
+
   first = (options.start else today()).day_number()
   var last: Day = first
   if options.until is some(date) { last = date.day_number() }

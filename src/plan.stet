@@ -38,6 +38,8 @@ pub fn Plan.new(take shop: Shop, policy: Policy, take departures: Departures) ->
 }
 
 pub fn Plan.status_on(self, gauge: GaugeIndex, day: Day) -> Status {
+  claim result == status.on_day(@shop.gauges[gauge], @departures[gauge], @shop.lab, day)
+
   // A gauge never sits in the shop overdue on a day when it could have been sent.
   claim if @policy.period.has(day) and is_shipping_day(day, @shop.lab.closed) {
     result != :overdue
@@ -55,6 +57,12 @@ pub fn Plan.status_on(self, gauge: GaugeIndex, day: Day) -> Status {
 }
 
 pub fn Plan.timeline(self, gauge: GaugeIndex) -> List<Spell> {
+  claim every day in @policy.period.first..=@policy.period.last {
+    result.count(spell => spell.days.has(day)) == 1 and any spell in result {
+      spell.days.has(day) and spell.status == @status_on(gauge, day)
+    }
+  }
+
   status.timeline(@shop.gauges[gauge], @departures[gauge], @shop.lab, @policy.period)
 }
 
