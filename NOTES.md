@@ -1,17 +1,21 @@
 # Notes
 
 ## Open questions
-None.
+- Should the search try harder when gauges go several times in one plan? It misses the best schedule in about 1 in 100 small shops with intervals of 10 to 20 days, sometimes by a shipment or a rental day. For now it doesn't, since README.md allows a miss and the change would alter many plans.
+- Should a line under RENTALS name the usual gauge that it replaces? If two rows have the same id and need, it doesn't say which of them rents. For now the output stays as it is.
 
 ## Rules that must always hold
 1. No inspection is given a gauge that's away or overdue.
 2. A gauge that's given to an inspection covers its whole range, at its accuracy or better.
 3. No gauge is in two places at once: it serves one inspection a day.
 4. Every gauge has exactly one status on each day.
-5. Every inspection has a gauge or a rental on each of its days.
+5. Every inspection has one gauge or one rental on each of its days, and nothing on any other day.
 6. We never rent on a day when the gauges in the shop could do the work.
-7. Every gauge that falls due during the plan is on a packing list in time.
+7. Every gauge that falls due during the plan is on a packing list in time, unless it's at the lab until after the plan ends.
 8. A schedule is chosen by the rental days and charges that it really has, which are the ones that the plan prints.
+9. A gauge is packed only while it's in the shop, and no earlier than `--max-early` allows. It leaves and returns only on shipping days.
+10. No gauge is packed twice for one trip, and no shipment is listed twice.
+11. A packing list's Due and Next due are the dates that the gauge's status follows.
 
 ## Other rules
 - A new calibration lasts 365 days from the day that the gauge leaves, unless `interval_days` is given.

@@ -68,17 +68,28 @@ A gauge whose calibration would run out during the plan leaves no later than the
 It's a search, so a better plan may exist. A year with 2,000 gauges and 20,000 inspections takes about 3 seconds, and one with five times as many of each takes about 90.
 
 ## What's proved, and what's tested
-These are proved of every plan, from the data that was read to the plan that's handed over for printing:
-- No inspection is given a gauge that's away or overdue. A gauge that's sent counts as away for at least the whole turnaround.
+The proofs run from the data that was read to the plan that's handed over for printing. They're about the plans that the command makes, and don't show that it always finishes with one.
+
+**Proved of the assignments:**
+- No inspection is given a gauge that's away or overdue. A gauge that's sent is away until the first shipping day once its turnaround is over.
 - A gauge that's given to an inspection has its kind and unit, and covers its whole range at its accuracy or better.
 - No gauge is given to two inspections on one day.
 - Every gauge has exactly one status on each day.
-- Every inspection has a gauge or a rental on each of its days within the plan.
-- The packing lists send the same gauges, on the same days, that the statuses and assignments assume.
+- Each row of the inspections file has one gauge or one rental on each of its days from the plan's first on, and nothing on any other day.
 
-These are only tested:
-- A day has no more rentals than its ready gauges make necessary. That's compared with trying every assignment.
-- Gauges leave in time, not too early and only on shipping days, and the plan reaches the last inspection.
-- The search judges a schedule by the rental days and charges that its plan prints. That's tried on generated shops and schedules.
-- On generated shops with three gauges to send, where every schedule can be tried, the search finds the cheapest, whether or not gauges start at the lab.
-- Reading the files, adding up the charges and printing. test/audit.py checks the built program's output against the rules, for shops of up to 2,000 gauges.
+**Proved of the shipments:**
+- A gauge is sent when, and only when, its calibration runs out during the plan, unless it's at the lab until after the plan ends. It leaves by the first shipping day on which it's overdue and in the shop, so no gauge's status is ever overdue on a shipping day.
+- A gauge leaves only on a shipping day, from the plan's first day on, while it's in the shop, and no earlier than `--max-early` allows.
+- The packing lists send the same gauges, on the same days, that the statuses and assignments assume. They're in order of date, with at most one a day. None is empty, or has a gauge twice.
+- A packing list's Due and Next due are the dates that the gauge's status follows before and after that trip.
+
+**Proved of the search:**
+- It scores each finished schedule by the rental days and shipping charges that its plan would have, and then by its late trips and days early.
+- It never keeps a change that makes that score worse. That it finds a good schedule is only tested.
+
+**Checked on every run:** a day has no more rentals than its ready gauges make necessary. The gauges are handed out by a library's solver, which isn't proved. Each day's answer is compared with a count that's proved to be the fewest possible, and the command would panic rather than print more.
+
+**Only tested:**
+- How good the schedule is. On generated shops with three gauges that go once, no schedule beats the search's on the four aims. With two gauges that may go several times, holidays and a gauge charge, no other choice of their last trips does. About 1 such shop in 100 has a better schedule that moves earlier trips too.
+- That an inspection keeps its usual gauge or yesterday's stand-in, and the reasons that are printed when it can't.
+- Reading the files and options, and printing, including the cost of the rentals. test/audit.py checks the built program's output against the rules, for shops of up to 2,000 gauges, with several units, rental charges and inspections that need several gauges.
