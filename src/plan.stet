@@ -38,19 +38,15 @@ pub fn Plan.new(take shop: Shop, policy: Policy, take departures: Departures) ->
 }
 
 pub fn Plan.status_on(self, gauge: GaugeIndex, day: Day) -> Status {
-  claim result == status.on_day(@shop.gauges[gauge], @departures[gauge], @shop.lab, day)
+  spec record = @shop.gauges[gauge]
+  claim (result == :away) == status.is_away(record, @departures[gauge], @shop.lab, day)
+  claim (result == :ready) == status.is_usable(record, @departures[gauge], @shop.lab, day)
 
   // A gauge never sits in the shop overdue on a day when it could have been sent.
   claim if @policy.period.has(day) and is_shipping_day(day, @shop.lab.closed) {
     result != :overdue
   } by {
-    timing.never_overdue_on_a_shipping_day(
-      @shop.gauges[gauge],
-      @departures[gauge],
-      @shop.lab,
-      @policy,
-      day,
-    )
+    timing.never_overdue_on_a_shipping_day(record, @departures[gauge], @shop.lab, @policy, day)
   }
 
   status.on_day(@shop.gauges[gauge], @departures[gauge], @shop.lab, day)
