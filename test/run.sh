@@ -24,3 +24,12 @@ plan missing.csv inspections.csv || code=$?
 [ "$code" = 2 ]
 [ ! -s out ]
 grep -q 'missing.csv: no such file or folder' err
+
+# Descriptor 4 is a pipe whose reader has gone.
+mkfifo pipe
+exec 3<> pipe 4> pipe 3<&-
+code=0
+"$PROGRAM" gauges.csv inspections.csv --from 2027-01-11 --turnaround 7 --shipment-charge 40 \
+  >&4 2> err || code=$?
+[ "$code" = 3 ]
+grep -q 'the output is incomplete' err
