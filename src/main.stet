@@ -112,7 +112,7 @@ fn main() -> u8 {
     }
   }
 
-  io.with_stdout(add => add(text)) catch e {
+  io.write_stdout(text) catch e {
     return report_error(3, "the output is incomplete: {e.text()}")
   }
 
