@@ -286,3 +286,19 @@ test "a gauge that can't wait for its substitute stays as long as it may" with s
     expect plan_hinge_pins(gauges) == CommandResult { stdout: expected }
   })
 }
+
+test "a unit is the same whether it has a micro sign or a Greek mu" with scenarios {
+  with_tool(() => {
+    scenarios.write_file("g.csv", gauges_csv.replace("mm", "\u{b5}m"))
+    scenarios.write_file("i.csv", inspections_csv.replace("mm", "\u{3bc}m"))
+    expect output_with("").contains("\n0 rental days\n")
+  })
+}
+
+test "an invisible character doesn't make one gauge two" with scenarios {
+  with_tool(() => {
+    scenarios.write_file("g.csv", gauges_csv.replace("M-2", "M-1\u{200b}"))
+    outcome = run_command(usual)
+    expect outcome.exit_code == 2 and outcome.stderr.ends_with("is listed twice\n")
+  })
+}
