@@ -1,12 +1,15 @@
+import sim
 import ./fixtures { gauge_due, inspection_on, weekly_lab }
 
 fn gauges_in(rows: Str) -> List<Gauge> {
   read_gauges("id,kind,unit,min,max,accuracy,due,interval_days,back\n{rows}", weekly_lab())
 }
 
-fn inspections_in(rows: Str) -> List<Inspection> {
-  read_inspections("id,date,last_date,kind,unit,min,max,accuracy,gauge\n{rows}", [gauge_due(9)])
+fn inspections_in_shop(rows: Str, gauges: [Gauge]) -> List<Inspection> {
+  read_inspections("id,date,last_date,kind,unit,min,max,accuracy,gauge\n{rows}", gauges)
 }
+
+fn inspections_in(rows: Str) -> List<Inspection> { inspections_in_shop(rows, [gauge_due(9)]) }
 
 fn refusal<T>(attempt: fn() -> T fails Problem) -> Text {
   _ = attempt() catch e { return "{e.line}: {e.message}" }
@@ -62,4 +65,65 @@ test "a missing or misspelled column is refused" {
   expect refusal(() => read_gauges("", weekly_lab())) == "1: the column id is missing"
   expect refusal(() => read_gauges("id,kind,unit,min,max,accuracy,due,interval", weekly_lab()))
     .starts_with("1: unknown column \"interval\"")
+}
+
+// Ways to type a character that all look the same. The last group looks like nothing.
+const lookalikes: List<List<Text>> = [
+  ["\u{b5}", "\u{3bc}"],
+  ["\u{3a9}", "\u{2126}"],
+  ["\u{c5}", "\u{212b}", "A\u{30a}"],
+  [" ", "  ", "\u{a0}", "\u{202f}"],
+  ["", "\u{200b}", "\u{200e}", "\u{feff}", "\u{ad}"],
+]
+
+fn any_way_to_type(character: Str) -> Text {
+  group = lookalikes.first_where(each => each[0] == character) else return character
+  sim.one_of(group)
+}
+
+fn any_padding() -> Text {
+  any_way_to_type("") + any_way_to_type(" ") + any_way_to_type("")
+}
+
+fn retyped(name: Str) -> Text {
+  var text = any_padding()
+  for character in name.chars { text += any_way_to_type("{character}") + any_way_to_type("") }
+  text + any_padding()
+}
+
+type SampleName = Int where 0 <= it < 4
+const sample_names: List<Text> = ["\u{b5}m", "k\u{3a9}", "\u{c5}", "lbf in"]
+
+fn gauge_row(name: Str) -> Text {
+  "{retyped(name)},{retyped(name)},{retyped(name)},0,25,0.1,2027-01-01,,\n"
+}
+
+test "ids, kinds and units match exactly when they look the same" (a: SampleName, b: SampleName) {
+  gauges = gauges_in(sample_names.map(each => gauge_row(each)).join(""))
+  name = sample_names[a]
+  job = inspections_in_shop(
+    "I,2027-01-01,,{retyped(name)},{retyped(name)},0,25,0.1,{retyped(name)}",
+    gauges,
+  )[0]
+  expect job.usual_gauge == a
+  expect (gauges[b].capability.kind == job.need.kind) == (a == b)
+  expect (gauges[b].capability.unit == job.need.unit) == (a == b)
+
+  pair = gauge_row(name) + gauge_row(sample_names[b])
+  expect refusal(() => gauges_in(pair)).ends_with("is listed twice") == (a == b)
+}
+
+type NameColumn = Int where 0 <= it < 3
+
+test "a name that looks blank is refused" (column: NameColumn) {
+  var names: List<Text> = ["id", "kind", "unit"]
+  blanked = replace(edit names[column], any_padding())
+  expect refusal(() => gauges_in("{names.join(",")},0,25,0.1,2027-01-01,,"))
+    == "2: {blanked}: can't be blank"
+}
+
+test "units that look different stay different" {
+  (a, b) = each(("mN", "MN"), ("m s", "ms"), ("10³ N", "103 N"), ("\u{b5}m", "um"))
+  gauges = gauges_in("A,m,{a},0,25,0.1,2027-01-01,,\nB,m,{b},0,25,0.1,2027-01-01,,")
+  expect gauges[0].capability.unit == a and gauges[1].capability.unit == b
 }
