@@ -1,9 +1,9 @@
 // Reads the quality office's CSV files, and refuses whatever could make a plan mislead.
 import csv
 import time
-import unicode
 import ./calendar { Period }
 import ./shop { Capability, Gauge, GaugeIndex, Inspection, Lab, Measure, PositiveDays }
+import ./spelling
 
 const default_interval = 365
 
@@ -12,7 +12,7 @@ pub data Problem { line: Int, message: Text }
 // What's wrong with a row. `each_row` adds the line.
 data BadRow { message: Text }
 
-type Name = Text where not it.is_empty(), "can't be blank"
+type Name = Text where not spelling.standard(it).is_empty(), "can't be blank"
 
 data GaugeRow {
   id: Name,
@@ -45,7 +45,7 @@ pub fn read_gauges(text: Str, lab: Lab) -> List<Gauge> {
   var gauges = List<Gauge>(), ids = Set<Text>()
   each_row<GaugeRow>(text, ["interval_days", "back"], row => {
     // One gauge on two rows could be given to two inspections at once.
-    if not ids.add(unicode.name_key(row.id)) {
+    if not ids.add(spelling.key(row.id)) {
       fail BadRow { message: "gauge {row.id} is listed twice" }
     }
 
@@ -57,7 +57,7 @@ pub fn read_gauges(text: Str, lab: Lab) -> List<Gauge> {
 
 pub fn read_inspections(text: Str, gauges: [Gauge]) -> List<Inspection> {
   var gauge_by_id = Map<Text, GaugeIndex>(), inspections = List<Inspection>()
-  for index, gauge in gauges { gauge_by_id[unicode.name_key(gauge.id)] = index }
+  for index, gauge in gauges { gauge_by_id[spelling.key(gauge.id)] = index }
 
   each_row<InspectionRow>(text, ["last_date", "gauge"], row => {
     inspections.push(row.to_inspection(gauge_by_id))
@@ -92,7 +92,7 @@ fn InspectionRow.to_inspection(self, gauge_by_id: Map<Text, GaugeIndex>) -> Insp
 
   var usual_gauge: GaugeIndex? = none
   if @gauge is some(id) {
-    usual_gauge = gauge_by_id.get(unicode.name_key(id))
+    usual_gauge = gauge_by_id.get(spelling.key(id))
       else fail BadRow { message: "there's no gauge {id}" }
   }
 
@@ -108,7 +108,7 @@ fn InspectionRow.to_inspection(self, gauge_by_id: Map<Text, GaugeIndex>) -> Insp
 fn capability(kind: Str, unit: Str, low: Measure, high: Measure, accuracy: Measure) -> Capability {
   if low > high { fail BadRow { message: "min is above max" } }
   if accuracy <= 0 { fail BadRow { message: "accuracy must be above 0" } }
-  Capability { kind: unicode.name_key(kind), unit, low, high, accuracy }
+  Capability { kind: spelling.key(kind), unit: spelling.standard(unit), low, high, accuracy }
 }
 
 fn each_row<T: csv.Csv + Owned>(text: Str, optional_columns: [Str], handle: fn(T) fails BadRow) {

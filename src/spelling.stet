@@ -1,0 +1,19 @@
+// Makes one name of the several ways to type it, which a reader of the files couldn't tell apart.
+import unicode
+
+const micro_sign = "\u{b5}"
+const greek_mu = "\u{3bc}"
+
+// Drops invisible characters and spare spaces, and picks one form of µ, Ω and accented letters. It
+// keeps case and superscripts, since mN isn't MN, and 10³ isn't 103.
+pub fn standard(name: Str) -> Text {
+  var visible = ""
+  for character in name.chars {
+    if not unicode.is_default_ignorable(character) { visible.push_char(character) }
+  }
+
+  unicode.nfc(unicode.words(visible).join(" ")).replace(greek_mu, micro_sign)
+}
+
+// For comparing names whose case doesn't matter.
+pub fn key(name: Str) -> Text { unicode.name_key(standard(name)) }
