@@ -1,4 +1,4 @@
-import ./fixtures { gauge_due, inspection_on, shop_of, until }
+import ./fixtures { Model, gauge_due, inspection_on, shop_of, until }
 import ./shop { Gauge }
 
 fn example() -> Plan {
@@ -22,4 +22,20 @@ test "the shop rents only while every gauge is away" {
     expect assignments.size == 1
     expect (assignments[0].source is :rental) == (7 <= day <= 10)
   }
+}
+
+test "two inspections that name one gauge don't trade it as other work comes and goes" {
+  large = Model.large.capability()
+  shop = shop_of(
+    [gauge_due(99), gauge_due(99, large), gauge_due(99, large)],
+    [
+      inspection_on(2, 2, large),
+      inspection_on(0, 4, usual_gauge: 0),
+      inspection_on(0, 4, usual_gauge: 0),
+    ],
+  )
+  renters = Plan(shop, until(4), [[], [], []]).rosters
+    .flat_map(assignments => assignments.filter(assignment => assignment.source is :rental))
+    .map(assignment => assignment.inspection)
+  expect renters == List.filled(5, renters[0])
 }
