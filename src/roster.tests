@@ -1,5 +1,5 @@
 import sim
-import ./fixtures { Model, fewest_rentals, gauge_due, inspection_on, micrometer, shop_of }
+import ./fixtures { Model, can_do, fewest_rentals, gauge_due, inspection_on, micrometer, shop_of }
 
 fn sources(
   shop: Shop,
@@ -61,4 +61,58 @@ test "no way of handing out the gauges rents fewer" (
   ready = gauges.filter(gauge => gauge.1).map(gauge => gauge.0)
   rentals = sources(shop, gauges.map(_ => List<Day>()), 0).count(source => source is :rental)
   expect rentals == fewest_rentals(ready, work.map(job => job.0))
+}
+
+type OneOfFour = Int where 0 <= it < 4
+
+// `had` is yesterday's gauge.
+data DrawnJob { need: Model, usual: OneOfFour?, had: OneOfFour? }
+
+// How many jobs have a gauge, their usual one and yesterday's. Higher is better.
+type Merit = (Int, Int, Int)
+
+fn DrawnJob.merit_with(self, gauge: GaugeIndex, others: Merit) -> Merit {
+  is_usual = @usual is some(usual) and usual == gauge
+  is_kept = @had is some(had) and had == gauge
+  (others.0 + 1, others.1 + Int(is_usual), others.2 + Int(is_kept))
+}
+
+// Tries every way of handing out the free gauges.
+fn best_merit(stock: [Model], free: [GaugeIndex], work: [DrawnJob]) -> Merit {
+  job = work.first() else return (0, 0, 0)
+  var best = best_merit(stock, free, work[1..])
+  for gauge in free {
+    if not can_do(stock[gauge], job.need) { continue }
+    others = best_merit(stock, free.filter(other => other != gauge), work[1..])
+    merit = job.merit_with(gauge, others)
+    if merit > best { best = merit }
+  }
+
+  best
+}
+
+test "nor does one keep more usual gauges, and then more of yesterday's" (
+  stock: [Model; 4],
+  drawn: [DrawnJob; 5],
+) {
+  work = drawn[Sim.below(4)..]
+  shop = shop_of(
+    stock.map(model => gauge_due(9, model.capability())),
+    work.map(job => {
+      inspection_on(0, 1, job.need.capability(), job.usual.map(gauge => GaugeIndex(gauge)))
+    }),
+  )
+  var yesterday = List<Assignment>()
+  for inspection, job in work {
+    if job.had is some(gauge) {
+      yesterday.push(Assignment { inspection, source: :own(gauge) })
+    }
+  }
+
+  var merit: Merit = (0, 0, 0)
+  for at, source in sources(shop, [[], [], [], []], 1, yesterday) {
+    if source is :own(gauge) { merit = work[at].merit_with(gauge, merit) }
+  }
+
+  expect merit == best_merit(stock, [0, 1, 2, 3], work)
 }
