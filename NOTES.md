@@ -24,7 +24,7 @@
 - The order of aims is the same whether or not gauges are at the lab when the plan starts, even ones that come back after it ends. One that's back on or before the first day is in the shop from that day.
 - A gauge is away on the day that it leaves, and can be used on the day that it's back.
 - A gauge that's due on the plan's last day, or later, isn't sent. One that's due just before may leave after that day.
-- An inspection gives up its usual gauge only if that saves a rental, or another inspection names the same gauge. It keeps yesterday's stand-in where it can, but may change gauges between days.
+- An inspection gives up its usual gauge only if that saves a rental, or another inspection names the same gauge. After that, as many inspections as possible keep yesterday's gauge, but one may change gauges between days.
 - A usual gauge that doesn't suit its inspection isn't an error. The inspection gets a stand-in or a rental.
 - Inspections that ended before the plan's first day are left out, and the summary counts them.
 - Case doesn't matter in gauge ids, kinds and column names. It does in units, since mN isn't MN.

@@ -182,14 +182,9 @@ fn cheapest_pairing(
   for job, inspection in jobs {
     for gauge in candidates[inspection] {
       if not is_ready[gauge] { continue }
-      cost = if shop.inspections[inspection].usual_gauge == gauge {
-        0
-      } else if previous.get(inspection) == Source.own(gauge) {
-        stand_in_cost
-      } else {
-        stand_in_cost + change_cost
-      }
-
+      var cost = 0
+      if shop.inspections[inspection].usual_gauge != gauge { cost += stand_in_cost }
+      if previous.get(inspection) != Source.own(gauge) { cost += change_cost }
       costs[gauge * jobs.size + job] = u32(cost)
     }
   }
