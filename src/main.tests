@@ -302,3 +302,18 @@ test "an invisible character doesn't make one gauge two" with scenarios {
     expect outcome.exit_code == 2 and outcome.stderr.ends_with("is listed twice\n")
   })
 }
+
+test "a rental says which of an inspection's two like gauges it replaces" with scenarios {
+  with_tool(() => {
+    scenarios.write_file("g.csv", gauges_csv.replace("2027-02-01", "2027-01-15"))
+    scenarios.write_file(
+      "i.csv",
+      """
+        id,date,last_date,kind,unit,min,max,accuracy,gauge
+        Pins,2027-01-11,2027-01-17,micrometer,mm,5,20,0.005,M-1
+        Pins,2027-01-11,2027-01-17,micrometer,mm,5,20,0.005,M-2
+        """,
+    )
+    expect output_with("").ends_with("  1 in use, 1 overdue; replaces M-1\n")
+  })
+}
