@@ -8,7 +8,7 @@ import os
 import random
 import re
 import subprocess
-from collections import Counter, defaultdict, namedtuple
+from collections import defaultdict, namedtuple
 from datetime import date
 from decimal import Decimal
 
@@ -18,6 +18,7 @@ Capability = namedtuple("Capability", "unit kind low high accuracy")
 Gauge = namedtuple("Gauge", "capability due interval back")
 Inspection = namedtuple("Inspection", "name need first last usual")
 Shop = namedtuple("Shop", "gauges inspections last turnaround max_early closed rental_charge")
+Line = namedtuple("Line", "gauge usual")  # `usual` is None if the line doesn't say
 
 
 def iso(day):
@@ -149,12 +150,20 @@ def audit_statuses(shop, trips, section):
     return ready
 
 
-def lines_by_day(table, gauge_in):
-    """Returns the gauges that a table lists, by day and then by inspection and need."""
+def stand_in_line(row):
+    return Line(row[3], "" if row[4] == "no gauge was named" else row[4].split(" is ")[0])
+
+
+def rental_line(row):
+    return Line(None, row[3].partition("; replaces ")[2] or None)
+
+
+def lines_by_day(table, read_line):
+    """Returns a table's lines, by day and then by inspection and need."""
     lines = defaultdict(lambda: defaultdict(list))
     for row in rows(table):
         for day in days_of(row[0]):
-            lines[day][row[1], row[2]].append(gauge_in(row))
+            lines[day][row[1], row[2]].append(read_line(row))
     return lines
 
 
@@ -174,6 +183,20 @@ def most_served(choices):
     return sum(serve(job, set()) for job in range(len(choices)))
 
 
+def usual_gauges_kept(group, lines):
+    """Returns the gauges of the rows that aren't listed. The lines must leave no doubt which."""
+    left = [job.usual for job in group]
+    for line in lines:
+        if line.usual is not None:
+            left.remove(line.usual)
+
+    count = len(group) - len(lines)
+    named = [gauge for gauge in left if gauge]  # a row that names none is always listed
+    assert 0 <= count <= len(named)
+    assert count in (0, len(named)) or len(set(named)) == 1, f"which of {named} may be used?"
+    return named[:count]
+
+
 def audit_day(jobs, fit, stand_ins, rentals):
     """`fit` has the ready gauges that suit each need. Returns the number of rentals."""
     # A line names an inspection and a need, so rows that share both are audited as a group.
@@ -182,17 +205,13 @@ def audit_day(jobs, fit, stand_ins, rentals):
         groups[job.name, describe(job.need)].append(job)
     assert stand_ins.keys() | rentals.keys() <= groups.keys()
 
-    standing_in = Counter(gauge for gauges in stand_ins.values() for gauge in gauges)
-    assert all(count == 1 for count in standing_in.values())
-
-    unlisted = []
+    in_use = []
     for key, group in groups.items():
-        usable = fit[group[0].need]
-        assert usable.issuperset(stand_ins[key]), key
-        count = len(group) - len(stand_ins[key]) - len(rentals[key])
-        assert count >= 0, key
-        unlisted += [({job.usual for job in group} & usable) - standing_in.keys()] * count
-    assert most_served(unlisted) == len(unlisted), "a row that isn't listed has its usual gauge"
+        gauges = [line.gauge for line in stand_ins[key]]
+        gauges += usual_gauges_kept(group, stand_ins[key] + rentals[key])
+        assert fit[group[0].need].issuperset(gauges), key
+        in_use += gauges
+    assert len(in_use) == len(set(in_use)), "a gauge is in two places"
 
     rented = sum(map(len, rentals.values()))
     assert rented == len(jobs) - most_served([fit[job.need] for job in jobs])
@@ -200,8 +219,8 @@ def audit_day(jobs, fit, stand_ins, rentals):
 
 
 def audit_assignments(shop, ready, summary, stand_in_table, rental_table):
-    stand_ins = lines_by_day(stand_in_table, lambda row: row[3])
-    rentals = lines_by_day(rental_table, lambda row: None)
+    stand_ins = lines_by_day(stand_in_table, stand_in_line)
+    rentals = lines_by_day(rental_table, rental_line)
     suitable = {need: {name for name, gauge in shop.gauges.items() if suits(gauge.capability, need)}
                 for need in {job.need for job in shop.inspections}}
 
