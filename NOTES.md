@@ -2,7 +2,6 @@
 
 ## Open questions
 - Should the search try harder when gauges go several times in one plan? It misses the best schedule in about 1 in 100 small shops with intervals of 10 to 20 days, sometimes by a shipment or a rental day. For now it doesn't, since README.md allows a miss and the change would alter many plans.
-- Should a line under RENTALS name the usual gauge that it replaces? If two rows have the same id and need, it doesn't say which of them rents. For now the output stays as it is.
 
 ## Rules that must always hold
 1. No inspection is given a gauge that's away or overdue.

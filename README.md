@@ -29,7 +29,7 @@ Staggers shipments of gauges to a calibration lab, so that a shop can still perf
     Dates                     Inspection   Rent                          Suitable gauges
     2027-01-14 to 2027-01-15  Mount bolts  torque wrench 60 to 90 Nm ±3  1 away
 
-On any day that isn't listed, an inspection uses its usual gauge. An inspection that names none is always listed.
+On any day that isn't listed, an inspection uses its usual gauge. An inspection that names none is always listed. If an inspection uses two gauges for the same need, and keeps one while it rents in place of the other, the rental's line ends by saying which, as in `; replaces MIC-1`.
 
 ## The two files
 Both are CSV in UTF-8, with a header. Columns may come in any order. One called `note` is ignored, and any other unknown column is refused. Dates are YYYY-MM-DD.

@@ -3,7 +3,8 @@ import unicode
 import ./calendar { Day, Period, date_of }
 import ./plan { Plan, Shipment }
 import ./roster { Assignment }
-import ./shop { Capability, GaugeIndex, InspectionIndex, Measure }
+import ./shop { Capability, GaugeIndex, InspectionIndex, Measure, Shop }
+import ./spelling
 import ./status { Status }
 
 type Row = List<Text>
@@ -66,11 +67,16 @@ type Stint { days: Period, assignment: Assignment, reason: Text }
 
 // In order of their first days.
 fn unusual_stints(plan: Plan) -> List<Stint> {
+  ids = plan.shop.inspections.map(inspection => spelling.standard(inspection.id))
   var stints = List<Stint>(), latest = Map<InspectionIndex, Size>()
   for offset, assignments in plan.rosters {
     day = plan.policy.period.first + offset
     for assignment in assignments {
-      reason = reason_for(plan, assignment, day) else continue
+      var reason = reason_for(plan, assignment, day) else continue
+      if gauge_in_doubt(plan.shop, ids, assignments, assignment) is some(usual) {
+        reason += "; replaces {plan.shop.gauges[usual].id}"
+      }
+
       if latest.get(assignment.inspection) is some(at)
           and stints[at].days.last == day - 1
           and stints[at].assignment == assignment
@@ -114,6 +120,25 @@ fn rental_reason(plan: Plan, inspection: InspectionIndex, day: Day) -> Text {
   }
 
   parts.join(", ")
+}
+
+// A rental's line has only an id and a need. If another row with the same ones keeps its usual
+// gauge, nobody could tell which gauge to put down, so this returns the one that the rental
+// replaces.
+fn gauge_in_doubt(shop: Shop, ids: [Text], today: [Assignment], row: Assignment) -> GaugeIndex? {
+  if row.source is not :rental { return none }
+
+  renter = shop.inspections[row.inspection]
+  has_twin = today.any(other => {
+    twin = shop.inspections[other.inspection]
+    other.source is :own(gauge)
+      and twin.usual_gauge == gauge
+      and renter.usual_gauge != gauge
+      and ids[other.inspection] == ids[row.inspection]
+      and twin.need == renter.need
+  })
+
+  if has_twin { renter.usual_gauge } else { none }
 }
 
 // Why an inspection didn't get a suitable gauge that has this status.

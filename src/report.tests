@@ -45,19 +45,20 @@ test "a whole report" {
 }
 
 test "the other reasons for a stand-in or a rental" {
+  (rival, in_use) = each(("J", "1 in use"), ("I", "1 in use; replaces G"))
   shop = shop_of(
     [gauge_due(9, micrometer(0, 50)), gauge_due(9)],
     [
       inspection_on(0, 0, usual_gauge: 0),
       inspection_on(0, 0, micrometer(30, 40)),
       inspection_on(1, 2, micrometer(30, 40), usual_gauge: 1),
-      inspection_on(2, 2, micrometer(30, 40), usual_gauge: 0),
+      Inspection { ..inspection_on(2, 2, micrometer(30, 40), usual_gauge: 0), id: rival },
       inspection_on(3, 3, micrometer(0, 100)),
     ],
   )
   plan = Plan(shop, until(3), [[], []])
   expect unusual_stints(plan).map(stint => stint.reason)
-    == ["G is in use", "no gauge was named", "G is unsuitable", "1 in use", "none owned"]
+    == ["G is in use", "no gauge was named", "G is unsuitable", in_use, "none owned"]
 }
 
 test "the status of each gauge" {
