@@ -13,6 +13,7 @@ from datetime import date
 from decimal import Decimal
 
 START = date(2027, 1, 9).toordinal()  # a Saturday
+TIME_LIMIT = 60  # seconds for one plan, which is about ten times what the largest here takes
 
 Capability = namedtuple("Capability", "unit kind low high accuracy")
 Gauge = namedtuple("Gauge", "capability due interval back")
@@ -77,6 +78,15 @@ def make_shop(seed, gauge_count, inspection_count, length):
                 closed, rng.choice([None, None, "0.00", "2.35", "90.00"]))
 
 
+def make_pool(size):
+    """Returns a shop whose gauges are all alike, and all needed on every day."""
+    rng = random.Random(size)
+    model = Capability("mm", "caliper", 0, 150, 0.02)
+    gauges = {f"G{number}": Gauge(model, START + rng.randrange(365), 365, 0) for number in range(size)}
+    inspections = [Inspection(f"I{name}", model, START, START + 90, name) for name in gauges]
+    return Shop(gauges, inspections, START + 90, 7, 30, set(), None)
+
+
 def run(shop):
     with open("gauges.csv", "w") as file:
         print("id,unit,kind,min,max,accuracy,due,interval_days,back", file=file)
@@ -93,7 +103,7 @@ def run(shop):
     if shop.rental_charge:
         options += f" --rental-charge {shop.rental_charge}"
     command = [os.environ["PROGRAM"], "gauges.csv", "inspections.csv", *options.split()]
-    return subprocess.check_output(command, encoding="utf-8")
+    return subprocess.check_output(command, encoding="utf-8", timeout=TIME_LIMIT)
 
 
 def rows(table):
@@ -238,9 +248,8 @@ def audit_assignments(shop, ready, summary, stand_in_table, rental_table):
     assert re.search(f"\n{rental_days:,} rental days?{cost}\n", summary), summary
 
 
-def audit(seed, gauge_count, inspection_count, length):
-    print(f"seed {seed}: {gauge_count} gauges and {inspection_count} inspections", flush=True)
-    shop = make_shop(seed, gauge_count, inspection_count, length)
+def audit(title, shop):
+    print(f"{title}: {len(shop.gauges)} gauges and {len(shop.inspections)} inspections", flush=True)
     summary, packing_lists, stand_ins, rentals, statuses = re.split(r"\n[A-Z -]+\n", run(shop))
     trips = audit_packing_lists(shop, summary, packing_lists)
     ready = audit_statuses(shop, trips, statuses)
@@ -249,5 +258,7 @@ def audit(seed, gauge_count, inspection_count, length):
 
 if __name__ == "__main__":
     for seed in range(60):
-        audit(seed, gauge_count=seed % 20, inspection_count=seed % 7 * 10, length=90)
-    audit(61, gauge_count=2_000, inspection_count=20_000, length=365)
+        shop = make_shop(seed, gauge_count=seed % 20, inspection_count=seed % 7 * 10, length=90)
+        audit(f"seed {seed}", shop)
+    audit("seed 61", make_shop(61, gauge_count=2_000, inspection_count=20_000, length=365))
+    audit("a pool", make_pool(200))
