@@ -78,12 +78,16 @@ def make_shop(seed, gauge_count, inspection_count, length):
                 closed, rng.choice([None, None, "0.00", "2.35", "90.00"]))
 
 
-def make_pool(size):
-    """Returns a shop whose gauges are all alike, and all needed on every day."""
+def make_pool(size, model_count, spare_count):
+    """Returns a shop with a few models of one kind of gauge, nearly all needed on every day."""
     rng = random.Random(size)
-    model = Capability("mm", "caliper", 0, 150, 0.02)
-    gauges = {f"G{number}": Gauge(model, START + rng.randrange(365), 365, 0) for number in range(size)}
-    inspections = [Inspection(f"I{name}", model, START, START + 90, name) for name in gauges]
+    gauges, inspections = {}, []
+    for number in range(size):
+        model = Capability("mm", "caliper", 0, 150 + 50 * rng.randrange(model_count), 0.02)
+        gauges[f"G{number}"] = Gauge(model, START + rng.randrange(365), 365, 0)
+        need = model._replace(low=rng.randrange(50), high=model.high - rng.randrange(50))
+        if number >= spare_count:
+            inspections.append(Inspection(f"I{number}", need, START, START + 90, f"G{number}"))
     return Shop(gauges, inspections, START + 90, 7, 30, set(), None)
 
 
@@ -261,4 +265,6 @@ if __name__ == "__main__":
         shop = make_shop(seed, gauge_count=seed % 20, inspection_count=seed % 7 * 10, length=90)
         audit(f"seed {seed}", shop)
     audit("seed 61", make_shop(61, gauge_count=2_000, inspection_count=20_000, length=365))
-    audit("a pool", make_pool(200))
+    for model_count in [1, 3]:
+        for spare_count in [0, 3]:
+            audit(f"a pool of {model_count} models", make_pool(200, model_count, spare_count))
