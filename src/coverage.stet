@@ -8,7 +8,7 @@ part proofs/coverage
 import ./calendar { Day, Period }
 import ./matching { Candidates, Matching }
 import ./roster { Departures }
-import ./shop { GaugeIndex, Shop, jobs_on }
+import ./shop { GaugeIndex, InspectionIndex, Shop, jobs_on }
 import ./status
 import ./workday
 
@@ -82,7 +82,7 @@ pub fn Coverage.new(shop: Shop, period: Period) -> Coverage {
     every day in period.first..=period.last { result.is_ready(gauge, day) != false }
   }
 
-  candidates = List.filled_by(shop.inspections.size, inspection => shop.gauges_for(inspection))
+  candidates = Candidates(shop, List.filled_by(shop.inspections.size, job => InspectionIndex(job)))
   is_ready = List.filled(shop.gauges.size, true)
   var matchings = Map<Day, Matching>(), rental_days = 0
   for day in period.first..period.last + 1 {

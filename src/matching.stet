@@ -2,13 +2,42 @@
 import ./shop { GaugeIndex, InspectionIndex, Shop, fits }
 import ./workday { Duty, Workday, served }
 
-// For each inspection, the gauges that suit it.
-pub type Candidates = List<List<GaugeIndex>>
+// For each inspection, the gauges that suit it. Those that have the same ones share a pool, so that
+// a search looks through it only once.
+pub type Candidates { pools: List<List<GaugeIndex>>, pool_of: List<Size> }
 
 pub spec fn is_listed(candidates: Candidates, shop: Shop, job: InspectionIndex) -> Bool {
-  job < candidates.size
-    and every gauge: GaugeIndex { candidates[job].has(gauge) == fits(shop, gauge, job) }
+  candidates.pool_of.get(job) is some(pool)
+    and pool < candidates.pools.size
+    and every gauge: GaugeIndex { candidates.pools[pool].has(gauge) == fits(shop, gauge, job) }
 }
+
+// Lists only these jobs.
+pub fn Candidates.new(shop: Shop, jobs: [InspectionIndex]) -> Candidates {
+  claim every job in jobs { is_listed(result, shop, job) }
+
+  var found = Candidates { pools: [], pool_of: List.filled(shop.inspections.size, Size(0)) }
+  var known = Map<List<GaugeIndex>, Size>()
+  for at, job in jobs {
+    invariant every gauges, pool in known {
+      pool < found.pools.size and found.pools[pool] == gauges
+    }
+
+    invariant every done in jobs[..at] { is_listed(found, shop, done) }
+
+    gauges = shop.gauges_for(job)
+    if not known.has(gauges) {
+      known[gauges] = found.pools.size
+      found.pools.push(gauges)
+    }
+
+    found.pool_of[job] = known[gauges]
+  }
+
+  found
+}
+
+pub fn Candidates.for_job(self, job: InspectionIndex) -> [GaugeIndex] { @pools[@pool_of[job]] }
 
 pub type Matching {
   duties: List<Duty>,
@@ -81,9 +110,10 @@ fn Matching.add(edit self, candidates: Candidates, inspection: InspectionIndex) 
 
   proof workday.a_job_adds_at_most_one(@work, inspection)
   @work = proof_only(@work.with_job(inspection))
-  var tried = List.filled(@duties.size, false)
+  var tried = List.filled(candidates.pools.size, false)
   if not serve(edit @duties, candidates, inspection, edit tried, @work) {
-    proof workday.a_confined_job_adds_nothing(old @work, @duties, tried, inspection)
+    spec group = reached(candidates, @duties, tried)
+    proof workday.a_confined_job_adds_nothing(old @work, @duties, group, inspection)
     @unserved.push(inspection)
   }
 
@@ -98,12 +128,12 @@ pub fn Matching.take_out(edit self, candidates: Candidates, gauge: GaugeIndex) {
   proof workday.a_gauge_adds_at_most_one(@work, gauge, false)
   @work = proof_only(@work.with_gauge(gauge, false))
   :serving(inspection) = replace(edit @duties[gauge], :out) else return
-  var tried = List.filled(@duties.size, false)
+  var tried = List.filled(candidates.pools.size, false)
   if not serve(edit @duties, candidates, inspection, edit tried, @work) {
     proof workday.a_bottleneck_has_no_spare(
       old @work,
       old @duties,
-      tried.with_item_at(gauge, true),
+      reached(candidates, @duties, tried).with_item_at(gauge, true),
       gauge,
     )
     @unserved.push(inspection)
@@ -128,11 +158,12 @@ pub fn Matching.put_back(edit self, candidates: Candidates, gauge: GaugeIndex) {
   }
 
   // One more gauge can serve at most one more inspection.
-  var tried = List.filled(@duties.size, false)
+  var tried = List.filled(candidates.pools.size, false)
+  spec untried = tried
   for at in 0..@unserved.size {
-    // The attempts can share `tried`, since a gauge that was a dead end for one is for them all.
-    invariant @duties == duties and @work.is_bottleneck(duties, tried)
-    invariant every job in @unserved[..at] { @work.is_confined(job, tried) }
+    // The attempts can share `tried`, since a pool that was a dead end for one is for them all.
+    invariant @duties == duties and are_dead_ends(@work, candidates, duties, untried, tried)
+    invariant every job in @unserved[..at] { is_tried(candidates, tried, job) }
 
     if serve(edit @duties, candidates, @unserved[at], edit tried, @work) {
       _ = @unserved.swap_remove(at)
@@ -141,7 +172,7 @@ pub fn Matching.put_back(edit self, candidates: Candidates, gauge: GaugeIndex) {
     }
   }
 
-  proof workday.confined_jobs_stay_unserved(@work, duties, tried)
+  proof workday.confined_jobs_stay_unserved(@work, duties, reached(candidates, duties, tried))
 }
 
 // Like `Workday.allows`, but a job may have two gauges, as it does while it's being moved.
@@ -152,13 +183,30 @@ spec fn are_fit(duties: [Duty], work: Workday) -> Bool {
   }
 }
 
-// Each gauge that has been tried since `before` has a job that only tried gauges can do.
-spec fn are_dead_ends(work: Workday, duties: [Duty], before: [Bool], tried: [Bool]) -> Bool {
-  before.size == duties.size and tried.size == duties.size and every gauge, duty in duties {
-    if before[gauge] {
-      tried[gauge]
+// `tried` has an item for each pool.
+spec fn is_tried(candidates: Candidates, tried: [Bool], job: InspectionIndex) -> Bool {
+  candidates.pool_of.get(job) is some(pool) and pool < tried.size and tried[pool]
+}
+
+// For each gauge, whether it has a job whose pool has been tried.
+spec fn reached(candidates: Candidates, duties: [Duty], tried: [Bool]) -> [Bool] {
+  duties.map(duty => duty is :serving(job) and is_tried(candidates, tried, job))
+}
+
+// In each pool that has been tried since `before`, every ready gauge has been reached.
+spec fn are_dead_ends(
+  work: Workday,
+  candidates: Candidates,
+  duties: [Duty],
+  before: [Bool],
+  tried: [Bool],
+) -> Bool {
+  tried.size == before.size and every job in work.jobs {
+    if is_tried(candidates, before, job) {
+      is_tried(candidates, tried, job)
     } else {
-      not tried[gauge] or (duty is :serving(job) and work.is_confined(job, tried))
+      not is_tried(candidates, tried, job)
+        or work.is_confined(job, reached(candidates, duties, tried))
     }
   }
 }
@@ -180,11 +228,18 @@ fn serve(
   edit tried: List<Bool>,
   work: ProofOnly<Workday>,
 ) -> Bool {
-  proved require are_fit(duties, work) and tried.size == duties.size and work.jobs.has(inspection)
+  proved require are_fit(duties, work)
+    and tried.size == candidates.pools.size
+    and work.jobs.has(inspection)
   proved require every job in work.jobs { is_listed(candidates, work.shop, job) }
   claim are_fit(duties, work) and served(duties) == served(old duties) + Int(result)
-  claim every gauge, was_tried in old tried {
-    if was_tried and (old duties)[gauge] is :serving(_) { duties[gauge] == (old duties)[gauge] }
+  claim if result { not is_tried(candidates, old tried, inspection) }
+  claim every gauge, was in old duties {
+    if was is :serving(job)
+        and (is_tried(candidates, old tried, job)
+          or candidates.pool_of[job] == candidates.pool_of[inspection]) {
+      duties[gauge] == was
+    }
   }
 
   claim every job: InspectionIndex {
@@ -194,24 +249,29 @@ fn serve(
 
   claim if not result {
     duties == old duties
-      and work.is_confined(inspection, tried)
-      and are_dead_ends(work, duties, old tried, tried)
+      and is_tried(candidates, tried, inspection)
+      and are_dead_ends(work, candidates, duties, old tried, tried)
   }
 
-  if candidates[inspection].first_where(gauge => duties[gauge] is :idle) is some(gauge) {
+  pool = candidates.pool_of[inspection]
+  if tried[pool] { return false }
+  tried[pool] = true
+
+  gauges = candidates.pools[pool]
+  if gauges.first_where(gauge => duties[gauge] is :idle) is some(gauge) {
     duties[gauge] = :serving(inspection)
     return true
   }
 
-  for at, gauge in candidates[inspection] {
-    invariant duties == old duties and are_dead_ends(work, duties, old tried, tried)
-    invariant every passed in candidates[inspection][..at] {
-      passed < duties.size and (tried[passed] or duties[passed] is :out)
+  spec entered = tried
+  for at, gauge in gauges {
+    invariant duties == old duties and are_dead_ends(work, candidates, duties, entered, tried)
+    invariant every passed in gauges[..at] {
+      passed < duties.size
+        and (reached(candidates, duties, tried)[passed] or duties[passed] is :out)
     }
 
     :serving(other) = duties[gauge] else continue
-    if tried[gauge] { continue }
-    tried[gauge] = true
     if serve(edit duties, candidates, other, edit tried, work) {
       duties[gauge] = :serving(inspection)
       return true

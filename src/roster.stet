@@ -117,7 +117,7 @@ pub fn for_day(
   if jobs.is_empty() { return [] }
 
   is_ready = ready_gauges(shop, departures, day)
-  candidates = candidates_for(shop, jobs)
+  candidates = Candidates(shop, jobs)
   job_of_gauge = cheapest_pairing(shop, candidates, jobs, is_ready, yesterday)
   roster = List.filled_by(jobs.size, job => {
     inspection = jobs[job]
@@ -138,16 +138,6 @@ pub fn for_day(
   }
 
   roster
-}
-
-// Leaves the lists of other days' inspections empty.
-fn candidates_for(shop: Shop, jobs: [InspectionIndex]) -> Candidates {
-  claim every job in jobs { matching.is_listed(result, shop, job) }
-
-  var candidates: Candidates = shop.inspections.map(_ => List<GaugeIndex>())
-  for job in jobs { candidates[job] = shop.gauges_for(job) }
-
-  candidates
 }
 
 fn ready_gauges(shop: Shop, departures: Departures, day: Day) -> List<Bool> {
@@ -180,7 +170,7 @@ fn cheapest_pairing(
   previous = Map.of(yesterday, assignment => (assignment.inspection, assignment.source))
   var costs = List.filled(is_ready.size * jobs.size, u32(rental_cost))
   for job, inspection in jobs {
-    for gauge in candidates[inspection] {
+    for gauge in candidates.for_job(inspection) {
       if not is_ready[gauge] { continue }
       var cost = 0
       if shop.inspections[inspection].usual_gauge != gauge { cost += stand_in_cost }
