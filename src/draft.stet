@@ -228,7 +228,7 @@ pub fn Draft.next_window(self, gauge: GaugeIndex) -> Window? {
 }
 
 pub fn Draft.shipping_days(self, window: Window) -> List<Day> {
-  claim every day in result { window.allows(day, @shop.lab) }
+  claim every day: Day { result.has(day) == window.allows(day, @shop.lab) }
 
   var days = List<Day>(), day = calendar.next_shipping_day(window.days.first, @shop.lab.closed)
   while day <= window.days.last {

@@ -77,6 +77,16 @@ fn period_to_plan(options: Options, shop: Shop) -> Period {
     every inspection in shop.inspections { inspection.days.last <= result.last }
   }
 
+  claim if succeeds and options.start is some(date) { result.first == date.day_number() }
+  claim if succeeds and options.until is some(date) { result.last >= date.day_number() }
+
+  // A longer plan would send gauges that nobody asked about.
+  claim if succeeds {
+    result.last == result.first
+      or (options.until is some(date) and result.last == date.day_number())
+      or any inspection in shop.inspections { inspection.days.last == result.last }
+  }
+
   first = (options.start else today()).day_number()
   var last: Day = first
   if options.until is some(date) { last = date.day_number() }

@@ -94,8 +94,13 @@ pub fn Matching.rentals(self) -> Int {
 pub fn Matching.needs(edit self, candidates: Candidates, gauge: GaugeIndex) -> Bool {
   proved require @can_use(candidates)
   claim identical(@work, old @work)
+  claim result == (@work.with_gauge(gauge, false).fewest_rentals() > @work.fewest_rentals())
 
-  if @duties[gauge] is :idle { return false }
+  if @duties[gauge] is :idle {
+    proof workday.none_serves_more(@work.with_gauge(gauge, false), @duties)
+    return false
+  }
+
   before = @rentals()
   @take_out(candidates, gauge)
   is_missed = @rentals() > before
