@@ -1,7 +1,10 @@
 # Notes
 
 ## Open questions
-- Should the search try harder when gauges go several times in one plan? It misses the best schedule in about 1 in 100 small shops with intervals of 10 to 20 days, sometimes by a shipment or a rental day. For now it doesn't, since README.md allows a miss and the change would alter many plans.
+- Should the search try harder when gauges go several times in one plan? For one gauge over a year, it missed the fewest rentals or shipments in 1 of 60 made-up shops with a 180-day interval, 7 with 90 days, and 28 with 30 days. For now it doesn't, since the owner allows a miss and the change would move many shipments.
+- Should a very long plan be refused, such as one of over ten years? For now any length is planned, so a mistyped year stretches the plan. With one gauge, a `last_date` of 9999-12-31 runs for minutes before it's refused.
+- Should a `back` date at a weekend or on a holiday move to the next shipping day? For now it's taken as given, so the gauge may be assigned on a day when nothing arrives.
+- Should kinds be printed as they were typed, and should their case matter? For now "thread gauge 6H" and "thread gauge 6h" are one kind, printed in lower case, though they check different threads.
 
 ## Rules that must always hold
 1. No inspection is given a gauge that's away or overdue.
@@ -12,7 +15,7 @@
 6. We never rent on a day when the gauges in the shop could do the work.
 7. Every gauge that falls due during the plan is on a packing list in time, unless it's at the lab until after the plan ends.
 8. A schedule is chosen by the rental days and charges that it really has, which are the ones that the plan prints.
-9. A gauge is packed only while it's in the shop, and no earlier than `--max-early` allows. It leaves and returns only on shipping days.
+9. A gauge is packed only while it's in the shop, and no earlier than `--max-early` allows. A gauge that the plan sends leaves and returns only on shipping days.
 10. No gauge is packed twice for one trip, and no shipment is listed twice.
 11. A packing list's Due and Next due are the dates that the gauge's status follows.
 
@@ -25,9 +28,10 @@
 - A gauge that's due on the plan's last day, or later, isn't sent. One that's due just before may leave after that day.
 - An inspection gives up its usual gauge only if that saves a rental, or another inspection names the same gauge. After that, as many inspections as possible keep yesterday's gauge, but one may change gauges between days.
 - A usual gauge that doesn't suit its inspection isn't an error. The inspection gets a stand-in or a rental.
-- Inspections that ended before the plan's first day are left out, and the summary counts them.
+- Inspections that ended before the plan's first day are left out, and the summary counts their rows. Those rows must still be valid, and name no unknown gauge.
 - Case doesn't matter in gauge ids, kinds and column names. It does in units, since mN isn't MN.
-- A range or an accuracy with more than nine decimal places is refused, and never rounded.
+- In ids, kinds and units, invisible characters and spare spaces don't matter, and nor does which µ or Ω was typed. Other letters from different alphabets differ, even if they look alike.
+- A range or an accuracy with more than nine decimal places is refused, and never rounded. So is one beyond about 9.2 billion, with the same message.
 - A calibration interval that's shorter than the turnaround is refused.
 - There's one lab, and a shipment holds any number of gauges.
 - The same files, options and first day always give the same plan.

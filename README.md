@@ -65,15 +65,17 @@ It exits with 0 when it has printed a plan, even one with rentals, with 2 for a 
 ## How it chooses
 A gauge whose calibration would run out during the plan leaves no later than the first shipping day after its due date, or as soon as it can if it's already overdue. Within that, the command aims first for the fewest rental days, then for the lowest shipping charges, then to send gauges by their due dates, and then to send them as late as it can. It doesn't count on a gauge that's already at the lab until the day that it's `back`.
 
-It's a search, so a better plan may exist. A year with 2,000 gauges and 20,000 inspections takes about 3 seconds, and one with five times as many of each takes about 90.
+It's a search, so a better plan may exist. A year with 2,000 gauges and 20,000 inspections takes up to about 10 seconds, and one with five times as many of each can take several minutes. It's slower when most gauges are in use every day: a quarter with 200 like gauges, all in use, takes 2 seconds, and one with 1,600 takes 50.
 
 ## What's proved, and what's tested
 The proofs run from the data that was read to the plan that's handed over for printing. They're about the plans that the command makes, and don't show that it always finishes with one.
 
+**Proved of the plan's dates:** it starts on `--from`, if that's given, and runs just far enough to reach `--until` and the last inspection.
+
 **Proved of the assignments:**
 - No inspection is given a gauge that's away or overdue. A gauge that's sent is away until the first shipping day once its turnaround is over.
 - A gauge that's given to an inspection has its kind and unit, and covers its whole range at its accuracy or better.
-- No gauge is given to two inspections on one day.
+- No gauge is given to two inspections on one day. That a gauge can't be on two rows of its file is only tested.
 - Every gauge has exactly one status on each day.
 - Each row of the inspections file has one gauge or one rental on each of its days from the plan's first on, and nothing on any other day.
 
@@ -90,6 +92,6 @@ The proofs run from the data that was read to the plan that's handed over for pr
 **Checked on every run:** a day has no more rentals than its ready gauges make necessary. The gauges are handed out by a library's solver, which isn't proved. Each day's answer is compared with a count that's proved to be the fewest possible, and the command would panic rather than print more.
 
 **Only tested:**
-- How good the schedule is. On generated shops with three gauges that go once, no schedule beats the search's on the four aims. With two gauges that may go several times, holidays and a gauge charge, no other choice of their last trips does. About 1 such shop in 100 has a better schedule that moves earlier trips too.
-- That an inspection keeps its usual gauge or yesterday's stand-in, and the reasons that are printed when it can't.
-- Reading the files and options, and printing, including the cost of the rentals. test/audit.py checks the built program's output against the rules, for shops of up to 2,000 gauges, with several units, rental charges and inspections that need several gauges.
+- How good the schedule is. On generated shops with three gauges that go once, no schedule beats the search's on the four aims. With two gauges that may go several times, holidays and a gauge charge, no other choice of their last trips does. About 1 such shop in 100 has a better schedule that moves earlier trips too. Misses are commoner in longer plans: over a year, about 1 in 10 for a gauge that goes every 90 days, and half for one that goes every 30.
+- That as many inspections as possible keep their usual gauges, and then yesterday's, and the reasons that are printed when one can't.
+- Reading the files and options, and printing, including the cost of the rentals. test/audit.py checks the built program's output against the rules, for shops of up to 2,000 gauges, with several units, rental charges and inspections that need several gauges. test/pools.py does the same, within a time limit, for 200 gauges of one kind that are nearly all in use.
