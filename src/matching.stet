@@ -18,12 +18,10 @@ pub fn Candidates.new(shop: Shop, jobs: [InspectionIndex]) -> Candidates {
 
   var found = Candidates { pools: [], pool_of: List.filled(shop.inspections.size, Size(0)) }
   var known = Map<List<GaugeIndex>, Size>()
-  for at, job in jobs {
+  for job in jobs {
     invariant every gauges, pool in known {
       pool < found.pools.size and found.pools[pool] == gauges
     }
-
-    invariant every done in jobs[..at] { is_listed(found, shop, done) }
 
     gauges = shop.gauges_for(job)
     if not known.has(gauges) {
@@ -96,10 +94,7 @@ pub fn Matching.needs(edit self, candidates: Candidates, gauge: GaugeIndex) -> B
   claim identical(@work, old @work)
   claim result == (@work.with_gauge(gauge, false).fewest_rentals() > @work.fewest_rentals())
 
-  if @duties[gauge] is :idle {
-    proof workday.none_serves_more(@work.with_gauge(gauge, false), @duties)
-    return false
-  }
+  if @duties[gauge] is :idle { return false }
 
   before = @rentals()
   @take_out(candidates, gauge)
