@@ -317,3 +317,82 @@ test "a rental says which of an inspection's two like gauges it replaces" with s
     expect output_with("").ends_with("  1 in use, 1 overdue; replaces M-1\n")
   })
 }
+
+fn plan_rows(
+  gauges: [Text],
+  inspections: [Text],
+  options: Str = "--from 2027-01-11",
+) -> CommandResult {
+  scenarios.write_file("g.csv", "id,kind,unit,min,max,accuracy,due,back\n" + gauges.join("\n"))
+  scenarios.write_file(
+    "i.csv",
+    "id,date,last_date,kind,unit,min,max,accuracy,gauge\n" + inspections.join("\n"),
+  )
+  run_command("g.csv i.csv {terms} {options}")
+}
+
+test "a ring gauge doesn't stand in for a plug gauge" with scenarios {
+  with_tool(() => {
+    outcome = plan_rows(
+      [
+        "TP-1,thread gauge 6H,mm,10,10,0.005,2028-01-04,2027-01-18",
+        "TR-1,thread gauge 6h,mm,10,10,0.005,2028-01-04,",
+      ],
+      ["Nuts,2027-01-14,2027-01-19,thread gauge 6H,mm,10,10,0.005,TP-1"],
+    )
+    expect outcome == refusal(
+      `g.csv: line 3: the kind "thread gauge 6h" differs only in case from "thread gauge 6H" `
+        + "(g.csv: line 2)"
+    )
+  })
+}
+
+test "a slip of the shift key is refused, even in an inspection that's over" with scenarios {
+  date = each("2027-01-14", "2026-01-14")
+  with_tool(() => {
+    outcome = plan_rows(
+      ["MIC-1,micrometer,mm,0,25,0.002,2027-06-01,"],
+      ["Hinge pins,{date},,Micrometer,mm,6,20,0.004,MIC-1"],
+    )
+    expect outcome == refusal(
+      `i.csv: line 2: the kind "Micrometer" differs only in case from "micrometer" (g.csv: line 2)`
+    )
+  })
+}
+
+test "kinds are printed with their capitals" with scenarios {
+  expected = """
+    Calibration plan for 2027-01-11 to 2027-01-19
+    1 shipment, costing 40.00
+    4 rental days
+
+    PACKING LISTS
+    Ship 2027-01-11, back 2027-01-18: 1 gauge, costing 40.00
+    Gauge  Description                Due         Next due
+    UT-1   UT gauge 1 to 50 mm ±0.01  2027-01-06  2028-01-11
+
+    STAND-INS
+    Dates       Inspection  Needs                     Use   Because
+    2027-01-12  Skin        UT gauge 2 to 4 mm ±0.02  UT-2  UT-1 is away
+
+    RENTALS
+    Dates                     Inspection  Rent                               Suitable gauges
+    2027-01-14 to 2027-01-17  Nuts        thread plug 6H 10 to 10 mm ±0.005  1 away
+
+    """
+  with_tool(() => {
+    outcome = plan_rows(
+      [
+        "TP-1,thread plug 6H,mm,10,10,0.005,2028-01-04,2027-01-18",
+        "TR-1,thread ring 6h,mm,10,10,0.005,2028-01-04,",
+        "UT-1,UT gauge,mm,1,50,0.01,2027-01-06,",
+        "UT-2,UT gauge,mm,1,50,0.01,2027-09-01,",
+      ],
+      [
+        "Nuts,2027-01-14,2027-01-19,thread plug 6H,mm,10,10,0.005,TP-1",
+        "Skin,2027-01-12,,UT gauge,mm,2,4,0.02,UT-1",
+      ],
+    )
+    expect outcome == CommandResult { stdout: expected }
+  })
+}
