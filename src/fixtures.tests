@@ -1,4 +1,5 @@
 // Small shops for the tests. Day 0 is a Thursday, so days 4, 11, 18 and 25 are Mondays.
+import sim
 import ./calendar { Day, Period }
 import ./shop { Capability, Gauge, GaugeIndex, Inspection, Lab, Measure, Policy, Shop }
 
@@ -64,4 +65,28 @@ pub fn fewest_rentals(gauges: [Model], needs: [Model]) -> Int {
   }
 
   fewest
+}
+
+// Ways to type a character that all look the same. The last group looks like nothing.
+const lookalikes: List<List<Text>> = [
+  ["\u{b5}", "\u{3bc}"],
+  ["\u{3a9}", "\u{2126}"],
+  ["\u{c5}", "\u{212b}", "A\u{30a}"],
+  [" ", "  ", "\u{a0}", "\u{202f}"],
+  ["", "\u{200b}", "\u{200e}", "\u{feff}", "\u{ad}"],
+]
+
+fn any_way_to_type(character: Str) -> Text {
+  group = lookalikes.first_where(each => each[0] == character) else return character
+  sim.one_of(group)
+}
+
+pub fn any_padding() -> Text {
+  any_way_to_type("") + any_way_to_type(" ") + any_way_to_type("")
+}
+
+pub fn retyped(name: Str) -> Text {
+  var text = any_padding()
+  for character in name.chars { text += any_way_to_type("{character}") + any_way_to_type("") }
+  text + any_padding()
 }

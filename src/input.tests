@@ -1,5 +1,4 @@
-import sim
-import ./fixtures { gauge_due, inspection_on, weekly_lab }
+import ./fixtures { any_padding, gauge_due, inspection_on, retyped, weekly_lab }
 
 fn gauges_in(rows: Str) -> List<Gauge> {
   read_gauges("id,kind,unit,min,max,accuracy,due,interval_days,back\n{rows}", weekly_lab())
@@ -65,30 +64,6 @@ test "a missing or misspelled column is refused" {
   expect refusal(() => read_gauges("", weekly_lab())) == "1: the column id is missing"
   expect refusal(() => read_gauges("id,kind,unit,min,max,accuracy,due,interval", weekly_lab()))
     .starts_with("1: unknown column \"interval\"")
-}
-
-// Ways to type a character that all look the same. The last group looks like nothing.
-const lookalikes: List<List<Text>> = [
-  ["\u{b5}", "\u{3bc}"],
-  ["\u{3a9}", "\u{2126}"],
-  ["\u{c5}", "\u{212b}", "A\u{30a}"],
-  [" ", "  ", "\u{a0}", "\u{202f}"],
-  ["", "\u{200b}", "\u{200e}", "\u{feff}", "\u{ad}"],
-]
-
-fn any_way_to_type(character: Str) -> Text {
-  group = lookalikes.first_where(each => each[0] == character) else return character
-  sim.one_of(group)
-}
-
-fn any_padding() -> Text {
-  any_way_to_type("") + any_way_to_type(" ") + any_way_to_type("")
-}
-
-fn retyped(name: Str) -> Text {
-  var text = any_padding()
-  for character in name.chars { text += any_way_to_type("{character}") + any_way_to_type("") }
-  text + any_padding()
 }
 
 type SampleName = Int where 0 <= it < 4

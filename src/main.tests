@@ -1,5 +1,6 @@
 // These tests run the real main on a simulated machine.
 import server/scenarios { CommandResult, run_command }
+import ./fixtures { retyped }
 
 const gauges_csv = """
   id,kind,unit,min,max,accuracy,due
@@ -394,5 +395,60 @@ test "kinds are printed with their capitals" with scenarios {
       ],
     )
     expect outcome == CommandResult { stdout: expected }
+  })
+}
+
+// Each list has one name, with different capitals.
+const sample_kinds: List<List<Text>> = [
+  ["thread 6H", "thread 6h"],
+  ["UT gauge", "Ut gauge"],
+  ["\u{b5}\u{3a9} meter", "\u{b5}\u{3c9} meter"],
+  ["\u{c5} scale", "\u{e5} scale"],
+  ["Maßband", "MASSBAND"],
+]
+
+data DrawnKind { name: Int where 0 <= it < 5, capitals: Int where 0 <= it < 2 }
+
+fn DrawnKind.text(self) -> Text { sample_kinds[@name][@capitals] }
+
+// The first two kinds are those of gauges, and the others those of inspections.
+test "kinds are refused just if two differ only in case, and else matched and printed as typed" (
+  kinds: [DrawnKind; 4],
+  is_last_over: Bool,
+) with scenarios {
+  places = ["g.csv: line 2", "g.csv: line 3", "i.csv: line 2", "i.csv: line 4"]
+  var refusals = List<CommandResult>()
+  for later, kind in kinds {
+    for earlier, other in kinds[..later] {
+      if kind.name != other.name or kind == other { continue }
+      clash = "the kind \"{kind.text()}\" differs only in case from \"{other.text()}\""
+      refusals.push(refusal("{places[later]}: {clash} ({places[earlier]})"))
+    }
+  }
+
+  // Every kind is printed, since the gauges are overdue and the inspections name none.
+  cells = kinds.map(kind => "{retyped(kind.text())},mm,0,9,1")
+  year = if is_last_over { 2026 } else { 2027 }
+  with_tool(() => {
+    outcome = plan_rows(
+      ["G0,{cells[0]},2027-01-01,", "G1,{cells[1]},2027-01-01,"],
+      ["I2,2027-01-20,,{cells[2]},", "", "I3,{year}-01-21,,{cells[3]},"],
+    )
+    if not refusals.is_empty() {
+      expect refusals.has(outcome)
+      return
+    }
+
+    printed = outcome.stdout.words().list().join(" ")
+    for gauge in 0..2 {
+      expect printed.contains("G{gauge} {kinds[gauge].text()} 0 to 9")
+    }
+
+    for job in 2..4 - Int(is_last_over) {
+      var sources = [0, 1].filter(gauge => kinds[gauge] == kinds[job]).map(gauge => "G{gauge}")
+      if sources.is_empty() { sources.push("none owned") }
+      line = "I{job} {kinds[job].text()} 0 to 9 mm ±1"
+      expect sources.any(source => printed.contains("{line} {source}"))
+    }
   })
 }
