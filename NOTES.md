@@ -4,7 +4,6 @@
 - Should the search try harder when gauges go several times in one plan? For one gauge over a year, it missed the fewest rentals or shipments in 1 of 60 made-up shops with a 180-day interval, 7 with 90 days, and 28 with 30 days. For now it doesn't, since the owner allows a miss and the change would move many shipments.
 - Should a very long plan be refused, such as one of over ten years? For now any length is planned, so a mistyped year stretches the plan. With one gauge, a `last_date` of 9999-12-31 runs for minutes before it's refused.
 - Should a `back` date at a weekend or on a holiday move to the next shipping day? For now it's taken as given, so the gauge may be assigned on a day when nothing arrives.
-- Should kinds be printed as they were typed, and should their case matter? For now "thread gauge 6H" and "thread gauge 6h" are one kind, printed in lower case, though they check different threads.
 
 ## Rules that must always hold
 1. No inspection is given a gauge that's away or overdue.
@@ -18,6 +17,7 @@
 9. A gauge is packed only while it's in the shop, and no earlier than `--max-early` allows. A gauge that the plan sends leaves and returns only on shipping days.
 10. No gauge is packed twice for one trip, and no shipment is listed twice.
 11. A packing list's Due and Next due are the dates that the gauge's status follows.
+12. No inspection is given a gauge whose kind is spelled with different capitals from its own.
 
 ## Other rules
 - A new calibration lasts 365 days from the day that the gauge leaves, unless `interval_days` is given.
@@ -28,8 +28,9 @@
 - A gauge that's due on the plan's last day, or later, isn't sent. One that's due just before may leave after that day.
 - An inspection gives up its usual gauge only if that saves a rental, or another inspection names the same gauge. After that, as many inspections as possible keep yesterday's gauge, but one may change gauges between days.
 - A usual gauge that doesn't suit its inspection isn't an error. The inspection gets a stand-in or a rental.
-- Inspections that ended before the plan's first day are left out, and the summary counts their rows. Those rows must still be valid, and name no unknown gauge.
-- Case doesn't matter in gauge ids, kinds and column names. It does in units, since mN isn't MN.
+- Inspections that ended before the plan's first day are left out, and the summary counts their rows. Those rows must still be valid, name no unknown gauge, and have no kind that differs from another only in case.
+- Case doesn't matter in gauge ids and column names. It does in units, since mN isn't MN.
+- Kinds that differ only as ß does from ss, or a ligature from its letters, are one kind, which is printed as it was first typed.
 - In ids, kinds and units, invisible characters and spare spaces don't matter, and nor does which µ or Ω was typed. Other letters from different alphabets differ, even if they look alike.
 - A range or an accuracy with more than nine decimal places is refused, and never rounded. So is one beyond about 9.2 billion, with the same message.
 - A calibration interval that's shorter than the turnaround is refused.

@@ -47,6 +47,8 @@ Both are CSV in UTF-8, with a header. Columns may come in any order. One called 
 | `last_date` | inspections, optional | Its last day, if it takes several. Weekends count. |
 | `gauge` | inspections, optional | Its usual gauge. |
 
+A kind is printed with the capitals that were typed. Two kinds that differ only in case, in one file or between the two, are refused, since either might be a slip of the shift key. If they really are different gauges, give them different names, such as "thread plug 6H" and "thread ring 6h".
+
 ## Options
 | Option | Meaning |
 |-|-|

@@ -8,7 +8,7 @@ pub fn micrometer(low: Measure = 0, high: Measure = 25, accuracy: Measure = 0.00
 }
 
 pub fn gauge_due(due: Day, take capability: Capability = micrometer()) -> Gauge {
-  Gauge { id: "G", capability, due, interval: 365, back: none }
+  Gauge { id: "G", capability, due, interval: 365, back: none, line: 2 }
 }
 
 pub fn inspection_on(
@@ -17,7 +17,7 @@ pub fn inspection_on(
   take need: Capability = micrometer(),
   usual_gauge: GaugeIndex? = none,
 ) -> Inspection {
-  Inspection { id: "I", days: Period { first, last }, need, usual_gauge }
+  Inspection { id: "I", days: Period { first, last }, need, usual_gauge, line: 2 }
 }
 
 pub fn weekly_lab() -> Lab {

@@ -43,13 +43,13 @@ InspectionRow is csv.Csv { low as "min", high as "max" }
 
 pub fn read_gauges(text: Str, lab: Lab) -> List<Gauge> {
   var gauges = List<Gauge>(), ids = Set<Text>()
-  each_row<GaugeRow>(text, ["interval_days", "back"], row => {
+  each_row<GaugeRow>(text, ["interval_days", "back"], (row, line) => {
     // One gauge on two rows could be given to two inspections at once.
     if not ids.add(spelling.key(row.id)) {
       fail BadRow { message: "gauge {row.id} is listed twice" }
     }
 
-    gauges.push(row.to_gauge(lab))
+    gauges.push(row.to_gauge(line, lab))
   })
 
   gauges
@@ -59,14 +59,14 @@ pub fn read_inspections(text: Str, gauges: [Gauge]) -> List<Inspection> {
   var gauge_by_id = Map<Text, GaugeIndex>(), inspections = List<Inspection>()
   for index, gauge in gauges { gauge_by_id[spelling.key(gauge.id)] = index }
 
-  each_row<InspectionRow>(text, ["last_date", "gauge"], row => {
-    inspections.push(row.to_inspection(gauge_by_id))
+  each_row<InspectionRow>(text, ["last_date", "gauge"], (row, line) => {
+    inspections.push(row.to_inspection(line, gauge_by_id))
   })
 
   inspections
 }
 
-fn GaugeRow.to_gauge(self, lab: Lab) -> Gauge {
+fn GaugeRow.to_gauge(self, line: Int, lab: Lab) -> Gauge {
   interval = @interval_days else default_interval
   if interval < lab.turnaround {
     fail BadRow { message: "a {interval}-day calibration would run out before the lab returns it" }
@@ -82,10 +82,11 @@ fn GaugeRow.to_gauge(self, lab: Lab) -> Gauge {
     due: @due.day_number(),
     interval,
     back: @back.map(date => Int(date.day_number())),
+    line,
   }
 }
 
-fn InspectionRow.to_inspection(self, gauge_by_id: Map<Text, GaugeIndex>) -> Inspection {
+fn InspectionRow.to_inspection(self, line: Int, gauge_by_id: Map<Text, GaugeIndex>) -> Inspection {
   first = @date.day_number()
   last = (@last_date else @date).day_number()
   if last < first { fail BadRow { message: "last_date is before date" } }
@@ -101,17 +102,22 @@ fn InspectionRow.to_inspection(self, gauge_by_id: Map<Text, GaugeIndex>) -> Insp
     days: Period { first, last },
     need: capability(@kind, @unit, @low, @high, @accuracy),
     usual_gauge,
+    line,
   }
 }
 
-// A unit keeps its case, since mN and MN differ.
+// A kind and a unit keep their case, since thread 6H isn't thread 6h, and mN isn't MN.
 fn capability(kind: Str, unit: Str, low: Measure, high: Measure, accuracy: Measure) -> Capability {
   if low > high { fail BadRow { message: "min is above max" } }
   if accuracy <= 0 { fail BadRow { message: "accuracy must be above 0" } }
-  Capability { kind: spelling.key(kind), unit: spelling.standard(unit), low, high, accuracy }
+  Capability { kind: spelling.standard(kind), unit: spelling.standard(unit), low, high, accuracy }
 }
 
-fn each_row<T: csv.Csv + Owned>(text: Str, optional_columns: [Str], handle: fn(T) fails BadRow) {
+fn each_row<T: csv.Csv + Owned>(
+  text: Str,
+  optional_columns: [Str],
+  handle: fn(T, Int) fails BadRow,
+) {
   var reader = csv.named_reader(text, ',') catch e { fail syntax_problem(e) }
   reader.rename_columns(name => name.trim().lower_ascii()) catch e { fail syntax_problem(e) }
   check_header(reader.names, csv.column_names<T>(), optional_columns) catch e {
@@ -128,7 +134,7 @@ fn each_row<T: csv.Csv + Owned>(text: Str, optional_columns: [Str], handle: fn(T
       fail Problem { line: e.line, message: "{e.column}: {e.message}" }
     }
 
-    handle(row) catch e { fail Problem { line: reader.line, message: e.message } }
+    handle(row, reader.line) catch e { fail Problem { line: reader.line, message: e.message } }
   }
 }
 

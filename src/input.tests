@@ -1,4 +1,4 @@
-import ./fixtures { any_padding, gauge_due, inspection_on, retyped, weekly_lab }
+import ./fixtures { any_padding, gauge_due, inspection_on, micrometer, retyped, weekly_lab }
 
 fn gauges_in(rows: Str) -> List<Gauge> {
   read_gauges("id,kind,unit,min,max,accuracy,due,interval_days,back\n{rows}", weekly_lab())
@@ -18,7 +18,8 @@ fn refusal<T>(attempt: fn() -> T fails Problem) -> Text {
 test "reads a spreadsheet's export, in any order of columns" {
   text = "\u{feff}Due, ID ,Note,kind,unit,min,max,accuracy\r\n"
     + "1970-01-10, G ,\"worn, but fine\",Micrometer,mm,0,25.0,0.002\r\n,,,,,,,\r\n"
-  expect read_gauges(text, weekly_lab()) == [gauge_due(9)]
+  expect read_gauges(text, weekly_lab())
+    == [gauge_due(9, Capability { ..micrometer(), kind: "Micrometer" })]
 }
 
 test "reads the optional cells, and takes blanks for them" {

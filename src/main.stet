@@ -6,6 +6,7 @@ import time
 import zone
 import ./calendar { Day, Period }
 import ./input
+import ./kinds { Kinds }
 import ./plan { Plan }
 import ./report
 import ./rotation
@@ -44,10 +45,12 @@ Options is cli.Cli {
 
 type BadInput { message: Text }
 
+fn place(file: cli.File, line: Int) -> Text { "{file.text()}: line {line}" }
+
 fn read_table<T: Owned>(file: cli.File, parse: fn(Str) -> T fails input.Problem) -> T {
   text = io.read_text(file.path()) catch e { fail BadInput { message: "{e.unquoted()}" } }
   parse(text) catch e {
-    fail BadInput { message: "{file.text()}: line {e.line}: {e.message}" }
+    fail BadInput { message: "{place(file, e.line)}: {e.message}" }
   }
 }
 
@@ -59,8 +62,18 @@ fn read_shop(options: Options) -> Shop {
     closed: Set.of(options.closed.map(date => Int(date.day_number()))),
   }
 
-  gauges = read_table(options.gauges, text => input.read_gauges(text, lab))
-  inspections = read_table(options.inspections, text => input.read_inspections(text, gauges))
+  var gauges = read_table(options.gauges, text => input.read_gauges(text, lab))
+  var inspections = read_table(options.inspections, text => input.read_inspections(text, gauges))
+
+  var known = Kinds()
+  for edit gauge in gauges {
+    gauge.capability.kind = known.admit(gauge.capability.kind, place(options.gauges, gauge.line))
+  }
+
+  for edit job in inspections {
+    job.need.kind = known.admit(job.need.kind, place(options.inspections, job.line))
+  }
+
   Shop { gauges, inspections, lab }
 }
 
@@ -118,6 +131,7 @@ fn main() -> u8 {
   text = run(options) catch e {
     return match e {
       BadInput(problem) => report_error(2, problem.message)
+      kinds.Clash(clash) => report_error(2, clash.message)
       calendar.OutsideCalendar(_) => report_error(2, "the plan has a date after the year 9999")
     }
   }

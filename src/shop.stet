@@ -40,6 +40,7 @@ pub data Gauge {
   due: Day,                // the last day of its calibration
   interval: PositiveDays,  // how long a new calibration lasts
   back: Day?,              // when it returns, if it was sent out before this plan
+  line: Int,               // in its file
 }
 
 // Positions in a Shop's lists.
@@ -47,7 +48,13 @@ pub type GaugeIndex = Size
 pub type InspectionIndex = Size
 
 // Occupies one gauge for the whole of each of its days.
-pub data Inspection { id: Text, days: Period, need: Capability, usual_gauge: GaugeIndex? }
+pub data Inspection {
+  id: Text,
+  days: Period,
+  need: Capability,
+  usual_gauge: GaugeIndex?,
+  line: Int,  // in its file
+}
 
 pub data Lab {
   turnaround: PositiveDays,  // door to door

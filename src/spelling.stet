@@ -17,3 +17,14 @@ pub fn standard(name: Str) -> Text {
 
 // For comparing names whose case doesn't matter.
 pub fn key(name: Str) -> Text { unicode.name_key(standard(name)) }
+
+// Like `key`, this takes ß for ss and a ligature for its letters, but it keeps capitals.
+pub fn cased_key(name: Str) -> Text {
+  var cased = ""
+  for character in standard(name).chars {
+    is_capital = unicode.lower_char(character) != character
+    if is_capital { cased.push_char(character) } else { cased += unicode.fold_full("{character}") }
+  }
+
+  cased
+}
