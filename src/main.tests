@@ -452,3 +452,75 @@ test "kinds are refused just if two differ only in case, and else matched and pr
     }
   })
 }
+
+test "a gauge that's back on a Saturday is away until after a closed Monday" with scenarios {
+  expected = """
+    Calibration plan for 2027-01-11 to 2027-01-20
+    0 shipments, costing 0.00
+    1 rental day
+
+    PACKING LISTS
+    None.
+
+    STAND-INS
+    None.
+
+    RENTALS
+    Dates       Inspection  Rent                          Suitable gauges
+    2027-01-18  Hinge pins  micrometer 6 to 20 mm ±0.004  1 away
+
+    GAUGE STATUS
+    Gauge  Dates                     Status
+    MIC-1  2027-01-11 to 2027-01-18  away
+    MIC-1  2027-01-19 to 2027-01-20  ready
+
+    """
+  with_tool(() => {
+    outcome = plan_rows(
+      ["MIC-1,micrometer,mm,0,25,0.002,2028-01-04,2027-01-16"],
+      ["Hinge pins,2027-01-18,2027-01-20,micrometer,mm,6,20,0.004,MIC-1"],
+      "--from 2027-01-11 --closed 2027-01-18 --status",
+    )
+    expect outcome == CommandResult { stdout: expected }
+  })
+}
+
+test "a plan that starts on a Saturday has the gauge that's back then, but not Sunday's"
+    with scenarios {
+  expected = """
+    Calibration plan for 2027-01-16 to 2027-01-19
+    0 shipments, costing 0.00
+    2 rental days
+
+    PACKING LISTS
+    None.
+
+    STAND-INS
+    None.
+
+    RENTALS
+    Dates                     Inspection   Rent                          Suitable gauges
+    2027-01-16 to 2027-01-17  Mount bolts  torque wrench 60 to 90 Nm ±3  1 away
+
+    GAUGE STATUS
+    Gauge  Dates                     Status
+    MIC-1  2027-01-16 to 2027-01-19  ready
+    TQ-1   2027-01-16 to 2027-01-17  away
+    TQ-1   2027-01-18 to 2027-01-19  ready
+
+    """
+  with_tool(() => {
+    outcome = plan_rows(
+      [
+        "MIC-1,micrometer,mm,0,25,0.002,2028-01-04,2027-01-16",
+        "TQ-1,torque wrench,Nm,10,100,2,2028-01-04,2027-01-17",
+      ],
+      [
+        "Hinge pins,2027-01-16,2027-01-19,micrometer,mm,6,20,0.004,MIC-1",
+        "Mount bolts,2027-01-16,2027-01-19,torque wrench,Nm,60,90,3,TQ-1",
+      ],
+      "--from 2027-01-16 --status",
+    )
+    expect outcome == CommandResult { stdout: expected }
+  })
+}
