@@ -10,7 +10,7 @@ import ./kinds { Kinds }
 import ./plan { Plan }
 import ./report
 import ./rotation
-import ./shop { Days, Lab, Money, Policy, PositiveDays, Shop }
+import ./shop { Days, Gauge, Lab, Money, Policy, PositiveDays, Shop }
 
 // The upper limit keeps totals from overflowing.
 type Charge = Money where 0 <= it <= 1_000_000_000
@@ -111,13 +111,44 @@ fn period_to_plan(options: Options, shop: Shop) -> Period {
   Period { first, last }
 }
 
-fn run(options: Options) -> Text {
-  shop = read_shop(options)
+// The gauge was still at the lab on the plan's first day, and by `day` there's been no shipping day
+// for it to arrive on.
+spec fn is_awaited(gauge: Gauge, lab: Lab, first: Day, day: Day) -> Bool {
+  gauge.back is some(back)
+    and back > first
+    and every arrival in back..=day { not calendar.is_shipping_day(arrival, lab.closed) }
+}
+
+fn make_plan(options: Options, take shop: Shop) -> Plan {
+  spec given = old shop
+
+  // Nobody is told to use or to pack a gauge that can't have arrived.
+  claim if succeeds {
+    first = result.policy.period.first
+    every offset, assignments in result.rosters {
+      every assignment in assignments {
+        if assignment.source is :own(gauge) {
+          not is_awaited(given.gauges[gauge], given.lab, first, first + offset)
+        }
+      }
+    }
+  }
+
+  claim if succeeds {
+    first = result.policy.period.first
+    every gauge, days in result.departures {
+      every day in days { not is_awaited(given.gauges[gauge], given.lab, first, day) }
+    }
+  }
+
   period = period_to_plan(options, shop)
   policy = Policy { period, max_early: options.max_early, rental_charge: options.rental_charge }
   departures = rotation.choose_departures(shop, policy)
-  plan = Plan(shop, policy, departures)
+  Plan(shop, policy, departures)
+}
 
+fn run(options: Options) -> Text {
+  plan = make_plan(options, read_shop(options))
   text = report.plan_text(plan)
   if options.status { text + report.status_text(plan) } else { text }
 }

@@ -48,6 +48,10 @@ def next_shipping_day(shop, day):
     return day
 
 
+def first_day_in_shop(shop, gauge):
+    return next_shipping_day(shop, gauge.back) if gauge.back > START else START
+
+
 def make_shop(seed, gauge_count, inspection_count, length):
     rng = random.Random(seed)
 
@@ -104,7 +108,7 @@ def audit_packing_lists(shop, summary, section):
     """Returns each gauge's trips, as a map from the day it leaves to the day it's back."""
     trips = defaultdict(dict)
     due = {name: gauge.due for name, gauge in shop.gauges.items()}
-    home = {name: max(gauge.back, START) for name, gauge in shop.gauges.items()}
+    home = {name: first_day_in_shop(shop, gauge) for name, gauge in shop.gauges.items()}
     total, departures = 0, []
     for packing_list in section.split("Ship ")[1:]:
         heading, table = packing_list.split("\n", 1)
@@ -138,7 +142,7 @@ def audit_statuses(shop, trips, section):
         printed[name] += [(day, status) for day in days_of(dates)]
 
     for name, gauge in shop.gauges.items():
-        due, back, expected = gauge.due, gauge.back, []
+        due, back, expected = gauge.due, first_day_in_shop(shop, gauge), []
         for day in range(START, shop.last + 1):
             if day in trips[name]:
                 due, back = day + gauge.interval, trips[name][day]
