@@ -42,7 +42,7 @@ Both are CSV in UTF-8, with a header. Columns may come in any order. One called 
 | `accuracy` | both | The largest error, in that unit, so smaller is better. |
 | `due` | gauges | The last day on which it may be used. |
 | `interval_days` | gauges, optional | How long a new calibration lasts, from the day it leaves. The default is 365. |
-| `back` | gauges, optional | When it returns, if it's at the lab now. `due` is then its new due date. |
+| `back` | gauges, optional | When it returns, if it's at the lab now. `due` is then its new due date. A `back` date after the plan's first day that isn't a shipping day moves to the next one. `due` doesn't move, and can't be before it. |
 | `date` | inspections | Its day. It occupies one gauge for the whole day. |
 | `last_date` | inspections, optional | Its last day, if it takes several. Weekends count. |
 | `gauge` | inspections, optional | Its usual gauge. |
@@ -76,6 +76,7 @@ The proofs run from the data that was read to the plan that's handed over for pr
 
 **Proved of the assignments:**
 - No inspection is given a gauge that's away or overdue. A gauge that's sent is away until the first shipping day once its turnaround is over.
+- A gauge that's still at the lab on the plan's first day is away until the first shipping day on or after its `back` date, and is neither used nor packed before then. Moving that date changes nothing else that was read.
 - A gauge that's given to an inspection has its kind and unit, and covers its whole range at its accuracy or better.
 - No gauge is given to two inspections on one day. That a gauge can't be on two rows of its file is only tested.
 - Every gauge has exactly one status on each day.

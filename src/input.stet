@@ -7,6 +7,8 @@ import ./spelling
 
 const default_interval = 365
 
+pub const due_before_back = "due is before back: give the due date of the new calibration"
+
 pub data Problem { line: Int, message: Text }
 
 // What's wrong with a row. `each_row` adds the line.
@@ -72,9 +74,7 @@ fn GaugeRow.to_gauge(self, line: Int, lab: Lab) -> Gauge {
     fail BadRow { message: "a {interval}-day calibration would run out before the lab returns it" }
   }
 
-  if @back is some(back) and @due < back {
-    fail BadRow { message: "due is before back: give the due date of the new calibration" }
-  }
+  if @back is some(back) and @due < back { fail BadRow { message: due_before_back } }
 
   Gauge {
     id: @id,

@@ -10,7 +10,7 @@ import ./kinds { Kinds }
 import ./plan { Plan }
 import ./report
 import ./rotation
-import ./shop { Days, Gauge, Lab, Money, Policy, PositiveDays, Shop }
+import ./shop { Days, Lab, Money, Policy, PositiveDays, Shop, has_returns_moved, is_awaited }
 
 // The upper limit keeps totals from overflowing.
 type Charge = Money where 0 <= it <= 1_000_000_000
@@ -111,14 +111,6 @@ fn period_to_plan(options: Options, shop: Shop) -> Period {
   Period { first, last }
 }
 
-// The gauge was still at the lab on the plan's first day, and by `day` there's been no shipping day
-// for it to arrive on.
-spec fn is_awaited(gauge: Gauge, lab: Lab, first: Day, day: Day) -> Bool {
-  gauge.back is some(back)
-    and back > first
-    and every arrival in back..=day { not calendar.is_shipping_day(arrival, lab.closed) }
-}
-
 fn make_plan(options: Options, take shop: Shop) -> Plan {
   spec given = old shop
 
@@ -141,7 +133,19 @@ fn make_plan(options: Options, take shop: Shop) -> Plan {
     }
   }
 
+  // No gauge is kept away any longer than that, and nothing else differs from the files.
+  claim if succeeds {
+    has_returns_moved(result.shop, given, result.policy.period.first)
+  }
+
   period = period_to_plan(options, shop)
+  shop.move_returns(period.first) catch e {
+    fail BadInput {
+      message: "{place(options.gauges, e.line)}: {input.due_before_back} "
+        + "(back moves to the next shipping day)",
+    }
+  }
+
   policy = Policy { period, max_early: options.max_early, rental_charge: options.rental_charge }
   departures = rotation.choose_departures(shop, policy)
   Plan(shop, policy, departures)

@@ -524,3 +524,28 @@ test "a plan that starts on a Saturday has the gauge that's back then, but not S
     expect outcome == CommandResult { stdout: expected }
   })
 }
+
+test "a back date that moves gives the plan of the date that it moves to" with scenarios {
+  back = each("2027-01-16", "2027-01-17", "2027-01-18")
+  last_date = each("2027-01-15", "2027-01-18", "2027-01-19", "2027-02-26")
+  due = each("2027-01-19", "2028-01-04")
+  with_tool(() => {
+    plans = [back, "2027-01-19"].map(date => {
+      gauges = twins(due: "2027-01-15", back: date).replace("2028-01-04", due)
+      plan_hinge_pins(gauges, "--closed 2027-01-18 --status", last_date: last_date)
+    })
+
+    expect plans[0].exit_code == 0 and plans[0] == plans[1]
+  })
+}
+
+test "and is refused like that date, if it's after the due date" with scenarios {
+  gauges: List<Text> = ["MIC-1,micrometer,mm,0,25,0.002,2027-01-17,2027-01-16"]
+  with_tool(() => {
+    expect plan_rows(gauges, []) == refusal(
+      "g.csv: line 2: due is before back: give the due date of the new calibration "
+        + "(back moves to the next shipping day)"
+    )
+    expect plan_rows(gauges, [], "--from 2027-01-16").exit_code == 0
+  })
+}

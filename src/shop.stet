@@ -84,6 +84,53 @@ pub fn Lab.charge_for(self, gauge_count: Size) -> Money {
 
 pub data Shop { gauges: List<Gauge>, inspections: List<Inspection>, lab: Lab }
 
+// The gauge was still at the lab on the plan's first day, and by `day` there's been no shipping day
+// for it to arrive on.
+pub spec fn is_awaited(gauge: Gauge, lab: Lab, first: Day, day: Day) -> Bool {
+  gauge.back is some(back)
+    and back > first
+    and every arrival in back..=day { not is_shipping_day(arrival, lab.closed) }
+}
+
+// `moved` is `typed`, except that a return after `first` waits for the first shipping day.
+pub spec fn has_returns_moved(moved: Shop, typed: Shop, first: Day) -> Bool {
+  identical(moved.inspections, typed.inspections)
+    and identical(moved.lab, typed.lab)
+    and moved.gauges.size == typed.gauges.size
+    and every at, gauge in typed.gauges {
+      has_return_moved(moved.gauges[at], gauge, typed.lab, first)
+    }
+}
+
+spec fn has_return_moved(moved: Gauge, typed: Gauge, lab: Lab, first: Day) -> Bool {
+  if typed.back is some(back) and back > first {
+    moved == Gauge { ..typed, back: moved.back }
+      and moved.back is some(arrival)
+      and arrival >= back
+      and is_shipping_day(arrival, lab.closed)
+      and every sooner in back..arrival { not is_shipping_day(sooner, lab.closed) }
+  } else {
+    moved == typed
+  }
+}
+
+pub data DueBeforeArrival { line: Int }
+
+// Gives each gauge that's still at the lab on `first` the day on which it can really arrive. As in
+// the file, that day mustn't be after its due date.
+pub fn Shop.move_returns(edit self, first: Day) {
+  claim if succeeds { has_returns_moved(self, old self, first) }
+  claim fails == any gauge in old @gauges { is_awaited(gauge, @lab, first, gauge.due) }
+
+  for edit gauge in @gauges {
+    if gauge.back is some(back) and back > first {
+      arrival = calendar.next_shipping_day(back, @lab.closed)
+      if gauge.due < arrival { fail DueBeforeArrival { line: gauge.line } }
+      gauge.back = arrival
+    }
+  }
+}
+
 pub spec fn fits(shop: Shop, gauge: Int, inspection: Int) -> Bool {
   opaque
 
