@@ -549,3 +549,54 @@ test "and is refused like that date, if it's after the due date" with scenarios 
     expect plan_rows(gauges, [], "--from 2027-01-16").exit_code == 0
   })
 }
+
+fn too_far(what: Str, first: Str = "2027-01-11") -> CommandResult {
+  refusal("{what} more than 3,660 days after the plan's first day, {first}")
+}
+
+test "a mistyped year is refused at once" with scenarios {
+  last_date = each("2207-01-14", "9999-12-31")
+  with_tool(() => {
+    outcome = plan_rows(
+      ["MIC-1,micrometer,mm,0,25,0.002,2027-06-01,"],
+      ["Hinge pins,2027-01-14,{last_date},micrometer,mm,6,20,0.004,MIC-1"],
+    )
+    expect outcome == too_far("i.csv: line 2: the inspection ends")
+  })
+}
+
+test "a plan may run for 3,660 days after its first" with scenarios {
+  expected = """
+    Calibration plan for 2027-01-11 to 2037-01-18
+    0 shipments, costing 0.00
+    0 rental days
+
+    PACKING LISTS
+    None.
+
+    STAND-INS
+    None.
+
+    RENTALS
+    None.
+
+    """
+  with_tool(() => {
+    outcome = plan_rows(
+      ["MIC-1,micrometer,mm,0,25,0.002,2040-01-01,"],
+      ["Hinge pins,2037-01-18,,micrometer,mm,6,20,0.004,MIC-1"],
+    )
+    expect outcome == CommandResult { stdout: expected }
+  })
+}
+
+test "but --until can't take it a day further" with scenarios {
+  with_tool(() => {
+    outcome = plan_rows(
+      ["MIC-1,micrometer,mm,0,25,0.002,2027-06-01,"],
+      ["Hinge pins,2027-01-14,,micrometer,mm,6,20,0.004,MIC-1"],
+      "--from 2027-01-11 --until 2037-01-19",
+    )
+    expect outcome == too_far("--until is")
+  })
+}
