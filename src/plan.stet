@@ -15,6 +15,7 @@ pub type Plan {
   pub readonly rosters: List<List<Assignment>>,  // one for each day of the period
 }
   claim timing.is_valid_schedule(@shop, @policy, @departures)
+  claim @policy.period.last - @policy.period.first <= 3_660
   claim @rosters.size == @policy.period.last - @policy.period.first + 1
   claim every offset, assignments in @rosters {
     day = @policy.period.first + offset
@@ -25,6 +26,7 @@ pub type Plan {
 
 pub fn Plan.new(take shop: Shop, policy: Policy, take departures: Departures) -> Plan {
   proved require timing.is_valid_schedule(shop, policy, departures)
+  proved require policy.period.last - policy.period.first <= 3_660
   claim identical(result.shop, shop) and result.policy == policy and result.departures == departures
 
   var rosters = List<List<Assignment>>()
