@@ -2,7 +2,6 @@
 
 ## Open questions
 - Should the search try harder when gauges go several times in one plan? For one gauge over a year, it missed the fewest rentals or shipments in 1 of 60 made-up shops with a 180-day interval, 7 with 90 days, and 28 with 30 days. For now it doesn't, since the owner allows a miss and the change would move many shipments.
-- Should a very long plan be refused, such as one of over ten years? For now any length is planned, so a mistyped year stretches the plan. With one gauge, a `last_date` of 9999-12-31 runs for minutes before it's refused.
 - What if a `back` date moves past the gauge's `due`, as when it's back on a Saturday and due on the Sunday? For now the file is refused, just as it would be had the Monday been typed. The other choice is to let the gauge arrive overdue, and send it straight off again.
 
 ## Rules that must always hold
@@ -19,6 +18,7 @@
 11. A packing list's Due and Next due are the dates that the gauge's status follows.
 12. No inspection is given a gauge whose kind is spelled with different capitals from its own.
 13. A gauge that's still at the lab on the plan's first day is never used or packed before the first shipping day on or after its `back` date.
+14. No plan's last day is more than 3,660 days after its first.
 
 ## Other rules
 - A new calibration lasts 365 days from the day that the gauge leaves, unless `interval_days` is given.

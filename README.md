@@ -62,6 +62,8 @@ A kind is printed with the capitals that were typed. Two kinds that differ only 
 | `--until DATE` | Plans at least this far. Otherwise the plan ends with the last inspection. |
 | `--status` | Also prints whether each gauge is ready, away or overdue on each day. |
 
+A plan's last day may be at most 3,660 days after its first, which is about ten years. An inspection or an `--until` that goes further is refused. The limit isn't on `due`, `back` or `--closed`, on dates before the plan, or on the dates in a packing list.
+
 It exits with 0 when it has printed a plan, even one with rentals, with 2 for a wrong option or file, and with 3 if the output couldn't be written.
 
 ## How it chooses
@@ -72,7 +74,7 @@ It's a search, so a better plan may exist. A year with 2,000 gauges and 20,000 i
 ## What's proved, and what's tested
 The proofs run from the data that was read to the plan that's handed over for printing. They're about the plans that the command makes, and don't show that it always finishes with one.
 
-**Proved of the plan's dates:** it starts on `--from`, if that's given, and runs just far enough to reach `--until` and the last inspection.
+**Proved of the plan's dates:** it starts on `--from`, if that's given, and runs just far enough to reach `--until` and the last inspection. Its last day is never more than 3,660 days after its first.
 
 **Proved of the assignments:**
 - No inspection is given a gauge that's away or overdue. A gauge that's sent is away until the first shipping day once its turnaround is over.

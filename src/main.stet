@@ -12,6 +12,9 @@ import ./report
 import ./rotation
 import ./shop { Days, Lab, Money, Policy, PositiveDays, Shop, has_returns_moved, is_awaited }
 
+// The most days from a plan's first to its last.
+const max_plan_days = 3_660
+
 // The upper limit keeps totals from overflowing.
 type Charge = Money where 0 <= it <= 1_000_000_000
 
@@ -85,6 +88,11 @@ fn today() -> time.Date {
   local.to_local(Clock.now()).date
 }
 
+fn too_late(subject: Str, start: time.Date) -> BadInput {
+  limit = max_plan_days.with_commas()
+  BadInput { message: "{subject} more than {limit} days after the plan's first day, {start}" }
+}
+
 fn period_to_plan(options: Options, shop: Shop) -> Period {
   claim if succeeds {
     every inspection in shop.inspections { inspection.days.last <= result.last }
@@ -100,14 +108,31 @@ fn period_to_plan(options: Options, shop: Shop) -> Period {
       or any inspection in shop.inspections { inspection.days.last == result.last }
   }
 
-  first = (options.start else today()).day_number()
+  // No other dates are refused.
+  claim if options.start is some(date) {
+    from = date.day_number()
+    is_until_wrong = options.until is some(end) and not from <= end.day_number() <= from + 3_660
+    fails == (is_until_wrong or any job in shop.inspections { job.days.last > from + 3_660 })
+  }
+
+  start = options.start else today()
+  first = start.day_number()
   var last: Day = first
   if options.until is some(date) { last = date.day_number() }
   if last < first {
     fail BadInput { message: "--until is before the plan's first day" }
   }
 
-  for inspection in shop.inspections { last = max(last, inspection.days.last) }
+  latest = first + max_plan_days
+  if last > latest { fail too_late("--until is", start) }
+  for inspection in shop.inspections {
+    if inspection.days.last > latest {
+      fail too_late("{place(options.inspections, inspection.line)}: the inspection ends", start)
+    }
+
+    last = max(last, inspection.days.last)
+  }
+
   Period { first, last }
 }
 

@@ -600,3 +600,32 @@ test "but --until can't take it a day further" with scenarios {
     expect outcome == too_far("--until is")
   })
 }
+
+test "the refusal names --until if that's too far, or else the first such row" with scenarios {
+  inspections = ["2037-01-18,", "2037-01-19,", "2027-01-14,2207-01-14"].map(
+    dates => "Pins,{dates},micrometer,mm,6,20,0.004,"
+  )
+  with_tool(() => {
+    expect plan_rows([], inspections, "--from 2027-01-11 --until 2037-01-19")
+      == too_far("--until is")
+    expect plan_rows([], inspections, "--from 2027-01-11 --until 2037-01-18")
+      == too_far("i.csv: line 3: the inspection ends")
+    expect run_command("TZ=UTC g.csv i.csv {terms}")
+      == too_far("i.csv: line 4: the inspection ends", first: "{time.date(Clock.now())}")
+  })
+}
+
+test "the limit is only on the plan's own days" with scenarios {
+  with_tool(() => {
+    outcome = plan_rows(
+      [
+        "MIC-1,micrometer,mm,0,25,0.002,2037-01-17,",
+        "MIC-2,micrometer,mm,0,25,0.002,9999-12-31,9999-12-25",
+      ],
+      ["Pins,1900-01-01,2037-01-17,micrometer,mm,6,20,0.004,MIC-1"],
+      "--from 2027-01-11 --until 2037-01-18 --closed 9999-12-27",
+    )
+    expect outcome.stdout.starts_with("Calibration plan for 2027-01-11 to 2037-01-18\n")
+    expect outcome.stdout.contains("Ship 2037-01-19, back 2037-01-26")
+  })
+}
