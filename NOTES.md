@@ -1,7 +1,6 @@
 # Notes
 
 ## Open questions
-- Should the search try harder when gauges go several times in one plan? For one gauge over a year, it missed the fewest rentals or shipments in 1 of 60 made-up shops with a 180-day interval, 7 with 90 days, and 28 with 30 days. For now it doesn't, since the owner allows a miss and the change would move many shipments.
 - What if a `back` date moves past the gauge's `due`, as when it's back on a Saturday and due on the Sunday? For now the file is refused, just as it would be had the Monday been typed. The other choice is to let the gauge arrive overdue, and send it straight off again.
 
 ## Rules that must always hold

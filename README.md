@@ -99,4 +99,4 @@ The proofs run from the data that was read to the plan that's handed over for pr
 **Only tested:**
 - How good the schedule is. On generated shops with three gauges that go once, no schedule beats the search's on the four aims. With two gauges that may go several times, holidays and a gauge charge, no other choice of their last trips does. About 1 such shop in 100 has a better schedule that moves earlier trips too. Misses are commoner in longer plans: over a year, about 1 in 10 for a gauge that goes every 90 days, and half for one that goes every 30.
 - That as many inspections as possible keep their usual gauges, and then yesterday's, and the reasons that are printed when one can't.
-- Reading the files and options, and printing, including the cost of the rentals. test/audit.py checks the built program's output against the rules, for shops of up to 2,000 gauges, with several units, rental charges and inspections that need several gauges. test/pools.py does the same, within a time limit, for 200 gauges of one kind that are nearly all in use.
+- Reading the files and options, and printing, including the cost of the rentals. So it's only tested that a kind keeps its capitals as it's read, and that two which differ only in case are refused. test/audit.py checks the built program's output against the rules, for shops of up to 2,000 gauges, with several units, rental charges and inspections that need several gauges. test/pools.py does the same, within a time limit, for 200 gauges of one kind that are nearly all in use.
