@@ -1,7 +1,7 @@
 # Notes
 
 ## Open questions
-- What if a `back` date moves past the gauge's `due`, as when it's back on a Saturday and due on the Sunday? For now the file is refused, just as it would be had the Monday been typed. The other choice is to let the gauge arrive overdue, and send it straight off again.
+None.
 
 ## Rules that must always hold
 1. No inspection is given a gauge that's away or overdue.
@@ -11,28 +11,36 @@
 5. Every inspection has one gauge or one rental on each of its days, and nothing on any other day.
 6. We never rent on a day when the gauges in the shop could do the work.
 7. Every gauge that falls due during the plan is on a packing list in time, unless it's at the lab until after the plan ends.
-8. A schedule is chosen by the rental days and charges that it really has, which are the ones that the plan prints.
+8. A schedule is chosen by the rental days that it really has, and the charges of the labs that it really uses, which are the ones that the plan prints.
 9. A gauge is packed only while it's in the shop, and no earlier than `--max-early` allows. A gauge that the plan sends leaves and returns only on shipping days.
 10. No gauge is packed twice for one trip, and no shipment is listed twice.
 11. A packing list's Due and Next due are the dates that the gauge's status follows.
 12. No inspection is given a gauge whose kind is spelled with different capitals from its own.
 13. A gauge that's still at the lab on the plan's first day is never used or packed before the first shipping day on or after its `back` date.
 14. No plan's last day is more than 3,660 days after its first.
+15. No gauge is sent to a lab that isn't approved for it.
+16. No gauge is used or packed again before the lab on its packing list has returned it.
+17. Changing only the lab of one trip, or of one whole shipment, never gives a better plan that keeps the rules.
 
 ## Other rules
 - A new calibration lasts 365 days from the day that the gauge leaves, unless `interval_days` is given.
 - A gauge is usable on its due date, and may leave as late as the next shipping day.
 - Without a rental charge, avoiding rentals outranks shipping charges.
+- The last aim, after the other four, is the fewest trips to any but the gauge's preferred lab.
 - The order of aims is the same whether or not gauges are at the lab when the plan starts, even ones that come back after it ends. One that's back on or before the first day is in the shop from that day.
 - A gauge is away on the day that it leaves, and can be used on the day that it's back.
 - A gauge that's due on the plan's last day, or later, isn't sent. One that's due just before may leave after that day.
 - An inspection gives up its usual gauge only if that saves a rental, or another inspection names the same gauge. After that, as many inspections as possible keep yesterday's gauge, but one may change gauges between days.
 - A usual gauge that doesn't suit its inspection isn't an error. The inspection gets a stand-in or a rental.
 - Inspections that ended before the plan's first day are left out, and the summary counts their rows. Those rows must still be valid, name no unknown gauge, and have no kind that differs from another only in case.
-- Case doesn't matter in gauge ids and column names. It does in units, since mN isn't MN.
+- Case doesn't matter in gauge ids, lab ids and column names. It does in units, since mN isn't MN.
 - Kinds that differ only as ß does from ss, or a ligature from its letters, are one kind, which is printed as it was first typed.
 - In ids, kinds and units, invisible characters and spare spaces don't matter, and nor does which µ or Ω was typed. Other letters from different alphabets differ, even if they look alike.
 - A range or an accuracy with more than nine decimal places is refused, and never rounded. So is one beyond about 9.2 billion, with the same message.
-- A calibration interval that's shorter than the turnaround is refused.
-- There's one lab, and a shipment holds any number of gauges.
+- A calibration interval that's shorter than the turnaround is refused. With `--labs`, that's the turnaround of any lab that the gauge names.
+- A `back` date that moves past the gauge's `due` is refused.
+- A shipment is what leaves for one lab on one day, and holds any number of gauges.
+- With `--labs`, every gauge names its approved labs, even one that isn't due. A blank before its first name is refused, like one between or after them.
+- Without `--labs` there's one lab, and anything but a blank in the `labs` column is refused, even a lone semicolon.
+- `--gauge-charge` is refused with `--labs` even if it's 0.
 - The same files, options and first day always give the same plan.
