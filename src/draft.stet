@@ -5,7 +5,7 @@ import ./aims
 import ./calendar { Day, Period, is_shipping_day }
 import ./coverage { Coverage }
 import ./roster { Departures }
-import ./shop { Gauge, GaugeIndex, Lab, Policy, Shop, is_return_day }
+import ./shop { Gauge, GaugeIndex, Policy, Shop, is_return_day }
 import ./status
 import ./timing
 
@@ -25,14 +25,14 @@ type Trip {
 spec fn departures_in(trips: [Trip]) -> [Day] { trips.map(trip => trip.departure) }
 
 // Each trip is allowed, and the dates that it keeps are right.
-spec fn are_sound(trips: [Trip], gauge: Gauge, lab: Lab, policy: Policy) -> Bool {
+spec fn are_sound(trips: [Trip], gauge: Gauge, shop: Shop, policy: Policy) -> Bool {
   every at, trip in trips {
     previous = departures_in(trips).get(at - 1)
     home = home_after(trips, at, gauge, policy.period)
-    timing.may_leave(gauge, previous, lab, policy, trip.departure)
+    timing.may_leave(gauge, previous, shop, policy, trip.departure)
       and trip.due == timing.due_after(gauge, previous)
       and trip.absence.first == min(trip.departure, max(trip.due + 1, home))
-      and is_return_day(lab, trip.departure, trip.absence.last + 1)
+      and is_return_day(shop, trip.departure, trip.absence.last + 1)
   }
 }
 
@@ -67,7 +67,7 @@ pub type Draft {
   days_early: Int = 0,
 }
   claim @trips.size == @shop.gauges.size
-  claim every gauge, trips in @trips { are_sound(trips, @shop.gauges[gauge], @shop.lab, @policy) }
+  claim every gauge, trips in @trips { are_sound(trips, @shop.gauges[gauge], @shop, @policy) }
   claim identical(@coverage.shop, @shop) and @coverage.period == @policy.period
   // The count of rentals knows of every absence, including one that began before the plan.
   claim every gauge, trips in @trips {
@@ -109,7 +109,7 @@ pub spec fn Draft.days(self, gauge: Int) -> [Day] {
 
 pub spec fn Draft.needs_trip(self, gauge: Int) -> Bool {
   @shop.gauges.get(gauge) is some(record)
-    and timing.needs_trip(record, @days(gauge).last(), @shop.lab, @policy.period)
+    and timing.needs_trip(record, @days(gauge).last(), @shop, @policy.period)
 }
 
 pub spec fn Draft.is_finished(self) -> Bool {
@@ -123,12 +123,12 @@ pub spec fn Draft.is_next(self, gauge: Int, window: Window) -> Bool {
   window.due == timing.due_after(record, previous)
     and window.in_shop_from == home_after(@trips[gauge], @trips[gauge].size, record, @policy.period)
     and every day: Day {
-      timing.may_leave(record, previous, @shop.lab, @policy, day) == window.allows(day, @shop.lab)
+      timing.may_leave(record, previous, @shop, @policy, day) == window.allows(day, @shop)
     }
 }
 
-pub spec fn Window.allows(self, day: Day, lab: Lab) -> Bool {
-  @days.first <= day <= @days.last and is_shipping_day(day, lab.closed)
+pub spec fn Window.allows(self, day: Day, shop: Shop) -> Bool {
+  @days.first <= day <= @days.last and is_shipping_day(day, shop.closed)
 }
 
 pub spec fn Draft.has_same_task(self, other: Draft) -> Bool {
@@ -166,7 +166,7 @@ pub fn Draft.new(shop: Shop, policy: Policy) -> Draft {
 pub fn Draft.departures(self) -> Departures {
   claim result.size == @shop.gauges.size
   claim every gauge, days in result {
-    days == @days(gauge) and timing.is_allowed(@shop.gauges[gauge], days, @shop.lab, @policy)
+    days == @days(gauge) and timing.is_allowed(@shop.gauges[gauge], days, @shop, @policy)
   }
 
   List.filled_by(@trips.size, gauge => @departures_of(gauge))
@@ -223,17 +223,17 @@ pub fn Draft.next_window(self, gauge: GaugeIndex) -> Window? {
   if due >= period.last or in_shop_from > period.last { return none }
 
   first = max(in_shop_from, due - @policy.max_early)
-  last = calendar.next_shipping_day(max(in_shop_from, due + 1), @shop.lab.closed)
+  last = calendar.next_shipping_day(max(in_shop_from, due + 1), @shop.closed)
   Window { due, in_shop_from, days: Period { first, last } }
 }
 
 pub fn Draft.shipping_days(self, window: Window) -> List<Day> {
-  claim every day: Day { result.has(day) == window.allows(day, @shop.lab) }
+  claim every day: Day { result.has(day) == window.allows(day, @shop) }
 
-  var days = List<Day>(), day = calendar.next_shipping_day(window.days.first, @shop.lab.closed)
+  var days = List<Day>(), day = calendar.next_shipping_day(window.days.first, @shop.closed)
   while day <= window.days.last {
     days.push(day)
-    day = calendar.next_shipping_day(day + 1, @shop.lab.closed)
+    day = calendar.next_shipping_day(day + 1, @shop.closed)
   }
 
   days
@@ -241,20 +241,17 @@ pub fn Draft.shipping_days(self, window: Window) -> List<Day> {
 
 fn Draft.trip_on(self, window: Window, departure: Day) -> Trip {
   overdue_from = max(window.due + 1, window.in_shop_from)
-  absence = Period {
-    first: min(departure, overdue_from),
-    last: @shop.lab.return_day(departure) - 1,
-  }
+  absence = Period { first: min(departure, overdue_from), last: @shop.return_day(departure) - 1 }
 
   Trip { departure, due: window.due, absence }
 }
 
 // Returns the day in the gauge's window that adds least to the score.
 pub fn Draft.best_departure(edit self, gauge: GaugeIndex, window: Window) -> Day {
-  claim window.allows(result, @shop.lab)
+  claim window.allows(result, @shop)
   claim @differs_only_in(old self, gauge) and @days(gauge) == old @days(gauge)
 
-  reach = Period { first: window.days.first, last: @shop.lab.return_day(window.days.last) - 1 }
+  reach = Period { first: window.days.first, last: @shop.return_day(window.days.last) - 1 }
   needed = @coverage.days_needed(gauge, reach)
   @shipping_days(window).min_by(departure => {
     trip = @trip_on(window, departure)
@@ -269,7 +266,7 @@ pub fn Draft.best_departure(edit self, gauge: GaugeIndex, window: Window) -> Day
 }
 
 pub fn Draft.add_trip(edit self, gauge: GaugeIndex, window: Window, departure: Day) {
-  proved require @is_next(gauge, window) and window.allows(departure, @shop.lab)
+  proved require @is_next(gauge, window) and window.allows(departure, @shop)
   claim @differs_only_in(old self, gauge) and @days(gauge) == old @days(gauge) + [departure]
 
   trip = @trip_on(window, departure)
@@ -292,7 +289,7 @@ pub fn Draft.cut_trips(edit self, gauge: GaugeIndex, kept: Size) -> List<Day> {
   claim @days(gauge).size == kept and @days(gauge) + result == old @days(gauge)
 
   removed = @trips[gauge].split_off(kept)
-  proof absences_are_apart((old @trips)[gauge], @shop.gauges[gauge], @shop.lab, @policy)
+  proof absences_are_apart((old @trips)[gauge], @shop.gauges[gauge], @shop, @policy)
   for at, trip in removed {
     invariant @coverage.has_same_task(old @coverage)
     invariant every other, trips in @trips {

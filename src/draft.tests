@@ -31,11 +31,8 @@ fn DrawnShop.shop(self) -> Shop {
     inspections: @work.map(
       ((model, a, b)) => inspection_on(min(a, b), max(a, b), model.capability())
     ),
-    lab: Lab {
-      ..weekly_lab(),
-      turnaround: @turnaround,
-      closed: Set.of(@closed.map(day => Int(day))),
-    },
+    lab: Lab { ..weekly_lab(), turnaround: @turnaround },
+    closed: Set.of(@closed.map(day => Int(day))),
   }
 }
 

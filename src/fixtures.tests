@@ -20,12 +20,10 @@ pub fn inspection_on(
   Inspection { id: "I", days: Period { first, last }, need, usual_gauge, line: 2 }
 }
 
-pub fn weekly_lab() -> Lab {
-  Lab { turnaround: 7, shipment_charge: 40, gauge_charge: 5, closed: Set() }
-}
+pub fn weekly_lab() -> Lab { Lab { turnaround: 7, shipment_charge: 40, gauge_charge: 5 } }
 
 pub fn shop_of(take gauges: List<Gauge>, take inspections: List<Inspection>) -> Shop {
-  Shop { gauges, inspections, lab: weekly_lab() }
+  Shop { gauges, inspections, lab: weekly_lab(), closed: Set() }
 }
 
 pub fn until(last: Day) -> Policy {

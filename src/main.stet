@@ -62,7 +62,6 @@ fn read_shop(options: Options) -> Shop {
     turnaround: options.turnaround,
     shipment_charge: options.shipment_charge,
     gauge_charge: options.gauge_charge,
-    closed: Set.of(options.closed.map(date => Int(date.day_number()))),
   }
 
   var gauges = read_table(options.gauges, text => input.read_gauges(text, lab))
@@ -77,7 +76,8 @@ fn read_shop(options: Options) -> Shop {
     job.need.kind = known.admit(job.need.kind, place(options.inspections, job.line))
   }
 
-  Shop { gauges, inspections, lab }
+  closed = Set.of(options.closed.map(date => Int(date.day_number())))
+  Shop { gauges, inspections, lab, closed }
 }
 
 fn today() -> time.Date {
@@ -145,7 +145,7 @@ fn make_plan(options: Options, take shop: Shop) -> Plan {
     every offset, assignments in result.rosters {
       every assignment in assignments {
         if assignment.source is :own(gauge) {
-          not is_awaited(given.gauges[gauge], given.lab, first, first + offset)
+          not is_awaited(given.gauges[gauge], given.closed, first, first + offset)
         }
       }
     }
@@ -154,7 +154,9 @@ fn make_plan(options: Options, take shop: Shop) -> Plan {
   claim if succeeds {
     first = result.policy.period.first
     every gauge, days in result.departures {
-      every day in days { not is_awaited(given.gauges[gauge], given.lab, first, day) }
+      every day in days {
+        not is_awaited(given.gauges[gauge], given.closed, first, day)
+      }
     }
   }
 

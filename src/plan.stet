@@ -41,17 +41,17 @@ pub fn Plan.new(take shop: Shop, policy: Policy, take departures: Departures) ->
 
 pub fn Plan.status_on(self, gauge: GaugeIndex, day: Day) -> Status {
   spec record = @shop.gauges[gauge]
-  claim (result == :away) == status.is_away(record, @departures[gauge], @shop.lab, day)
-  claim (result == :ready) == status.is_usable(record, @departures[gauge], @shop.lab, day)
+  claim (result == :away) == status.is_away(record, @departures[gauge], @shop, day)
+  claim (result == :ready) == status.is_usable(record, @departures[gauge], @shop, day)
 
   // A gauge never sits in the shop overdue on a day when it could have been sent.
-  claim if @policy.period.has(day) and is_shipping_day(day, @shop.lab.closed) {
+  claim if @policy.period.has(day) and is_shipping_day(day, @shop.closed) {
     result != :overdue
   } by {
-    timing.never_overdue_on_a_shipping_day(record, @departures[gauge], @shop.lab, @policy, day)
+    timing.never_overdue_on_a_shipping_day(record, @departures[gauge], @shop, @policy, day)
   }
 
-  status.on_day(@shop.gauges[gauge], @departures[gauge], @shop.lab, day)
+  status.on_day(@shop.gauges[gauge], @departures[gauge], @shop, day)
 }
 
 pub fn Plan.timeline(self, gauge: GaugeIndex) -> List<Spell> {
@@ -61,7 +61,7 @@ pub fn Plan.timeline(self, gauge: GaugeIndex) -> List<Spell> {
     }
   }
 
-  status.timeline(@shop.gauges[gauge], @departures[gauge], @shop.lab, @policy.period)
+  status.timeline(@shop.gauges[gauge], @departures[gauge], @shop, @policy.period)
 }
 
 // Someone who goes by `due` is right about whether the gauge is in calibration on this day.
@@ -89,7 +89,7 @@ pub fn Plan.due_before(self, gauge: GaugeIndex, departure: Day) -> Day {
   }
 
   record = @shop.gauges[gauge]
-  proof timing.trips_are_spaced(record, days, @shop.lab, @policy)
+  proof timing.trips_are_spaced(record, days, @shop, @policy)
   previous = @departures[gauge].filter(day => day < departure).max() else return record.due
   @due_after(gauge, previous)
 }
@@ -138,8 +138,7 @@ pub fn Plan.shipments(self) -> List<Shipment> {
   }
 
   claim every shipment in result {
-    is_shipping_day(shipment.departure, @shop.lab.closed)
-      and shipment.departure >= @policy.period.first
+    is_shipping_day(shipment.departure, @shop.closed) and shipment.departure >= @policy.period.first
   }
 
   @departure_days().map(departure => Shipment { departure, gauges: @gauges_leaving(departure) })

@@ -57,7 +57,7 @@ fn packing_list(plan: Plan, shipment: Shipment) -> Text {
     rows.push([gauge.id, describe(gauge.capability), "{due}", "{next_due}"])
   }
 
-  "Ship {date_of(departure)}, back {date_of(lab.return_day(departure))}: "
+  "Ship {date_of(departure)}, back {date_of(plan.shop.return_day(departure))}: "
     + "{rows.size.with_noun("gauge", "gauges")}, costing {lab.charge_for(rows.size)}\n"
     + columns(["Gauge", "Description", "Due", "Next due"], rows)
 }

@@ -24,7 +24,7 @@ pub spec fn can_serve(
 ) -> Bool {
   0 <= gauge < min(shop.gauges.size, departures.size)
     and 0 <= inspection < shop.inspections.size
-    and status.is_usable(shop.gauges[gauge], departures[gauge], shop.lab, day)
+    and status.is_usable(shop.gauges[gauge], departures[gauge], shop, day)
     and is_suitable(shop.gauges[gauge].capability, shop.inspections[inspection].need)
 }
 
@@ -87,7 +87,7 @@ pub spec fn rents_least(
 
 pub spec fn work_on(shop: Shop, departures: Departures, day: Day) -> Workday {
   is_ready = range_list(0, shop.gauges.size).map(gauge => {
-    status.is_usable(shop.gauges[gauge], departures.get(gauge) else [], shop.lab, day)
+    status.is_usable(shop.gauges[gauge], departures.get(gauge) else [], shop, day)
   })
 
   Workday { shop, jobs: jobs_on(shop, day), is_ready }
@@ -144,11 +144,11 @@ fn ready_gauges(shop: Shop, departures: Departures, day: Day) -> List<Bool> {
   require departures.size == shop.gauges.size
   claim result.size == shop.gauges.size
   claim every gauge, is_ready in result {
-    is_ready == status.is_usable(shop.gauges[gauge], departures[gauge], shop.lab, day)
+    is_ready == status.is_usable(shop.gauges[gauge], departures[gauge], shop, day)
   }
 
   List.filled_by(shop.gauges.size, gauge => {
-    status.on_day(shop.gauges[gauge], departures[gauge], shop.lab, day) == :ready
+    status.on_day(shop.gauges[gauge], departures[gauge], shop, day) == :ready
   })
 }
 

@@ -27,7 +27,7 @@ pub fn choose_departures(shop: Shop, policy: Policy) -> Departures {
   complete(edit schedule, gauges)
 
   // At least as long as any window, which runs on to the shipping day after the due date.
-  span = policy.max_early + max(shop.lab.turnaround, calendar.longest_wait(shop.lab.closed))
+  span = policy.max_early + max(shop.lab.turnaround, calendar.longest_wait(shop.closed))
   travelers = gauges.filter(gauge => not schedule.departures_of(gauge).is_empty())
   var rng = random.new(seed)
   var effort = base_effort + effort_per_trip * schedule.departures().sum(days => days.size)
@@ -180,7 +180,7 @@ fn restore(edit schedule: Draft, cut: Cut) {
   proved require timing.is_allowed(
     schedule.shop.gauges[cut.gauge],
     restored,
-    schedule.shop.lab,
+    schedule.shop,
     schedule.policy,
   )
   claim schedule.differs_only_in(old schedule, cut.gauge) and schedule.days(cut.gauge) == restored

@@ -33,7 +33,7 @@ test "a gauge that's needed up to its due date leaves just after it" {
 
 test "an overdue gauge leaves on the first shipping day" {
   var shop = shop_of([gauge_due(-100)], [])
-  shop.lab.closed = Set.of([0, 1])
+  shop.closed = Set.of([0, 1])
   expect choose_departures(shop, until(60)) == [[4]]
 }
 
@@ -72,7 +72,7 @@ test "gauges of any kinds meet from the far ends of their windows" {
 test "and across a long weekend, even if the lab is quick" {
   var shop = shop_of([gauge_due(15), gauge_due(20)], [])
   shop.lab.turnaround = 1
-  shop.lab.closed = Set.of([18])
+  shop.closed = Set.of([18])
   expect choose_departures(shop, Policy { ..until(23), max_early: 1 }) == [[19], [19]]
 }
 
@@ -288,8 +288,8 @@ fn BusyShop.search(self) -> Departures {
       turnaround: @turnaround,
       shipment_charge: Money.units(@shipment_cents),
       gauge_charge: Money.units(@gauge_cents),
-      closed: Set.of(@holidays.map(day => Int(day))),
     },
+    closed: Set.of(@holidays.map(day => Int(day))),
   }
 
   rental_charge = @rental_cents.map(cents => Money.units(cents))

@@ -60,55 +60,55 @@ pub data Lab {
   turnaround: PositiveDays,  // door to door
   shipment_charge: Money,
   gauge_charge: Money,
-  closed: Set<Day>,
-}
-
-// It's the first shipping day once the turnaround is over.
-pub spec fn is_return_day(lab: Lab, departure: Day, day: Int) -> Bool {
-  earliest = departure + lab.turnaround
-  day >= earliest
-    and is_shipping_day(day, lab.closed)
-    and every sooner in earliest..day { not is_shipping_day(sooner, lab.closed) }
-}
-
-// The first day on which a gauge that left on `departure` can be used again.
-pub fn Lab.return_day(self, departure: Day) -> Day {
-  claim is_return_day(self, departure, result)
-
-  calendar.next_shipping_day(departure + @turnaround, @closed)
 }
 
 pub fn Lab.charge_for(self, gauge_count: Size) -> Money {
   @shipment_charge + @gauge_charge * gauge_count
 }
 
-pub data Shop { gauges: List<Gauge>, inspections: List<Inspection>, lab: Lab }
+pub data Shop { gauges: List<Gauge>, inspections: List<Inspection>, lab: Lab, closed: Set<Day> }
+
+// It's the first shipping day once the turnaround is over.
+pub spec fn is_return_day(shop: Shop, departure: Day, day: Int) -> Bool {
+  earliest = departure + shop.lab.turnaround
+  day >= earliest
+    and is_shipping_day(day, shop.closed)
+    and every sooner in earliest..day { not is_shipping_day(sooner, shop.closed) }
+}
+
+// The first day on which a gauge that left on `departure` can be used again.
+pub fn Shop.return_day(self, departure: Day) -> Day {
+  claim is_return_day(self, departure, result)
+
+  calendar.next_shipping_day(departure + @lab.turnaround, @closed)
+}
 
 // The gauge was still at the lab on the plan's first day, and by `day` there's been no shipping day
 // for it to arrive on.
-pub spec fn is_awaited(gauge: Gauge, lab: Lab, first: Day, day: Day) -> Bool {
+pub spec fn is_awaited(gauge: Gauge, closed: Set<Day>, first: Day, day: Day) -> Bool {
   gauge.back is some(back)
     and back > first
-    and every arrival in back..=day { not is_shipping_day(arrival, lab.closed) }
+    and every arrival in back..=day { not is_shipping_day(arrival, closed) }
 }
 
 // `moved` is `typed`, except that a return after `first` waits for the first shipping day.
 pub spec fn has_returns_moved(moved: Shop, typed: Shop, first: Day) -> Bool {
   identical(moved.inspections, typed.inspections)
-    and identical(moved.lab, typed.lab)
+    and moved.lab == typed.lab
+    and identical(moved.closed, typed.closed)
     and moved.gauges.size == typed.gauges.size
     and every at, gauge in typed.gauges {
-      has_return_moved(moved.gauges[at], gauge, typed.lab, first)
+      has_return_moved(moved.gauges[at], gauge, typed.closed, first)
     }
 }
 
-spec fn has_return_moved(moved: Gauge, typed: Gauge, lab: Lab, first: Day) -> Bool {
+spec fn has_return_moved(moved: Gauge, typed: Gauge, closed: Set<Day>, first: Day) -> Bool {
   if typed.back is some(back) and back > first {
     moved == Gauge { ..typed, back: moved.back }
       and moved.back is some(arrival)
       and arrival >= back
-      and is_shipping_day(arrival, lab.closed)
-      and every sooner in back..arrival { not is_shipping_day(sooner, lab.closed) }
+      and is_shipping_day(arrival, closed)
+      and every sooner in back..arrival { not is_shipping_day(sooner, closed) }
   } else {
     moved == typed
   }
@@ -120,11 +120,11 @@ pub data DueBeforeArrival { line: Int }
 // the file, that day mustn't be after its due date.
 pub fn Shop.move_returns(edit self, first: Day) {
   claim if succeeds { has_returns_moved(self, old self, first) }
-  claim fails == any gauge in old @gauges { is_awaited(gauge, @lab, first, gauge.due) }
+  claim fails == any gauge in old @gauges { is_awaited(gauge, @closed, first, gauge.due) }
 
   for edit gauge in @gauges {
     if gauge.back is some(back) and back > first {
-      arrival = calendar.next_shipping_day(back, @lab.closed)
+      arrival = calendar.next_shipping_day(back, @closed)
       if gauge.due < arrival { fail DueBeforeArrival { line: gauge.line } }
       gauge.back = arrival
     }

@@ -1,17 +1,17 @@
 // Where a gauge stands on each day, given the days on which it leaves for the lab.
 import ./calendar { Day, Period, is_shipping_day }
-import ./shop { Gauge, Lab }
+import ./shop { Gauge, Shop }
 
 pub type Status = ready | away | overdue
 
 // A gauge that left on `departure` has had its turnaround, and a shipping day to come back on.
-pub spec fn is_back(departure: Day, lab: Lab, day: Day) -> Bool {
-  any arrival in departure + lab.turnaround..=day { is_shipping_day(arrival, lab.closed) }
+pub spec fn is_back(departure: Day, shop: Shop, day: Day) -> Bool {
+  any arrival in departure + shop.lab.turnaround..=day { is_shipping_day(arrival, shop.closed) }
 }
 
-pub spec fn is_away(gauge: Gauge, departures: [Day], lab: Lab, day: Day) -> Bool {
+pub spec fn is_away(gauge: Gauge, departures: [Day], shop: Shop, day: Day) -> Bool {
   (gauge.back is some(back) and day < back)
-    or any departure in departures { departure <= day and not is_back(departure, lab, day) }
+    or any departure in departures { departure <= day and not is_back(departure, shop, day) }
 }
 
 // A calibration is replaced as soon as the gauge leaves for another.
@@ -23,28 +23,28 @@ pub spec fn is_calibrated(gauge: Gauge, departures: [Day], day: Day) -> Bool {
   }
 }
 
-pub spec fn is_usable(gauge: Gauge, departures: [Day], lab: Lab, day: Day) -> Bool {
-  not is_away(gauge, departures, lab, day) and is_calibrated(gauge, departures, day)
+pub spec fn is_usable(gauge: Gauge, departures: [Day], shop: Shop, day: Day) -> Bool {
+  not is_away(gauge, departures, shop, day) and is_calibrated(gauge, departures, day)
 }
 
-pub fn on_day(gauge: Gauge, departures: [Day], lab: Lab, day: Day) -> Status {
-  claim (result == :away) == is_away(gauge, departures, lab, day)
-  claim (result == :ready) == is_usable(gauge, departures, lab, day)
+pub fn on_day(gauge: Gauge, departures: [Day], shop: Shop, day: Day) -> Status {
+  claim (result == :away) == is_away(gauge, departures, shop, day)
+  claim (result == :ready) == is_usable(gauge, departures, shop, day)
 
   // Nobody counts on a gauge that the lab hasn't had time to return.
   claim if result == :ready {
-    every departure in departures { not departure <= day < departure + lab.turnaround }
+    every departure in departures { not departure <= day < departure + shop.lab.turnaround }
   }
 
   // Only a finished trip to the lab lets a gauge be used past its due date.
   claim if result == :ready and day > gauge.due {
     any departure in departures {
-      departure + lab.turnaround <= day <= departure + gauge.interval
+      departure + shop.lab.turnaround <= day <= departure + gauge.interval
     }
   }
 
   if gauge.back is some(back) and day < back { return :away }
-  if departures.any(departure => departure <= day < lab.return_day(departure)) { return :away }
+  if departures.any(departure => departure <= day < shop.return_day(departure)) { return :away }
 
   is_current = if departures.any(departure => departure <= day) {
     departures.any(departure => departure <= day <= departure + gauge.interval)
@@ -58,7 +58,7 @@ pub fn on_day(gauge: Gauge, departures: [Day], lab: Lab, day: Day) -> Status {
 pub data Spell { days: Period, status: Status }
 
 // Divides the period into runs of days on which the gauge's status stays the same.
-pub fn timeline(gauge: Gauge, departures: [Day], lab: Lab, period: Period) -> List<Spell> {
+pub fn timeline(gauge: Gauge, departures: [Day], shop: Shop, period: Period) -> List<Spell> {
   // Each day is in exactly one spell, which has the right status for it.
   claim every day in period.first..=period.last {
     any spell in result { spell.days.has(day) }
@@ -70,13 +70,13 @@ pub fn timeline(gauge: Gauge, departures: [Day], lab: Lab, period: Period) -> Li
 
   claim every spell in result {
     every day in spell.days.first..=spell.days.last {
-      spell.status == on_day(gauge, departures, lab, day)
+      spell.status == on_day(gauge, departures, shop, day)
     }
   }
 
   var spells = List<Spell>(), first = period.first
   while first <= period.last {
-    spell = first_spell(gauge, departures, lab, Period { first, last: period.last })
+    spell = first_spell(gauge, departures, shop, Period { first, last: period.last })
     spells.push(spell)
     first = spell.days.last + 1
   }
@@ -84,14 +84,14 @@ pub fn timeline(gauge: Gauge, departures: [Day], lab: Lab, period: Period) -> Li
   spells
 }
 
-fn first_spell(gauge: Gauge, departures: [Day], lab: Lab, period: Period) -> Spell {
+fn first_spell(gauge: Gauge, departures: [Day], shop: Shop, period: Period) -> Spell {
   claim result.days.first == period.first and result.days.last <= period.last
   claim every day in result.days.first..=result.days.last {
-    result.status == on_day(gauge, departures, lab, day)
+    result.status == on_day(gauge, departures, shop, day)
   }
 
-  status = on_day(gauge, departures, lab, period.first)
+  status = on_day(gauge, departures, shop, period.first)
   var last = period.first
-  while last < period.last and on_day(gauge, departures, lab, last + 1) == status { last += 1 }
+  while last < period.last and on_day(gauge, departures, shop, last + 1) == status { last += 1 }
   Spell { days: Period { first: period.first, last }, status }
 }

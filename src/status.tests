@@ -1,7 +1,7 @@
-import ./fixtures { gauge_due, weekly_lab }
+import ./fixtures { gauge_due, shop_of }
 
 fn month_of(gauge: Gauge, departures: [Day]) -> Text {
-  timeline(gauge, departures, weekly_lab(), Period { first: 0, last: 30 })
+  timeline(gauge, departures, shop_of([], []), Period { first: 0, last: 30 })
     .map(spell => "{spell.days.first}-{spell.days.last} {spell.status.name}")
     .join(", ")
 }

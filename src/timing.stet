@@ -4,7 +4,7 @@
 // `previous` is the day on which the gauge last left in this plan, if it has.
 import ./calendar { Day, Period, is_shipping_day }
 import ./roster { Departures }
-import ./shop { Gauge, Lab, Policy, Shop }
+import ./shop { Gauge, Policy, Shop }
 import ./status { is_away, is_back, is_calibrated }
 
 pub spec fn due_after(gauge: Gauge, previous: Day?) -> Int {
@@ -12,17 +12,17 @@ pub spec fn due_after(gauge: Gauge, previous: Day?) -> Int {
 }
 
 // It's a shipping day, the plan has begun, and the gauge is in the shop.
-pub spec fn can_ship(gauge: Gauge, previous: Day?, lab: Lab, period: Period, day: Int) -> Bool {
-  is_shipping_day(day, lab.closed)
+pub spec fn can_ship(gauge: Gauge, previous: Day?, shop: Shop, period: Period, day: Int) -> Bool {
+  is_shipping_day(day, shop.closed)
     and day >= period.first
     and day >= (gauge.back else period.first)
-    and if previous is some(departure) { day >= departure + lab.turnaround }
+    and if previous is some(departure) { day >= departure + shop.lab.turnaround }
 }
 
 // Its calibration runs out during the plan, and it doesn't spend the rest of the plan at the lab.
-pub spec fn needs_trip(gauge: Gauge, previous: Day?, lab: Lab, period: Period) -> Bool {
+pub spec fn needs_trip(gauge: Gauge, previous: Day?, shop: Shop, period: Period) -> Bool {
   is_back_by_end = if previous is some(departure) {
-    is_back(departure, lab, period.last)
+    is_back(departure, shop, period.last)
   } else {
     (gauge.back else period.first) <= period.last
   }
@@ -31,44 +31,46 @@ pub spec fn needs_trip(gauge: Gauge, previous: Day?, lab: Lab, period: Period) -
 }
 
 // The trip is needed and possible. It's not too early, and an overdue gauge has missed no chance.
-pub spec fn may_leave(gauge: Gauge, previous: Day?, lab: Lab, policy: Policy, day: Day) -> Bool {
+pub spec fn may_leave(gauge: Gauge, previous: Day?, shop: Shop, policy: Policy, day: Day) -> Bool {
   due = due_after(gauge, previous)
-  needs_trip(gauge, previous, lab, policy.period)
-    and can_ship(gauge, previous, lab, policy.period, day)
+  needs_trip(gauge, previous, shop, policy.period)
+    and can_ship(gauge, previous, shop, policy.period, day)
     and day >= due - policy.max_early
-    and every missed in due + 1..day { not can_ship(gauge, previous, lab, policy.period, missed) }
+    and every missed in due + 1..day { not can_ship(gauge, previous, shop, policy.period, missed) }
 }
 
-pub spec fn is_allowed(gauge: Gauge, departures: [Day], lab: Lab, policy: Policy) -> Bool {
-  every trip, day in departures { may_leave(gauge, departures.get(trip - 1), lab, policy, day) }
+pub spec fn is_allowed(gauge: Gauge, departures: [Day], shop: Shop, policy: Policy) -> Bool {
+  every trip, day in departures {
+    may_leave(gauge, departures.get(trip - 1), shop, policy, day)
+  }
 }
 
 // Each of the gauge's trips is allowed, and it needs no more.
-pub spec fn is_complete(gauge: Gauge, departures: [Day], lab: Lab, policy: Policy) -> Bool {
-  is_allowed(gauge, departures, lab, policy)
-    and not needs_trip(gauge, departures.last(), lab, policy.period)
+pub spec fn is_complete(gauge: Gauge, departures: [Day], shop: Shop, policy: Policy) -> Bool {
+  is_allowed(gauge, departures, shop, policy)
+    and not needs_trip(gauge, departures.last(), shop, policy.period)
 }
 
 pub spec fn is_valid_schedule(shop: Shop, policy: Policy, departures: Departures) -> Bool {
   departures.size == shop.gauges.size
-    and every gauge, days in departures { is_complete(shop.gauges[gauge], days, shop.lab, policy) }
+    and every gauge, days in departures { is_complete(shop.gauges[gauge], days, shop, policy) }
 }
 
 // A gauge never sits in the shop overdue on a day when it could have been sent.
 pub proof fn never_overdue_on_a_shipping_day(
   gauge: Gauge,
   departures: [Day],
-  lab: Lab,
+  shop: Shop,
   policy: Policy,
   day: Day,
 ) {
-  require is_complete(gauge, departures, lab, policy)
-  require policy.period.first <= day <= policy.period.last and is_shipping_day(day, lab.closed)
-  claim is_away(gauge, departures, lab, day) or is_calibrated(gauge, departures, day)
+  require is_complete(gauge, departures, shop, policy)
+  require policy.period.first <= day <= policy.period.last and is_shipping_day(day, shop.closed)
+  claim is_away(gauge, departures, shop, day) or is_calibrated(gauge, departures, day)
 
   next = departures.find_where(departure => departure > day) else departures.size
   prove if next < departures.size {
-    may_leave(gauge, departures.get(next - 1), lab, policy, departures[next])
+    may_leave(gauge, departures.get(next - 1), shop, policy, departures[next])
   }
 }
 
@@ -76,17 +78,19 @@ pub proof fn never_overdue_on_a_shipping_day(
 pub proof fn in_the_shop_when_packed(
   gauge: Gauge,
   departures: [Day],
-  lab: Lab,
+  shop: Shop,
   policy: Policy,
   trip: Size,
 ) {
-  require is_allowed(gauge, departures, lab, policy) and trip < departures.size
-  claim not is_away(gauge, departures.without(trip), lab, departures[trip])
+  require is_allowed(gauge, departures, shop, policy) and trip < departures.size
+  claim not is_away(gauge, departures.without(trip), shop, departures[trip])
 }
 
-pub proof fn trips_are_spaced(gauge: Gauge, departures: [Day], lab: Lab, policy: Policy) {
-  require is_allowed(gauge, departures, lab, policy)
+pub proof fn trips_are_spaced(gauge: Gauge, departures: [Day], shop: Shop, policy: Policy) {
+  require is_allowed(gauge, departures, shop, policy)
   claim every later in 0..departures.size {
-    every earlier in 0..later { departures[earlier] + lab.turnaround <= departures[later] }
+    every earlier in 0..later {
+      departures[earlier] + shop.lab.turnaround <= departures[later]
+    }
   }
 }

@@ -8,8 +8,7 @@ pub proof fn counts_truly(coverage: Coverage, departures: Departures) {
   require departures.size == shop.gauges.size
   require every gauge, days in departures {
     every day in period.first..=period.last {
-      coverage.is_ready(gauge, day)
-        != (not status.is_usable(shop.gauges[gauge], days, shop.lab, day))
+      coverage.is_ready(gauge, day) != (not status.is_usable(shop.gauges[gauge], days, shop, day))
     }
   }
 

@@ -1,31 +1,31 @@
 // Why a finished draft's running totals are those of its plan.
 part of draft
 
-proof fn absences_are_apart(trips: [Trip], gauge: Gauge, lab: Lab, policy: Policy) {
-  require are_sound(trips, gauge, lab, policy)
+proof fn absences_are_apart(trips: [Trip], gauge: Gauge, shop: Shop, policy: Policy) {
+  require are_sound(trips, gauge, shop, policy)
   claim every trip in trips { trip.absence.first >= (gauge.back else policy.period.first) }
   claim every later in 0..trips.size {
     every earlier in 0..later { trips[earlier].absence.last < trips[later].absence.first }
   }
 
   if trips.size > 0 {
-    absences_are_apart(trips[..trips.size - 1], gauge, lab, policy)
+    absences_are_apart(trips[..trips.size - 1], gauge, shop, policy)
   }
 }
 
-proof fn out_means_unusable(trips: [Trip], gauge: Gauge, lab: Lab, policy: Policy, day: Day) {
+proof fn out_means_unusable(trips: [Trip], gauge: Gauge, shop: Shop, policy: Policy, day: Day) {
   spec days = departures_in(trips)
 
-  require are_sound(trips, gauge, lab, policy) and policy.period.first <= day <= policy.period.last
-  require not timing.needs_trip(gauge, days.last(), lab, policy.period)
+  require are_sound(trips, gauge, shop, policy) and policy.period.first <= day <= policy.period.last
+  require not timing.needs_trip(gauge, days.last(), shop, policy.period)
 
-  claim is_out(trips, gauge, day) == not status.is_usable(gauge, days, lab, day)
+  claim is_out(trips, gauge, day) == not status.is_usable(gauge, days, shop, day)
 
-  absences_are_apart(trips, gauge, lab, policy)
+  absences_are_apart(trips, gauge, shop, policy)
   next = days.find_where(departure => departure > day) else days.size
   prove every at, departure in days { (departure <= day) == (at < next) }
   home = home_after(trips, next, gauge, policy.period)
-  prove status.is_away(gauge, days, lab, day) == (day < home)
+  prove status.is_away(gauge, days, shop, day) == (day < home)
 
   // Both sides come down to the gauge not being home yet, or being past its due date.
   due = timing.due_after(gauge, days.get(next - 1))
@@ -44,10 +44,10 @@ proof fn rentals_are_true(schedule: Draft, departures: Departures) {
   prove every gauge, trips in schedule.trips {
     every day in period.first..=period.last {
       is_out(trips, shop.gauges[gauge], day)
-        == not status.is_usable(shop.gauges[gauge], departures[gauge], shop.lab, day)
+        == not status.is_usable(shop.gauges[gauge], departures[gauge], shop, day)
     }
   } by {
-    out_means_unusable(trips, shop.gauges[gauge], shop.lab, schedule.policy, day)
+    out_means_unusable(trips, shop.gauges[gauge], shop, schedule.policy, day)
   }
 
   coverage.counts_truly(schedule.coverage, departures)

@@ -34,7 +34,7 @@ proof fn each_trip_is_packed_once(plan: Plan, shipments: [Shipment]) {
   prove every gauge, days in departures {
     days.size == shipments.sum(shipment => Int(days.has(shipment.departure)))
   } by {
-    timing.trips_are_spaced(plan.shop.gauges[gauge], days, plan.shop.lab, plan.policy)
+    timing.trips_are_spaced(plan.shop.gauges[gauge], days, plan.shop, plan.policy)
     same_members_same_size(
       days,
       shipments.map(shipment => shipment.departure).filter(day => days.has(day)),
