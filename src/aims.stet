@@ -1,40 +1,48 @@
 // What a schedule really costs, worked out from its departures alone. Only claims use this.
-import ./calendar { Day }
 import ./roster { Departures }
-import ./shop { Gauge, Lab, Policy, Shop }
+import ./shop { Departure, Gauge, LabIndex, Policy, Shop }
 import ./timing
 
-spec fn without_repeats(days: [Day]) -> [Day] {
-  claim result.all_distinct(day => day)
-  claim result.all(day => days.has(day)) and days.all(day => result.has(day))
+spec fn without_repeats(all: [Departure]) -> [Departure] {
+  claim result.all_distinct(each => each)
+  claim result.all(each => all.has(each)) and all.all(each => result.has(each))
 
-  last = days.last() else return []
-  earlier = without_repeats(days[..days.size - 1])
+  last = all.last() else return []
+  earlier = without_repeats(all[..all.size - 1])
   if earlier.has(last) { earlier } else { earlier + [last] }
 }
 
-pub spec fn shipment_days(departures: Departures) -> [Day] {
-  claim result.all_distinct(day => day)
-  claim every day in result {
-    any days in departures { days.has(day) }
+// There's one for each day and lab that some gauge leaves on and for.
+pub spec fn shipments(departures: Departures) -> [Departure] {
+  claim result.all_distinct(departure => departure)
+  claim every departure in result {
+    any trips in departures { trips.has(departure) }
   }
 
-  claim every days in departures {
-    every day in days { result.has(day) }
+  claim every trips in departures {
+    every departure in trips { result.has(departure) }
   }
 
-  without_repeats(departures.flat_map(days => days))
+  without_repeats(departures.flat_map(trips => trips))
+}
+
+pub spec fn shipment_cents(shop: Shop, lab: LabIndex) -> Int {
+  if shop.labs.get(lab) is some(terms) { terms.shipment_charge.units } else { 0 }
+}
+
+pub spec fn gauge_cents(shop: Shop, lab: LabIndex) -> Int {
+  if shop.labs.get(lab) is some(terms) { terms.gauge_charge.units } else { 0 }
 }
 
 // In cents.
-pub spec fn shipping(lab: Lab, departures: Departures) -> Int {
-  shipment_days(departures).size * lab.shipment_charge.units
-    + departures.sum(days => days.size) * lab.gauge_charge.units
+pub spec fn shipping(shop: Shop, departures: Departures) -> Int {
+  shipments(departures).sum(shipment => shipment_cents(shop, shipment.lab))
+    + departures.sum(trips => trips.sum(trip => gauge_cents(shop, trip.lab)))
 }
 
 // For each of the gauge's trips, how long before its due date it leaves.
-pub spec fn margins(gauge: Gauge, days: [Day]) -> [Int] {
-  range_list(0, days.size).map(trip => timing.due_after(gauge, days.get(trip - 1)) - days[trip])
+pub spec fn margins(gauge: Gauge, trips: [Departure]) -> [Int] {
+  range_list(0, trips.size).map(at => timing.due_after(gauge, trips.get(at - 1)) - trips[at].day)
 }
 
 pub spec fn all_margins(shop: Shop, departures: Departures) -> [[Int]] {
@@ -45,7 +53,7 @@ pub spec fn all_margins(shop: Shop, departures: Departures) -> [[Int]] {
 // The four aims, with the most important first. Lower is better.
 pub spec fn score(shop: Shop, policy: Policy, departures: Departures) -> (Int, Int, Int, Int) {
   rental_days = roster.fewest_rental_days(shop, departures, policy.period)
-  charges = shipping(shop.lab, departures)
+  charges = shipping(shop, departures)
   by_gauge = all_margins(shop, departures)
   late_trips = by_gauge.sum(each => each.count(margin => margin < 0))
   days_early = by_gauge.sum(each => each.sum(margin => max(margin, 0)))
@@ -56,19 +64,17 @@ pub spec fn score(shop: Shop, policy: Policy, departures: Departures) -> (Int, I
   }
 }
 
-// Any list of the days on which something leaves has one item for each shipment.
-pub proof fn counts_shipments(departures: Departures, listed: [Day]) {
-  require listed.all_distinct(day => day)
-  require every day in listed {
-    any days in departures { days.has(day) }
+// Any list that has each departure once comes to the same shipment charges.
+pub proof fn counts_shipments(shop: Shop, departures: Departures, listed: [Departure]) {
+  require listed.all_distinct(departure => departure)
+  require every departure in listed {
+    any trips in departures { trips.has(departure) }
   }
 
-  require every days in departures {
-    every day in days { listed.has(day) }
+  require every trips in departures {
+    every departure in trips { listed.has(departure) }
   }
 
-  claim listed.size == shipment_days(departures).size
-
-  pigeonhole(listed, day => day, shipment_days(departures))
-  pigeonhole(shipment_days(departures), day => day, listed)
+  claim listed.sum(each => shipment_cents(shop, each.lab))
+    == shipments(departures).sum(each => shipment_cents(shop, each.lab))
 }

@@ -5,7 +5,7 @@ import ./aims
 import ./calendar { Day, Period, is_shipping_day }
 import ./coverage { Coverage }
 import ./roster { Departures }
-import ./shop { Gauge, GaugeIndex, Policy, Shop, is_return_day }
+import ./shop { Departure, Gauge, GaugeIndex, Policy, Shop, is_return_day }
 import ./status
 import ./timing
 
@@ -17,21 +17,22 @@ pub data Window {
 }
 
 type Trip {
-  departure: Day,
+  departure: Departure,
   due: Day,         // of the calibration that this trip renews
   absence: Period,  // includes any days that the gauge sits overdue before it leaves
 }
 
-spec fn departures_in(trips: [Trip]) -> [Day] { trips.map(trip => trip.departure) }
+spec fn departures_in(trips: [Trip]) -> [Departure] { trips.map(trip => trip.departure) }
 
 // Each trip is allowed, and the dates that it keeps are right.
 spec fn are_sound(trips: [Trip], gauge: Gauge, shop: Shop, policy: Policy) -> Bool {
   every at, trip in trips {
     previous = departures_in(trips).get(at - 1)
     home = home_after(trips, at, gauge, policy.period)
-    timing.may_leave(gauge, previous, shop, policy, trip.departure)
+    gauge.labs.has(trip.departure.lab)
+      and timing.may_leave(gauge, previous, shop, policy, trip.departure.day)
       and trip.due == timing.due_after(gauge, previous)
-      and trip.absence.first == min(trip.departure, max(trip.due + 1, home))
+      and trip.absence.first == min(trip.departure.day, max(trip.due + 1, home))
       and is_return_day(shop, trip.departure, trip.absence.last + 1)
   }
 }
@@ -47,11 +48,11 @@ spec fn is_out(trips: [Trip], gauge: Gauge, day: Day) -> Bool {
     or any trip in trips { trip.absence.first <= day <= trip.absence.last }
 }
 
-fn Trip.is_late(self) -> Bool { @departure > @due }
+fn Trip.is_late(self) -> Bool { @departure.day > @due }
 
-fn Trip.days_early(self) -> Int { max(@due - @departure, 0) }
+fn Trip.days_early(self) -> Int { max(@due - @departure.day, 0) }
 
-type Cost { rental_days: Int, shipments: Int, trips: Int, late_trips: Int, days_early: Int }
+type Cost { rental_days: Int, charges: i128, late_trips: Int, days_early: Int }
 
 // Lower is better, and an earlier item outweighs all the later ones.
 pub type Score = (i128, i128, Int, Int)
@@ -61,8 +62,8 @@ pub type Draft {
   pub readonly policy: Policy,
   trips: List<List<Trip>>,  // for each gauge, in order
   coverage: Coverage,
-  shipment_sizes: Map<Day, Int> = Map(),
-  trip_count: Int = 0,
+  shipment_sizes: Map<Departure, Int> = Map(),
+  charges: i128 = 0,  // in cents
   late_trips: Int = 0,
   days_early: Int = 0,
 }
@@ -76,40 +77,54 @@ pub type Draft {
     }
   }
   claim counts_departures(@shipment_sizes, @trips)
-  claim @trip_count == @trips.sum(trips => trips.size)
+  claim @charges
+    == shipment_cents_in(@shipment_sizes, @shop) + @trips.sum(trips => gauge_cents_in(trips, @shop))
   claim @late_trips == @trips.sum(trips => late_in(trips))
   claim @days_early == @trips.sum(trips => days_early_in(trips))
 
-spec fn late_in(trips: [Trip]) -> Int { trips.count(trip => trip.departure > trip.due) }
+spec fn shipment_cents_in(sizes: Map<Departure, Int>, shop: Shop) -> Int {
+  sizes.entry_list().sum(entry => aims.shipment_cents(shop, entry.key.lab))
+}
 
-spec fn days_early_in(trips: [Trip]) -> Int { trips.sum(trip => max(trip.due - trip.departure, 0)) }
+spec fn gauge_cents_in(trips: [Trip], shop: Shop) -> Int {
+  trips.sum(trip => aims.gauge_cents(shop, trip.departure.lab))
+}
 
-spec fn leaving_on(trips: [Trip], day: Day) -> Int { trips.count(trip => trip.departure == day) }
+spec fn late_in(trips: [Trip]) -> Int { trips.count(trip => trip.departure.day > trip.due) }
 
-spec fn counts_departures(sizes: Map<Day, Int>, by_gauge: [List<Trip>]) -> Bool {
-  every day: Day {
-    sizes.get(day) != 0 and (sizes.get(day) else 0) == by_gauge.sum(trips => leaving_on(trips, day))
+spec fn days_early_in(trips: [Trip]) -> Int {
+  trips.sum(trip => max(trip.due - trip.departure.day, 0))
+}
+
+spec fn leaving_on(trips: [Trip], departure: Departure) -> Int {
+  trips.count(trip => trip.departure == departure)
+}
+
+spec fn counts_departures(sizes: Map<Departure, Int>, by_gauge: [List<Trip>]) -> Bool {
+  every departure: Departure {
+    sizes.get(departure) != 0
+      and (sizes.get(departure) else 0) == by_gauge.sum(trips => leaving_on(trips, departure))
   }
 }
 
-pub spec fn Draft.all_days(self) -> [[Day]] {
-  claim result.size == @shop.gauges.size and every gauge, days in result { days == @days(gauge) }
+pub spec fn Draft.all_sent(self) -> [[Departure]] {
+  claim result.size == @shop.gauges.size and every gauge, trips in result { trips == @sent(gauge) }
 
   @trips.map(trips => departures_in(trips))
 }
 
 pub spec fn Draft.true_score(self) -> (Int, Int, Int, Int) {
-  aims.score(@shop, @policy, @all_days())
+  aims.score(@shop, @policy, @all_sent())
 }
 
-// The days on which the gauge leaves.
-pub spec fn Draft.days(self, gauge: Int) -> [Day] {
+// When the gauge leaves, and for which labs.
+pub spec fn Draft.sent(self, gauge: Int) -> [Departure] {
   if 0 <= gauge < @trips.size { departures_in(@trips[gauge]) } else { [] }
 }
 
 pub spec fn Draft.needs_trip(self, gauge: Int) -> Bool {
   @shop.gauges.get(gauge) is some(record)
-    and timing.needs_trip(record, @days(gauge).last(), @shop, @policy.period)
+    and timing.needs_trip(record, @sent(gauge).last(), @shop, @policy.period)
 }
 
 pub spec fn Draft.is_finished(self) -> Bool {
@@ -119,7 +134,7 @@ pub spec fn Draft.is_finished(self) -> Bool {
 // The window's shipping days are exactly those on which the gauge's next trip may start.
 pub spec fn Draft.is_next(self, gauge: Int, window: Window) -> Bool {
   record = @shop.gauges.get(gauge) else return false
-  previous = @days(gauge).last()
+  previous = @sent(gauge).last()
   window.due == timing.due_after(record, previous)
     and window.in_shop_from == home_after(@trips[gauge], @trips[gauge].size, record, @policy.period)
     and every day: Day {
@@ -137,7 +152,7 @@ pub spec fn Draft.has_same_task(self, other: Draft) -> Bool {
 
 pub spec fn Draft.differs_only_in(self, other: Draft, changed: Int) -> Bool {
   @has_same_task(other) and every gauge in 0..@shop.gauges.size {
-    gauge == changed or @days(gauge) == other.days(gauge)
+    gauge == changed or @sent(gauge) == other.sent(gauge)
   }
 }
 
@@ -165,32 +180,33 @@ pub fn Draft.new(shop: Shop, policy: Policy) -> Draft {
 
 pub fn Draft.departures(self) -> Departures {
   claim result.size == @shop.gauges.size
-  claim every gauge, days in result {
-    days == @days(gauge) and timing.is_allowed(@shop.gauges[gauge], days, @shop, @policy)
+  claim every gauge, trips in result {
+    trips == @sent(gauge) and timing.is_allowed(@shop.gauges[gauge], trips, @shop, @policy)
   }
 
   List.filled_by(@trips.size, gauge => @departures_of(gauge))
 }
 
-pub fn Draft.departures_of(self, gauge: GaugeIndex) -> List<Day> {
-  claim result == @days(gauge)
+pub fn Draft.departures_of(self, gauge: GaugeIndex) -> List<Departure> {
+  claim result == @sent(gauge)
 
   @trips[gauge].map(trip => trip.departure)
 }
 
 pub fn Draft.leaves_during(self, gauge: GaugeIndex, days: Period) -> Bool {
-  @trips[gauge].any(trip => days.has(trip.departure))
+  @trips[gauge].any(trip => days.has(trip.departure.day))
 }
 
-pub fn Draft.shipment_size(self, departure: Day) -> Int { @shipment_sizes.get(departure) else 0 }
+pub fn Draft.shipment_size(self, departure: Departure) -> Int {
+  @shipment_sizes.get(departure) else 0
+}
 
 pub fn Draft.score(self) -> Score {
   claim if @is_finished() { result == @true_score() } by { totals_are_true(self) }
 
   @score_of(Cost {
     rental_days: @coverage.rental_days,
-    shipments: @shipment_sizes.size,
-    trips: @trip_count,
+    charges: @charges,
     late_trips: @late_trips,
     days_early: @days_early,
   })
@@ -198,12 +214,10 @@ pub fn Draft.score(self) -> Score {
 
 fn Draft.score_of(self, cost: Cost) -> Score {
   rental_days = i128(cost.rental_days)
-  shipping = i128(cost.shipments) * @shop.lab.shipment_charge.units
-    + i128(cost.trips) * @shop.lab.gauge_charge.units
   if @policy.rental_charge is some(charge) {
-    (shipping + rental_days * charge.units, rental_days, cost.late_trips, cost.days_early)
+    (cost.charges + rental_days * charge.units, rental_days, cost.late_trips, cost.days_early)
   } else {
-    (rental_days, shipping, cost.late_trips, cost.days_early)
+    (rental_days, cost.charges, cost.late_trips, cost.days_early)
   }
 }
 
@@ -215,7 +229,7 @@ pub fn Draft.next_window(self, gauge: GaugeIndex) -> Window? {
   record = @shop.gauges[gauge]
   period = @policy.period
   (due, in_shop_from) = if @trips[gauge].last() is some(trip) {
-    (trip.departure + record.interval, trip.absence.last + 1)
+    (trip.departure.day + record.interval, trip.absence.last + 1)
   } else {
     (record.due, max(record.back else period.first, period.first))
   }
@@ -239,54 +253,66 @@ pub fn Draft.shipping_days(self, window: Window) -> List<Day> {
   days
 }
 
-fn Draft.trip_on(self, window: Window, departure: Day) -> Trip {
+// What one more gauge on this departure would add to the charges, in cents.
+fn added_charge(shop: Shop, shipment_sizes: Map<Departure, Int>, departure: Departure) -> i128 {
+  lab = shop.labs[departure.lab]
+  opening = if shipment_sizes.has(departure) { 0 } else { lab.shipment_charge.units }
+  i128(opening) + lab.gauge_charge.units
+}
+
+fn Draft.trip_on(self, window: Window, departure: Departure) -> Trip {
   overdue_from = max(window.due + 1, window.in_shop_from)
-  absence = Period { first: min(departure, overdue_from), last: @shop.return_day(departure) - 1 }
+  absence = Period {
+    first: min(departure.day, overdue_from),
+    last: @shop.return_day(departure) - 1,
+  }
 
   Trip { departure, due: window.due, absence }
 }
 
 // Returns the day in the gauge's window that adds least to the score.
-pub fn Draft.best_departure(edit self, gauge: GaugeIndex, window: Window) -> Day {
-  claim window.allows(result, @shop)
-  claim @differs_only_in(old self, gauge) and @days(gauge) == old @days(gauge)
+pub fn Draft.best_departure(edit self, gauge: GaugeIndex, window: Window) -> Departure {
+  claim window.allows(result.day, @shop) and @shop.gauges[gauge].labs.has(result.lab)
+  claim @differs_only_in(old self, gauge) and @sent(gauge) == old @sent(gauge)
 
-  reach = Period { first: window.days.first, last: @shop.return_day(window.days.last) - 1 }
+  lab = @shop.gauges[gauge].labs[0]
+  latest_return = @shop.return_day(Departure { day: window.days.last, lab })
+  reach = Period { first: window.days.first, last: latest_return - 1 }
   needed = @coverage.days_needed(gauge, reach)
-  @shipping_days(window).min_by(departure => {
+  @shipping_days(window).map(day => Departure { day, lab }).min_by(departure => {
     trip = @trip_on(window, departure)
     @score_of(Cost {
       rental_days: needed.count(day => trip.absence.has(day)),
-      shipments: if @shipment_sizes.has(departure) { 0 } else { 1 },
-      trips: 1,
+      charges: added_charge(@shop, @shipment_sizes, departure),
       late_trips: if trip.is_late() { 1 } else { 0 },
       days_early: trip.days_early(),
     })
   }) else panic("a window ends on a shipping day")
 }
 
-pub fn Draft.add_trip(edit self, gauge: GaugeIndex, window: Window, departure: Day) {
-  proved require @is_next(gauge, window) and window.allows(departure, @shop)
-  claim @differs_only_in(old self, gauge) and @days(gauge) == old @days(gauge) + [departure]
+pub fn Draft.add_trip(edit self, gauge: GaugeIndex, window: Window, departure: Departure) {
+  proved require @is_next(gauge, window) and window.allows(departure.day, @shop)
+  proved require @shop.gauges[gauge].labs.has(departure.lab)
+  claim @differs_only_in(old self, gauge) and @sent(gauge) == old @sent(gauge) + [departure]
 
   trip = @trip_on(window, departure)
   @coverage.take_out(gauge, trip.absence)
+  @charges += added_charge(@shop, @shipment_sizes, departure)
   @shipment_sizes.get_or_insert(departure, 0) += 1
-  @trip_count += 1
   if trip.is_late() { @late_trips += 1 }
   @days_early += trip.days_early()
   @trips[gauge].push(trip)
 }
 
 pub fn Draft.trips_before(self, gauge: GaugeIndex, day: Day) -> Size {
-  @trips[gauge].count(trip => trip.departure < day)
+  @trips[gauge].count(trip => trip.departure.day < day)
 }
 
 // Removes all but the gauge's first `kept` trips, and returns their departures in order. Trips only
 // come off the end, since each one's window depends on the one before.
-pub fn Draft.cut_trips(edit self, gauge: GaugeIndex, kept: Size) -> List<Day> {
+pub fn Draft.cut_trips(edit self, gauge: GaugeIndex, kept: Size) -> List<Departure> {
   claim @differs_only_in(old self, gauge)
-  claim @days(gauge).size == kept and @days(gauge) + result == old @days(gauge)
+  claim @sent(gauge).size == kept and @sent(gauge) + result == old @sent(gauge)
 
   removed = @trips[gauge].split_off(kept)
   proof absences_are_apart((old @trips)[gauge], @shop.gauges[gauge], @shop, @policy)
@@ -302,7 +328,10 @@ pub fn Draft.cut_trips(edit self, gauge: GaugeIndex, kept: Size) -> List<Day> {
       }
     }
 
-    invariant @trip_count == @trips.sum(trips => trips.size) + removed.size - at
+    invariant @charges
+      == shipment_cents_in(@shipment_sizes, @shop)
+        + @trips.sum(trips => gauge_cents_in(trips, @shop))
+        + gauge_cents_in(removed[at..], @shop)
     invariant @late_trips == @trips.sum(trips => late_in(trips)) + late_in(removed[at..])
     invariant @days_early
       == @trips.sum(trips => days_early_in(trips)) + days_early_in(removed[at..])
@@ -311,7 +340,7 @@ pub fn Draft.cut_trips(edit self, gauge: GaugeIndex, kept: Size) -> List<Day> {
     @coverage.put_back(gauge, trip.absence)
     @shipment_sizes[trip.departure] -= 1
     if @shipment_sizes[trip.departure] == 0 { _ = @shipment_sizes.swap_remove(trip.departure) }
-    @trip_count -= 1
+    @charges -= added_charge(@shop, @shipment_sizes, trip.departure)
     if trip.is_late() { @late_trips -= 1 }
     @days_early -= trip.days_early()
   }

@@ -1,5 +1,5 @@
 import sim
-import ./fixtures { Model, gauge_due, inspection_on, weekly_lab }
+import ./fixtures { Model, gauge_due, inspection_on, to_lab, weekly_lab }
 import ./plan { Plan }
 import ./shop { Gauge, Lab, Money }
 
@@ -31,24 +31,26 @@ fn DrawnShop.shop(self) -> Shop {
     inspections: @work.map(
       ((model, a, b)) => inspection_on(min(a, b), max(a, b), model.capability())
     ),
-    lab: Lab { ..weekly_lab(), turnaround: @turnaround },
+    labs: [Lab { ..weekly_lab(), turnaround: @turnaround }],
     closed: Set.of(@closed.map(day => Int(day))),
   }
 }
 
 fn Draft.add_any_trips(edit self, gauge: GaugeIndex) {
   while @next_window(gauge) is some(window) {
-    @add_trip(gauge, window, sim.one_of(@shipping_days(window)))
+    @add_trip(gauge, window, to_lab(0, sim.one_of(@shipping_days(window))))
   }
 }
 
 fn expect_true_score(schedule: Draft) {
   plan = Plan(schedule.shop, schedule.policy, schedule.departures())
   rental_days = plan.rental_days()
-  shipping = plan.shipments().sum(shipment => plan.shop.lab.charge_for(shipment.gauges.size))
+  shipping = plan.shipments().sum(shipment => plan.charge_for(shipment))
 
   margins = plan.shipments().flat_map(shipment => {
-    shipment.gauges.map(gauge => plan.due_before(gauge, shipment.departure) - shipment.departure)
+    shipment.gauges.map(
+      gauge => plan.due_before(gauge, shipment.departure) - shipment.departure.day
+    )
   })
 
   (first_aim, second_aim, late_trips, days_early) = schedule.score()
@@ -83,7 +85,7 @@ test "any finished schedule is scored by the rental days and charges that its pl
   }
 }
 
-fn Draft.score_with(edit self, gauge: GaugeIndex, window: Window, departure: Day) -> Score {
+fn Draft.score_with(edit self, gauge: GaugeIndex, window: Window, departure: Departure) -> Score {
   kept = @departures_of(gauge).size
   @add_trip(gauge, window, departure)
   score = @score()
@@ -101,11 +103,11 @@ test "no day in a window scores better than the best departure" (
   var schedule = Draft(shop, Policy { period: month, max_early, rental_charge })
   for gauge in 0..shop.gauges.size {
     while schedule.next_window(gauge) is some(window) {
-      days = schedule.shipping_days(window)
-      scores = days.map(day => schedule.score_with(gauge, window, day))
+      choices = schedule.shipping_days(window).map(day => to_lab(0, day))
+      scores = choices.map(choice => schedule.score_with(gauge, window, choice))
       best = schedule.best_departure(gauge, window)
       expect schedule.score_with(gauge, window, best) == scores.min()
-      schedule.add_trip(gauge, window, sim.one_of(days))
+      schedule.add_trip(gauge, window, sim.one_of(choices))
     }
   }
 }

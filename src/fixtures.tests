@@ -1,14 +1,17 @@
 // Small shops for the tests. Day 0 is a Thursday, so days 4, 11, 18 and 25 are Mondays.
 import sim
 import ./calendar { Day, Period }
-import ./shop { Capability, Gauge, GaugeIndex, Inspection, Lab, Measure, Policy, Shop }
+import ./roster { Departures }
+import ./shop {
+  Capability, Departure, Gauge, GaugeIndex, Inspection, Lab, LabIndex, Measure, Policy, Shop,
+}
 
 pub fn micrometer(low: Measure = 0, high: Measure = 25, accuracy: Measure = 0.002) -> Capability {
   Capability { kind: "micrometer", unit: "mm", low, high, accuracy }
 }
 
 pub fn gauge_due(due: Day, take capability: Capability = micrometer()) -> Gauge {
-  Gauge { id: "G", capability, due, interval: 365, back: none, line: 2 }
+  Gauge { id: "G", capability, due, interval: 365, back: none, labs: [0], line: 2 }
 }
 
 pub fn inspection_on(
@@ -23,7 +26,20 @@ pub fn inspection_on(
 pub fn weekly_lab() -> Lab { Lab { turnaround: 7, shipment_charge: 40, gauge_charge: 5 } }
 
 pub fn shop_of(take gauges: List<Gauge>, take inspections: List<Inspection>) -> Shop {
-  Shop { gauges, inspections, lab: weekly_lab(), closed: Set() }
+  Shop { gauges, inspections, labs: [weekly_lab()], closed: Set() }
+}
+
+// Lab 1 is a rush service.
+pub fn with_rush(take shop: Shop) -> Shop {
+  shop.labs.push(Lab { turnaround: 2, shipment_charge: 110, gauge_charge: 20 })
+  shop
+}
+
+pub fn to_lab(lab: LabIndex, day: Day) -> Departure { Departure { day, lab } }
+
+// Sends each gauge to lab 0 on these days.
+pub fn leaving(by_gauge: [List<Day>]) -> Departures {
+  by_gauge.map(days => days.map(day => to_lab(0, day)))
 }
 
 pub fn until(last: Day) -> Policy {

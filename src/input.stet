@@ -82,6 +82,7 @@ fn GaugeRow.to_gauge(self, line: Int, lab: Lab) -> Gauge {
     due: @due.day_number(),
     interval,
     back: @back.map(date => Int(date.day_number())),
+    labs: [0],
     line,
   }
 }

@@ -77,7 +77,7 @@ fn read_shop(options: Options) -> Shop {
   }
 
   closed = Set.of(options.closed.map(date => Int(date.day_number())))
-  Shop { gauges, inspections, lab, closed }
+  Shop { gauges, inspections, labs: [lab], closed }
 }
 
 fn today() -> time.Date {
@@ -153,9 +153,9 @@ fn make_plan(options: Options, take shop: Shop) -> Plan {
 
   claim if succeeds {
     first = result.policy.period.first
-    every gauge, days in result.departures {
-      every day in days {
-        not is_awaited(given.gauges[gauge], given.closed, first, day)
+    every gauge, trips in result.departures {
+      every trip in trips {
+        not is_awaited(given.gauges[gauge], given.closed, first, trip.day)
       }
     }
   }

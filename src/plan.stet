@@ -4,7 +4,7 @@ part proofs/plan
 import ./aims
 import ./calendar { Day, is_shipping_day }
 import ./roster { Assignment, Departures }
-import ./shop { GaugeIndex, Money, Policy, Shop }
+import ./shop { Departure, GaugeIndex, Money, Policy, Shop }
 import ./status { Spell, Status }
 import ./timing
 
@@ -70,50 +70,50 @@ pub spec fn Plan.status_agrees(self, gauge: GaugeIndex, due: Day, day: Day) -> B
   status.is_calibrated(record, @departures[gauge], day) == (day <= due)
 }
 
-// The due date of the calibration that the gauge has as it leaves on this day.
-pub fn Plan.due_before(self, gauge: GaugeIndex, departure: Day) -> Day {
-  spec days = @departures[gauge]
+// The due date of the calibration that the gauge has as it leaves on this trip.
+pub fn Plan.due_before(self, gauge: GaugeIndex, departure: Departure) -> Day {
+  spec trips = @departures[gauge]
 
   // It's the date that the office gave, or the next due date of the trip before.
-  claim every trip, day in days {
-    if day == departure {
-      result == if trip == 0 { @shop.gauges[gauge].due } else { @due_after(gauge, days[trip - 1]) }
+  claim every at, trip in trips {
+    if trip == departure {
+      result == if at == 0 { @shop.gauges[gauge].due } else { @due_after(gauge, trips[at - 1]) }
     }
   }
 
   // The gauge's status follows it, from that trip until this one.
   claim every day: Day {
-    if day < departure and not days.any(other => day < other < departure) {
+    if day < departure.day and not trips.any(other => day < other.day < departure.day) {
       @status_agrees(gauge, result, day)
     }
   }
 
   record = @shop.gauges[gauge]
-  proof timing.trips_are_spaced(record, days, @shop, @policy)
-  previous = @departures[gauge].filter(day => day < departure).max() else return record.due
+  proof timing.trips_are_spaced(record, trips, @shop, @policy)
+  previous = @departures[gauge].last_where(trip => trip.day < departure.day) else return record.due
   @due_after(gauge, previous)
 }
 
-// The due date of the calibration that the gauge gets by leaving on this day.
-pub fn Plan.due_after(self, gauge: GaugeIndex, departure: Day) -> Day {
-  spec days = @departures[gauge]
+// The due date of the calibration that the gauge gets from this trip.
+pub fn Plan.due_after(self, gauge: GaugeIndex, departure: Departure) -> Day {
+  spec trips = @departures[gauge]
   claim result == timing.due_after(@shop.gauges[gauge], departure)
 
   // The gauge's status follows it, from this trip until the next.
   claim every day: Day {
-    if days.has(departure)
-        and day >= departure
-        and not days.any(other => departure < other <= day) {
+    if trips.has(departure)
+        and day >= departure.day
+        and not trips.any(other => departure.day < other.day <= day) {
       @status_agrees(gauge, result, day)
     }
   }
 
-  departure + @shop.gauges[gauge].interval
+  departure.day + @shop.gauges[gauge].interval
 }
 
-pub data Shipment { departure: Day, gauges: List<GaugeIndex> }
+pub data Shipment { departure: Departure, gauges: List<GaugeIndex> }
 
-// In order of departure.
+// In order of date, and then of lab.
 pub fn Plan.shipments(self) -> List<Shipment> {
   // The packing lists send exactly the gauges that the rosters take to be away.
   claim every shipment in result {
@@ -122,9 +122,9 @@ pub fn Plan.shipments(self) -> List<Shipment> {
     }
   }
 
-  claim every gauge, days in @departures {
-    every day in days {
-      any shipment in result { shipment.departure == day and shipment.gauges.has(gauge) }
+  claim every gauge, trips in @departures {
+    every trip in trips {
+      any shipment in result { shipment.departure == trip and shipment.gauges.has(gauge) }
     }
   }
 
@@ -138,40 +138,45 @@ pub fn Plan.shipments(self) -> List<Shipment> {
   }
 
   claim every shipment in result {
-    is_shipping_day(shipment.departure, @shop.closed) and shipment.departure >= @policy.period.first
+    is_shipping_day(shipment.departure.day, @shop.closed)
+      and shipment.departure.day >= @policy.period.first
   }
 
-  @departure_days().map(departure => Shipment { departure, gauges: @gauges_leaving(departure) })
+  @distinct_departures()
+    .map(departure => Shipment { departure, gauges: @gauges_leaving(departure) })
 }
 
-fn Plan.departure_days(self) -> List<Day> {
-  claim every days in @departures {
-    every day in days { result.has(day) }
+fn Plan.distinct_departures(self) -> List<Departure> {
+  claim every trips in @departures {
+    every trip in trips { result.has(trip) }
   }
 
-  claim every day in result {
-    any days in @departures { days.has(day) }
+  claim every departure in result {
+    any trips in @departures { trips.has(departure) }
   }
 
   claim every later in 0..result.size {
     every earlier in 0..later { result[earlier] < result[later] }
   }
 
-  var found = Set<Day>()
-  for days in @departures { found.extend(days) }
+  var found = Set<Departure>()
+  for trips in @departures { found.extend(trips) }
   found.keys().sorted()
 }
 
-fn Plan.gauges_leaving(self, day: Day) -> List<GaugeIndex> {
+fn Plan.gauges_leaving(self, departure: Departure) -> List<GaugeIndex> {
   claim result.all_distinct(gauge => gauge)
-  claim every gauge in result { gauge < @departures.size and @departures[gauge].has(day) }
-  claim every gauge, days in @departures {
-    if days.has(day) { result.has(gauge) }
+  claim every gauge in result {
+    gauge < @departures.size and @departures[gauge].has(departure)
+  }
+
+  claim every gauge, trips in @departures {
+    if trips.has(departure) { result.has(gauge) }
   }
 
   var found = List<GaugeIndex>()
-  for gauge, days in @departures {
-    if days.has(day) { found.push(gauge) }
+  for gauge, trips in @departures {
+    if trips.has(departure) { found.push(gauge) }
   }
 
   found
@@ -183,13 +188,16 @@ pub fn Plan.rental_days(self) -> Int {
   @rosters.sum(assignments => assignments.count(assignment => assignment.source is :rental))
 }
 
+pub fn Plan.charge_for(self, shipment: Shipment) -> Money {
+  @shop.labs[shipment.departure.lab].charge_for(shipment.gauges.size)
+}
+
 // The total of the packing lists' charges.
 pub fn Plan.shipping_charges(self) -> Money {
-  claim result.units == aims.shipping(@shop.lab, @departures)
+  claim result.units == aims.shipping(@shop, @departures)
 
   shipments = @shipments()
-  proof aims.counts_shipments(@departures, shipments.map(shipment => shipment.departure))
+  proof aims.counts_shipments(@shop, @departures, shipments.map(shipment => shipment.departure))
   proof each_trip_is_packed_once(self, shipments)
-  proof charges_add_up(shipments, @shop.lab.shipment_charge.units, @shop.lab.gauge_charge.units)
-  shipments.sum(shipment => @shop.lab.charge_for(shipment.gauges.size))
+  shipments.sum(shipment => @charge_for(shipment))
 }

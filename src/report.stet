@@ -47,7 +47,6 @@ fn summary(plan: Plan, shipments: [Shipment]) -> Text {
 }
 
 fn packing_list(plan: Plan, shipment: Shipment) -> Text {
-  lab = plan.shop.lab
   departure = shipment.departure
   var rows = List<Row>()
   for index in shipment.gauges {
@@ -57,8 +56,8 @@ fn packing_list(plan: Plan, shipment: Shipment) -> Text {
     rows.push([gauge.id, describe(gauge.capability), "{due}", "{next_due}"])
   }
 
-  "Ship {date_of(departure)}, back {date_of(plan.shop.return_day(departure))}: "
-    + "{rows.size.with_noun("gauge", "gauges")}, costing {lab.charge_for(rows.size)}\n"
+  "Ship {date_of(departure.day)}, back {date_of(plan.shop.return_day(departure))}: "
+    + "{rows.size.with_noun("gauge", "gauges")}, costing {plan.charge_for(shipment)}\n"
     + columns(["Gauge", "Description", "Due", "Next due"], rows)
 }
 

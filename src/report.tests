@@ -1,4 +1,4 @@
-import ./fixtures { gauge_due, inspection_on, micrometer, shop_of, until }
+import ./fixtures { gauge_due, inspection_on, leaving, micrometer, shop_of, until }
 import ./shop { Gauge, Inspection, Policy }
 
 // A leaves on January 5 and again on the 19th. B is overdue on the 7th, and leaves on the 8th.
@@ -7,7 +7,7 @@ fn plan_with(take inspections: List<Inspection>) -> Plan {
     [Gauge { ..gauge_due(4), id: "A", interval: 13 }, Gauge { ..gauge_due(5), id: "B" }],
     inspections,
   )
-  Plan(shop, Policy { ..until(18), rental_charge: 2.50 }, [[4, 18], [7]])
+  Plan(shop, Policy { ..until(18), rental_charge: 2.50 }, leaving([[4, 18], [7]]))
 }
 
 test "a whole report" {

@@ -4,12 +4,12 @@ part proofs/roster
 import graph
 import ./calendar { Day, Period }
 import ./matching { Candidates, Matching }
-import ./shop { GaugeIndex, InspectionIndex, Shop, is_suitable, is_under_way, jobs_on }
+import ./shop { Departure, GaugeIndex, InspectionIndex, Shop, is_suitable, is_under_way, jobs_on }
 import ./status
 import ./workday { Duty, Workday, served }
 
-// For each gauge, the days on which it leaves for the lab.
-pub type Departures = List<List<Day>>
+// For each gauge, when it leaves and for which lab, in order.
+pub type Departures = List<List<Departure>>
 
 pub type Source = own(GaugeIndex) | rental
 pub data Assignment { inspection: InspectionIndex, source: Source }

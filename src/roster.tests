@@ -12,7 +12,7 @@ fn sources(
 
 test "an inspection has its usual gauge, a stand-in while that's away, and else a rental" {
   shop = shop_of([gauge_due(6), gauge_due(5)], [inspection_on(0, 20, usual_gauge: 1)])
-  departures: Departures = [[], [4]]
+  departures: Departures = fixtures.leaving([[], [4]])
   expect sources(shop, departures, 3) == [:own(1)]
   expect sources(shop, departures, 6) == [:own(0)]
   expect sources(shop, departures, 7) == [:rental]
@@ -59,7 +59,7 @@ test "no way of handing out the gauges rents fewer" (
     }),
   )
   ready = gauges.filter(gauge => gauge.1).map(gauge => gauge.0)
-  rentals = sources(shop, gauges.map(_ => List<Day>()), 0).count(source => source is :rental)
+  rentals = sources(shop, gauges.map(_ => List<Departure>()), 0).count(source => source is :rental)
   expect rentals == fewest_rentals(ready, work.map(job => job.0))
 }
 

@@ -7,7 +7,7 @@ import random { Rng }
 import ./calendar { Day, Period }
 import ./draft { Draft }
 import ./roster { Departures }
-import ./shop { GaugeIndex, Policy, Shop }
+import ./shop { Departure, GaugeIndex, Policy, Shop }
 import ./timing
 
 // Effort is counted in trips that are moved, and not in time, so that the same input always gives
@@ -27,10 +27,11 @@ pub fn choose_departures(shop: Shop, policy: Policy) -> Departures {
   complete(edit schedule, gauges)
 
   // At least as long as any window, which runs on to the shipping day after the due date.
-  span = policy.max_early + max(shop.lab.turnaround, calendar.longest_wait(shop.closed))
+  turnarounds = shop.gauges.flat_map(gauge => gauge.labs.map(lab => Int(shop.labs[lab].turnaround)))
+  span = policy.max_early + max(turnarounds.max() else 0, calendar.longest_wait(shop.closed))
   travelers = gauges.filter(gauge => not schedule.departures_of(gauge).is_empty())
   var rng = random.new(seed)
-  var effort = base_effort + effort_per_trip * schedule.departures().sum(days => days.size)
+  var effort = base_effort + effort_per_trip * schedule.departures().sum(trips => trips.size)
   while effort > 0 {
     invariant identical(schedule.shop, shop)
       and schedule.policy == policy
@@ -65,15 +66,15 @@ fn propose(
 
   // A large shipment has more leads, so this gives each shipment about the same attention.
   if rng.below(schedule.shipment_size(departure) + 1) == 0 {
-    days = Period { first: departure, last: departure + rng.below(2) * rng.below(span) }
+    days = Period { first: departure.day, last: departure.day + rng.below(2) * rng.below(span) }
     var gauges = travelers.filter(gauge => schedule.leaves_during(gauge, days))
     rng.shuffle(edit gauges)
-    return Change { gauges, from_day: departure, scattered: rng.below(3) }
+    return Change { gauges, from_day: departure.day, scattered: rng.below(3) }
   }
 
   // Two trips can meet even if they're now at the far ends of their windows. Gauges of any kinds
   // can share a shipment, but only those of one kind can get in each other's way.
-  nearby = Period { first: departure - 2 * span, last: departure + 2 * span }
+  nearby = Period { first: departure.day - 2 * span, last: departure.day + 2 * span }
   kind = shop.gauges[lead].capability.kind
   is_any_kind = rng.below(3) == 0
   neighbors = travelers.filter(gauge => {
@@ -87,7 +88,7 @@ fn propose(
 }
 
 // The trips that a change took from a gauge, which followed its first `kept`.
-type Cut { gauge: GaugeIndex, kept: Size, departures: List<Day> }
+type Cut { gauge: GaugeIndex, kept: Size, departures: List<Departure> }
 
 // Makes the change, and undoes it if the schedule is worse. Returns how many trips it took out.
 fn try_change(edit schedule: Draft, change: Change, edit rng: Rng) -> Int {
@@ -106,18 +107,18 @@ fn try_change(edit schedule: Draft, change: Change, edit rng: Rng) -> Int {
     for at, cut in cuts {
       invariant schedule.has_same_task(tried)
       invariant every gauge in 0..schedule.shop.gauges.size {
-        schedule.days(gauge)
+        schedule.sent(gauge)
           == if change.gauges[..at].has(gauge) {
-            (old schedule).days(gauge)
+            (old schedule).sent(gauge)
           } else {
-            tried.days(gauge)
+            tried.sent(gauge)
           }
       }
 
       restore(edit schedule, cut)
     }
 
-    prove schedule.all_days() == (old schedule).all_days()
+    prove schedule.all_sent() == (old schedule).all_sent()
   }
 
   cuts.sum(cut => cut.departures.size)
@@ -148,15 +149,15 @@ fn cut_out(edit schedule: Draft, change: Change) -> List<Cut> {
 // Making this cut turns the gauge's trips in `from` into those in `to`.
 spec fn Cut.turns(self, from: Draft, to: Draft) -> Bool {
   @gauge < from.shop.gauges.size
-    and to.days(@gauge).size == @kept
-    and to.days(@gauge) + @departures == from.days(@gauge)
+    and to.sent(@gauge).size == @kept
+    and to.sent(@gauge) + @departures == from.sent(@gauge)
 }
 
 // `after` is `before`, perhaps with further trips for these gauges.
 spec fn only_adds_trips(before: Draft, after: Draft, gauges: [GaugeIndex]) -> Bool {
   after.has_same_task(before) and every gauge in 0..before.shop.gauges.size {
-    before.days(gauge).is_prefix_of(after.days(gauge))
-      and (gauges.has(gauge) or before.days(gauge) == after.days(gauge))
+    before.sent(gauge).is_prefix_of(after.sent(gauge))
+      and (gauges.has(gauge) or before.sent(gauge) == after.sent(gauge))
   }
 }
 
@@ -168,22 +169,21 @@ fn scatter(edit schedule: Draft, gauges: [GaugeIndex], edit rng: Rng) {
     invariant only_adds_trips(old schedule, schedule, gauges)
 
     window = schedule.next_window(gauge) else panic("the trip that was removed is still needed")
-    departure =
-      rng.choice(schedule.shipping_days(window)) else panic("a window ends on a shipping day")
-    schedule.add_trip(gauge, window, departure)
+    day = rng.choice(schedule.shipping_days(window)) else panic("a window ends on a shipping day")
+    schedule.add_trip(gauge, window, Departure { day, lab: schedule.shop.gauges[gauge].labs[0] })
   }
 }
 
 fn restore(edit schedule: Draft, cut: Cut) {
-  proved require cut.gauge < schedule.shop.gauges.size and cut.kept <= schedule.days(cut.gauge).size
-  spec restored = (old schedule).days(cut.gauge)[..cut.kept] + cut.departures
+  proved require cut.gauge < schedule.shop.gauges.size and cut.kept <= schedule.sent(cut.gauge).size
+  spec restored = (old schedule).sent(cut.gauge)[..cut.kept] + cut.departures
   proved require timing.is_allowed(
     schedule.shop.gauges[cut.gauge],
     restored,
     schedule.shop,
     schedule.policy,
   )
-  claim schedule.differs_only_in(old schedule, cut.gauge) and schedule.days(cut.gauge) == restored
+  claim schedule.differs_only_in(old schedule, cut.gauge) and schedule.sent(cut.gauge) == restored
 
   Cut { gauge, kept, departures } = cut
   _ = schedule.cut_trips(gauge, kept)

@@ -1,55 +1,58 @@
 import ./fixtures { Model, fewest_rentals, gauge_due, inspection_on, micrometer, shop_of, until }
 import ./shop { Capability, Gauge, Lab, Money }
 
+fn days_chosen(shop: Shop, policy: Policy) -> List<List<Day>> {
+  choose_departures(shop, policy).map(trips => trips.map(trip => trip.day))
+}
+
 test "gauges that fall due close together share a shipment, as late as it can be" {
   shop = shop_of([gauge_due(25), gauge_due(11), gauge_due(41), gauge_due(42)], [])
-  expect choose_departures(shop, until(42)) == [[11], [11], [11], []]
+  expect days_chosen(shop, until(42)) == [[11], [11], [11], []]
 }
 
 test "no gauge leaves earlier than the policy allows" {
-  expect choose_departures(shop_of([gauge_due(11), gauge_due(42)], []), until(60)) == [[12], [12]]
-  expect choose_departures(shop_of([gauge_due(11), gauge_due(43)], []), until(60)) == [[11], [43]]
+  expect days_chosen(shop_of([gauge_due(11), gauge_due(42)], []), until(60)) == [[12], [12]]
+  expect days_chosen(shop_of([gauge_due(11), gauge_due(43)], []), until(60)) == [[11], [43]]
 }
 
 test "a gauge and its only substitute take turns" {
   shop = shop_of([gauge_due(25), gauge_due(25)], [inspection_on(0, 60)])
-  expect choose_departures(shop, until(60)).sorted() == [[18], [25]]
+  expect days_chosen(shop, until(60)).sorted() == [[18], [25]]
 }
 
 test "unless a rental is cheaper than a second shipment" {
   shop = shop_of([gauge_due(25), gauge_due(25)], [inspection_on(0, 60)])
-  expect choose_departures(shop, Policy { ..until(60), rental_charge: 5.71 }) == [[25], [25]]
-  expect choose_departures(shop, Policy { ..until(60), rental_charge: 5.72 }).sorted()
-    == [[18], [25]]
+  expect days_chosen(shop, Policy { ..until(60), rental_charge: 5.71 }) == [[25], [25]]
+  expect days_chosen(shop, Policy { ..until(60), rental_charge: 5.72 }).sorted() == [[18], [25]]
 }
 
 test "a gauge leaves early to be back for an inspection" {
-  expect choose_departures(shop_of([gauge_due(25)], [inspection_on(26, 26)]), until(60)) == [[19]]
+  expect days_chosen(shop_of([gauge_due(25)], [inspection_on(26, 26)]), until(60)) == [[19]]
 }
 
 test "a gauge that's needed up to its due date leaves just after it" {
-  expect choose_departures(shop_of([gauge_due(8)], [inspection_on(0, 8)]), until(60)) == [[11]]
+  expect days_chosen(shop_of([gauge_due(8)], [inspection_on(0, 8)]), until(60)) == [[11]]
 }
 
 test "an overdue gauge leaves on the first shipping day" {
   var shop = shop_of([gauge_due(-100)], [])
   shop.closed = Set.of([0, 1])
-  expect choose_departures(shop, until(60)) == [[4]]
+  expect days_chosen(shop, until(60)) == [[4]]
 }
 
 test "a gauge with a short interval goes each time it falls due" {
   shop = shop_of([Gauge { ..gauge_due(4), interval: 28 }], [])
-  expect choose_departures(shop, until(70)) == [[4, 32, 60]]
+  expect days_chosen(shop, until(70)) == [[4, 32, 60]]
 }
 
 test "a gauge at the lab doesn't leave again before it's back" {
   shop = shop_of([gauge_due(4), Gauge { ..gauge_due(20), back: 11 }], [])
-  expect choose_departures(shop, until(60)) == [[4], [20]]
+  expect days_chosen(shop, until(60)) == [[4], [20]]
 }
 
 test "an urgent gauge leaves early to share with one that can't leave later" {
   shop = shop_of([gauge_due(20, Model.large.capability()), gauge_due(25)], [inspection_on(19, 40)])
-  expect choose_departures(shop, until(60)) == [[12], [12]]
+  expect days_chosen(shop, until(60)) == [[12], [12]]
 }
 
 test "gauges of any kinds meet from the far ends of their windows" {
@@ -66,14 +69,14 @@ test "gauges of any kinds meet from the far ends of their windows" {
     ],
     [inspection_on(7, 7), inspection_on(8, 8), inspection_on(8, 8)],
   )
-  expect choose_departures(shop, Policy { ..until(27), max_early: 9 }) == [[0], [11], [11]]
+  expect days_chosen(shop, Policy { ..until(27), max_early: 9 }) == [[0], [11], [11]]
 }
 
 test "and across a long weekend, even if the lab is quick" {
   var shop = shop_of([gauge_due(15), gauge_due(20)], [])
-  shop.lab.turnaround = 1
+  shop.labs[0].turnaround = 1
   shop.closed = Set.of([18])
-  expect choose_departures(shop, Policy { ..until(23), max_early: 1 }) == [[19], [19]]
+  expect days_chosen(shop, Policy { ..until(23), max_early: 1 }) == [[19], [19]]
 }
 
 // A model of a shop whose gauges each make one trip, small enough to try every schedule.
@@ -155,7 +158,7 @@ fn SmallShop.searched_outcome(self, rental_charge: Money?) -> Outcome {
     gauges,
     @work.map(((model, a, b)) => inspection_on(min(a, b), max(a, b), model.capability())),
   )
-  found = choose_departures(shop, Policy { ..until(27), max_early: small_max_early, rental_charge })
+  found = days_chosen(shop, Policy { ..until(27), max_early: small_max_early, rental_charge })
   for at, gauge in @stock {
     expect found[at] is [departure] and gauge.allowed_departures().has(departure)
   }
@@ -274,7 +277,7 @@ fn BusyShop.outcome(self, chosen: [Itinerary]) -> (Int, Int, Int, Int) {
   }
 }
 
-fn BusyShop.search(self) -> Departures {
+fn BusyShop.search(self) -> List<List<Day>> {
   shop = Shop {
     gauges: @stock.map(gauge => Gauge {
       ..gauge_due(gauge.due, gauge.model.capability()),
@@ -284,16 +287,18 @@ fn BusyShop.search(self) -> Departures {
     inspections: @work.map(
       ((model, a, b)) => inspection_on(min(a, b), max(a, b), model.capability())
     ),
-    lab: Lab {
-      turnaround: @turnaround,
-      shipment_charge: Money.units(@shipment_cents),
-      gauge_charge: Money.units(@gauge_cents),
-    },
+    labs: [
+      Lab {
+        turnaround: @turnaround,
+        shipment_charge: Money.units(@shipment_cents),
+        gauge_charge: Money.units(@gauge_cents),
+      },
+    ],
     closed: Set.of(@holidays.map(day => Int(day))),
   }
 
   rental_charge = @rental_cents.map(cents => Money.units(cents))
-  choose_departures(shop, Policy { ..until(busy_last_day), max_early: @max_early, rental_charge })
+  days_chosen(shop, Policy { ..until(busy_last_day), max_early: @max_early, rental_charge })
 }
 
 fn BusyShop.every_schedule(self) -> List<[Itinerary; 2]> {

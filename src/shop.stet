@@ -1,4 +1,4 @@
-// What the quality office tells us: its gauges, its inspections, its lab's terms and its policy.
+// What the quality office tells us: its gauges, its inspections, its labs' terms and its policy.
 import ./calendar { Day, Period, is_shipping_day }
 
 // Exact, so that a gauge that just meets a requirement is never lost to rounding.
@@ -40,12 +40,17 @@ pub data Gauge {
   due: Day,                // the last day of its calibration
   interval: PositiveDays,  // how long a new calibration lasts
   back: Day?,              // when it returns, if it was sent out before this plan
-  line: Int,               // in its file
+  labs: Approved,
+  line: Int,  // in its file
 }
 
 // Positions in a Shop's lists.
 pub type GaugeIndex = Size
 pub type InspectionIndex = Size
+pub type LabIndex = Size
+
+// The labs that a gauge may be sent to, with the preferred one first.
+pub type Approved = List<LabIndex> where it.size > 0
 
 // Occupies one gauge for the whole of each of its days.
 pub data Inspection {
@@ -66,21 +71,36 @@ pub fn Lab.charge_for(self, gauge_count: Size) -> Money {
   @shipment_charge + @gauge_charge * gauge_count
 }
 
-pub data Shop { gauges: List<Gauge>, inspections: List<Inspection>, lab: Lab, closed: Set<Day> }
+// Gauges with the same departure share a shipment.
+pub data Departure { day: Day, lab: LabIndex }
+
+pub Departure is Ordered
+
+pub data Shop {
+  gauges: List<Gauge>,
+  inspections: List<Inspection>,
+  labs: List<Lab>,
+  closed: Set<Day>,
+}
+
+// The day on which the turnaround of the departure's own lab is over.
+pub spec fn turnaround_end(shop: Shop, departure: Departure) -> Int {
+  departure.day + (shop.labs.get(departure.lab)?.turnaround else 1)
+}
 
 // It's the first shipping day once the turnaround is over.
-pub spec fn is_return_day(shop: Shop, departure: Day, day: Int) -> Bool {
-  earliest = departure + shop.lab.turnaround
+pub spec fn is_return_day(shop: Shop, departure: Departure, day: Int) -> Bool {
+  earliest = turnaround_end(shop, departure)
   day >= earliest
     and is_shipping_day(day, shop.closed)
     and every sooner in earliest..day { not is_shipping_day(sooner, shop.closed) }
 }
 
 // The first day on which a gauge that left on `departure` can be used again.
-pub fn Shop.return_day(self, departure: Day) -> Day {
+pub fn Shop.return_day(self, departure: Departure) -> Day {
   claim is_return_day(self, departure, result)
 
-  calendar.next_shipping_day(departure + @lab.turnaround, @closed)
+  calendar.next_shipping_day(departure.day + @labs[departure.lab].turnaround, @closed)
 }
 
 // The gauge was still at the lab on the plan's first day, and by `day` there's been no shipping day
@@ -94,7 +114,7 @@ pub spec fn is_awaited(gauge: Gauge, closed: Set<Day>, first: Day, day: Day) -> 
 // `moved` is `typed`, except that a return after `first` waits for the first shipping day.
 pub spec fn has_returns_moved(moved: Shop, typed: Shop, first: Day) -> Bool {
   identical(moved.inspections, typed.inspections)
-    and moved.lab == typed.lab
+    and moved.labs == typed.labs
     and identical(moved.closed, typed.closed)
     and moved.gauges.size == typed.gauges.size
     and every at, gauge in typed.gauges {

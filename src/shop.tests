@@ -1,4 +1,4 @@
-import ./fixtures { micrometer, shop_of }
+import ./fixtures { micrometer, shop_of, to_lab }
 
 test "a gauge that meets a need exactly, or exceeds it, covers it" {
   expect micrometer().covers(micrometer())
@@ -17,6 +17,6 @@ test "a gauge that falls short in any way doesn't" {
 }
 
 test "a parcel that's due back on a closed day comes on the next shipping day" {
-  expect shop_of([], []).return_day(1) == 8
-  expect Shop { ..shop_of([], []), closed: Set.of([8]) }.return_day(1) == 11
+  expect shop_of([], []).return_day(to_lab(0, 1)) == 8
+  expect Shop { ..shop_of([], []), closed: Set.of([8]) }.return_day(to_lab(0, 1)) == 11
 }

@@ -1,7 +1,11 @@
-import ./fixtures { gauge_due, shop_of }
+import ./fixtures { gauge_due, shop_of, to_lab, with_rush }
 
-fn month_of(gauge: Gauge, departures: [Day]) -> Text {
-  timeline(gauge, departures, shop_of([], []), Period { first: 0, last: 30 })
+fn month_of(gauge: Gauge, days: [Day]) -> Text {
+  month_with(gauge, days.map(day => to_lab(0, day)))
+}
+
+fn month_with(gauge: Gauge, departures: [Departure]) -> Text {
+  timeline(gauge, departures, with_rush(shop_of([], [])), Period { first: 0, last: 30 })
     .map(spell => "{spell.days.first}-{spell.days.last} {spell.status.name}")
     .join(", ")
 }
@@ -29,4 +33,9 @@ test "a gauge that's already at the lab is away until it's back" {
 
 test "the order of the departures doesn't matter" {
   expect month_of(gauge_due(5), [18, 4]) == month_of(gauge_due(5), [4, 18])
+}
+
+test "each trip takes the turnaround of its own lab" {
+  expect month_with(gauge_due(5), [to_lab(1, 4), to_lab(0, 18)])
+    == "0-3 ready, 4-5 away, 6-17 ready, 18-24 away, 25-30 ready"
 }

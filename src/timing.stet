@@ -1,26 +1,32 @@
 // The rules for when a gauge may leave, and when it must. Only claims use these. They're worded
 // apart from the search's windows, so that one slip can't change both.
 //
-// `previous` is the day on which the gauge last left in this plan, if it has.
+// `previous` is the gauge's last departure in this plan, if it has had one.
 import ./calendar { Day, Period, is_shipping_day }
 import ./roster { Departures }
-import ./shop { Gauge, Policy, Shop }
+import ./shop { Departure, Gauge, Policy, Shop, turnaround_end }
 import ./status { is_away, is_back, is_calibrated }
 
-pub spec fn due_after(gauge: Gauge, previous: Day?) -> Int {
-  if previous is some(departure) { departure + gauge.interval } else { gauge.due }
+pub spec fn due_after(gauge: Gauge, previous: Departure?) -> Int {
+  if previous is some(departure) { departure.day + gauge.interval } else { gauge.due }
 }
 
 // It's a shipping day, the plan has begun, and the gauge is in the shop.
-pub spec fn can_ship(gauge: Gauge, previous: Day?, shop: Shop, period: Period, day: Int) -> Bool {
+pub spec fn can_ship(
+  gauge: Gauge,
+  previous: Departure?,
+  shop: Shop,
+  period: Period,
+  day: Int,
+) -> Bool {
   is_shipping_day(day, shop.closed)
     and day >= period.first
     and day >= (gauge.back else period.first)
-    and if previous is some(departure) { day >= departure + shop.lab.turnaround }
+    and if previous is some(departure) { day >= turnaround_end(shop, departure) }
 }
 
 // Its calibration runs out during the plan, and it doesn't spend the rest of the plan at the lab.
-pub spec fn needs_trip(gauge: Gauge, previous: Day?, shop: Shop, period: Period) -> Bool {
+pub spec fn needs_trip(gauge: Gauge, previous: Departure?, shop: Shop, period: Period) -> Bool {
   is_back_by_end = if previous is some(departure) {
     is_back(departure, shop, period.last)
   } else {
@@ -31,7 +37,13 @@ pub spec fn needs_trip(gauge: Gauge, previous: Day?, shop: Shop, period: Period)
 }
 
 // The trip is needed and possible. It's not too early, and an overdue gauge has missed no chance.
-pub spec fn may_leave(gauge: Gauge, previous: Day?, shop: Shop, policy: Policy, day: Day) -> Bool {
+pub spec fn may_leave(
+  gauge: Gauge,
+  previous: Departure?,
+  shop: Shop,
+  policy: Policy,
+  day: Day,
+) -> Bool {
   due = due_after(gauge, previous)
   needs_trip(gauge, previous, shop, policy.period)
     and can_ship(gauge, previous, shop, policy.period, day)
@@ -39,27 +51,29 @@ pub spec fn may_leave(gauge: Gauge, previous: Day?, shop: Shop, policy: Policy, 
     and every missed in due + 1..day { not can_ship(gauge, previous, shop, policy.period, missed) }
 }
 
-pub spec fn is_allowed(gauge: Gauge, departures: [Day], shop: Shop, policy: Policy) -> Bool {
-  every trip, day in departures {
-    may_leave(gauge, departures.get(trip - 1), shop, policy, day)
+// Each trip goes to an approved lab, on a day when the gauge may leave.
+pub spec fn is_allowed(gauge: Gauge, departures: [Departure], shop: Shop, policy: Policy) -> Bool {
+  every trip, departure in departures {
+    gauge.labs.has(departure.lab)
+      and may_leave(gauge, departures.get(trip - 1), shop, policy, departure.day)
   }
 }
 
 // Each of the gauge's trips is allowed, and it needs no more.
-pub spec fn is_complete(gauge: Gauge, departures: [Day], shop: Shop, policy: Policy) -> Bool {
+pub spec fn is_complete(gauge: Gauge, departures: [Departure], shop: Shop, policy: Policy) -> Bool {
   is_allowed(gauge, departures, shop, policy)
     and not needs_trip(gauge, departures.last(), shop, policy.period)
 }
 
 pub spec fn is_valid_schedule(shop: Shop, policy: Policy, departures: Departures) -> Bool {
   departures.size == shop.gauges.size
-    and every gauge, days in departures { is_complete(shop.gauges[gauge], days, shop, policy) }
+    and every gauge, trips in departures { is_complete(shop.gauges[gauge], trips, shop, policy) }
 }
 
 // A gauge never sits in the shop overdue on a day when it could have been sent.
 pub proof fn never_overdue_on_a_shipping_day(
   gauge: Gauge,
-  departures: [Day],
+  departures: [Departure],
   shop: Shop,
   policy: Policy,
   day: Day,
@@ -68,29 +82,29 @@ pub proof fn never_overdue_on_a_shipping_day(
   require policy.period.first <= day <= policy.period.last and is_shipping_day(day, shop.closed)
   claim is_away(gauge, departures, shop, day) or is_calibrated(gauge, departures, day)
 
-  next = departures.find_where(departure => departure > day) else departures.size
+  next = departures.find_where(departure => departure.day > day) else departures.size
   prove if next < departures.size {
-    may_leave(gauge, departures.get(next - 1), shop, policy, departures[next])
+    may_leave(gauge, departures.get(next - 1), shop, policy, departures[next].day)
   }
 }
 
 // Nobody is told to pack a gauge that's still at the lab.
 pub proof fn in_the_shop_when_packed(
   gauge: Gauge,
-  departures: [Day],
+  departures: [Departure],
   shop: Shop,
   policy: Policy,
   trip: Size,
 ) {
   require is_allowed(gauge, departures, shop, policy) and trip < departures.size
-  claim not is_away(gauge, departures.without(trip), shop, departures[trip])
+  claim not is_away(gauge, departures.without(trip), shop, departures[trip].day)
 }
 
-pub proof fn trips_are_spaced(gauge: Gauge, departures: [Day], shop: Shop, policy: Policy) {
+pub proof fn trips_are_spaced(gauge: Gauge, departures: [Departure], shop: Shop, policy: Policy) {
   require is_allowed(gauge, departures, shop, policy)
   claim every later in 0..departures.size {
     every earlier in 0..later {
-      departures[earlier] + shop.lab.turnaround <= departures[later]
+      turnaround_end(shop, departures[earlier]) <= departures[later].day
     }
   }
 }

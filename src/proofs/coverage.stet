@@ -6,9 +6,9 @@ pub proof fn counts_truly(coverage: Coverage, departures: Departures) {
   spec period = coverage.period
 
   require departures.size == shop.gauges.size
-  require every gauge, days in departures {
+  require every gauge, trips in departures {
     every day in period.first..=period.last {
-      coverage.is_ready(gauge, day) != (not status.is_usable(shop.gauges[gauge], days, shop, day))
+      coverage.is_ready(gauge, day) != (not status.is_usable(shop.gauges[gauge], trips, shop, day))
     }
   }
 

@@ -14,21 +14,21 @@ proof fn absences_are_apart(trips: [Trip], gauge: Gauge, shop: Shop, policy: Pol
 }
 
 proof fn out_means_unusable(trips: [Trip], gauge: Gauge, shop: Shop, policy: Policy, day: Day) {
-  spec days = departures_in(trips)
+  spec sent = departures_in(trips)
 
   require are_sound(trips, gauge, shop, policy) and policy.period.first <= day <= policy.period.last
-  require not timing.needs_trip(gauge, days.last(), shop, policy.period)
+  require not timing.needs_trip(gauge, sent.last(), shop, policy.period)
 
-  claim is_out(trips, gauge, day) == not status.is_usable(gauge, days, shop, day)
+  claim is_out(trips, gauge, day) == not status.is_usable(gauge, sent, shop, day)
 
   absences_are_apart(trips, gauge, shop, policy)
-  next = days.find_where(departure => departure > day) else days.size
-  prove every at, departure in days { (departure <= day) == (at < next) }
+  next = sent.find_where(departure => departure.day > day) else sent.size
+  prove every at, departure in sent { (departure.day <= day) == (at < next) }
   home = home_after(trips, next, gauge, policy.period)
-  prove status.is_away(gauge, days, shop, day) == (day < home)
+  prove status.is_away(gauge, sent, shop, day) == (day < home)
 
   // Both sides come down to the gauge not being home yet, or being past its due date.
-  due = timing.due_after(gauge, days.get(next - 1))
+  due = timing.due_after(gauge, sent.get(next - 1))
   prove is_out(trips, gauge, day) == (day < home or day > due)
 }
 
@@ -37,7 +37,7 @@ proof fn rentals_are_true(schedule: Draft, departures: Departures) {
   spec period = schedule.policy.period
 
   require schedule.is_finished() and departures.size == shop.gauges.size
-  require every gauge, days in departures { days == schedule.days(gauge) }
+  require every gauge, sent in departures { sent == schedule.sent(gauge) }
 
   claim schedule.coverage.rental_days == roster.fewest_rental_days(shop, departures, period)
 
@@ -55,37 +55,37 @@ proof fn rentals_are_true(schedule: Draft, departures: Departures) {
 
 proof fn totals_are_true(schedule: Draft) {
   spec shop = schedule.shop
-  spec departures = schedule.all_days()
+  spec departures = schedule.all_sent()
   spec margins = aims.all_margins(shop, departures)
 
   require schedule.is_finished()
 
   claim schedule.coverage.rental_days
     == roster.fewest_rental_days(shop, departures, schedule.policy.period)
-  claim schedule.shipment_sizes.size == aims.shipment_days(departures).size
-  claim schedule.trip_count == departures.sum(days => days.size)
+  claim schedule.charges == aims.shipping(shop, departures)
   claim schedule.late_trips == margins.sum(each => each.count(margin => margin < 0))
   claim schedule.days_early == margins.sum(each => each.sum(margin => max(margin, 0)))
 
   rentals_are_true(schedule, departures)
-  prove every day: Day {
-    schedule.shipment_sizes.has(day) == any trips in schedule.trips { leaving_on(trips, day) > 0 }
+  prove every departure: Departure {
+    schedule.shipment_sizes.has(departure)
+      == any trips in schedule.trips { leaving_on(trips, departure) > 0 }
   }
 
-  prove every gauge, days in departures {
-    every day in days {
-      leaving_on(schedule.trips[gauge], day) > 0 and schedule.shipment_sizes.has(day)
+  prove every gauge, sent in departures {
+    every departure in sent {
+      leaving_on(schedule.trips[gauge], departure) > 0 and schedule.shipment_sizes.has(departure)
     }
   }
 
-  aims.counts_shipments(departures, schedule.shipment_sizes.keys())
+  aims.counts_shipments(shop, departures, schedule.shipment_sizes.keys())
   prove every gauge, trips in schedule.trips {
-    margins[gauge] == trips.map(trip => trip.due - trip.departure)
+    margins[gauge] == trips.map(trip => trip.due - trip.departure.day)
   }
 
   prove every gauge, trips in schedule.trips {
     margins[gauge].sum(margin => max(margin, 0)) == days_early_in(trips)
   }
 
-  prove margins == schedule.trips.map(trips => trips.map(trip => trip.due - trip.departure))
+  prove margins == schedule.trips.map(trips => trips.map(trip => trip.due - trip.departure.day))
 }

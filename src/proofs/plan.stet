@@ -10,16 +10,16 @@ proof fn each_trip_is_packed_once(plan: Plan, shipments: [Shipment]) {
     }
   }
 
-  require every gauge, days in departures {
-    every day in days {
-      any shipment in shipments { shipment.departure == day and shipment.gauges.has(gauge) }
+  require every gauge, trips in departures {
+    every trip in trips {
+      any shipment in shipments { shipment.departure == trip and shipment.gauges.has(gauge) }
     }
   }
 
-  claim shipments.sum(shipment => shipment.gauges.size) == departures.sum(days => days.size)
+  claim shipments.sum(shipment => shipment.gauges.size) == departures.sum(trips => trips.size)
 
   prove every shipment in shipments {
-    shipment.gauges.size == departures.sum(days => Int(days.has(shipment.departure)))
+    shipment.gauges.size == departures.sum(trips => Int(trips.has(shipment.departure)))
   } by {
     leaving =
       range_list(0, departures.size).filter(gauge => departures[gauge].has(shipment.departure))
@@ -31,35 +31,30 @@ proof fn each_trip_is_packed_once(plan: Plan, shipments: [Shipment]) {
     same_members_same_size(shipment.gauges, leaving)
   }
 
-  prove every gauge, days in departures {
-    days.size == shipments.sum(shipment => Int(days.has(shipment.departure)))
+  prove every gauge, trips in departures {
+    trips.size == shipments.sum(shipment => Int(trips.has(shipment.departure)))
   } by {
-    timing.trips_are_spaced(plan.shop.gauges[gauge], days, plan.shop, plan.policy)
+    timing.trips_are_spaced(plan.shop.gauges[gauge], trips, plan.shop, plan.policy)
     same_members_same_size(
-      days,
-      shipments.map(shipment => shipment.departure).filter(day => days.has(day)),
+      trips,
+      shipments.map(shipment => shipment.departure).filter(each => trips.has(each)),
     )
   }
 
   sum_by_rows_or_columns(
     shipments,
     departures,
-    (shipment, days) => Int(days.has(shipment.departure)),
+    (shipment, trips) => Int(trips.has(shipment.departure)),
     shipment => shipment.gauges.size,
-    days => days.size,
+    trips => trips.size,
   )
 }
 
-proof fn same_members_same_size(first: [Int], second: [Int]) {
+proof fn same_members_same_size<T: Exact>(first: [T], second: [T]) {
   require first.all_distinct(item => item) and second.all_distinct(item => item)
   require first.all(item => second.has(item)) and second.all(item => first.has(item))
   claim first.size == second.size
 
   pigeonhole(first, item => item, second)
   pigeonhole(second, item => item, first)
-}
-
-proof fn charges_add_up(shipments: [Shipment], per_shipment: Int, per_gauge: Int) {
-  claim shipments.sum(shipment => per_shipment + per_gauge * shipment.gauges.size)
-    == shipments.size * per_shipment + shipments.sum(shipment => shipment.gauges.size) * per_gauge
 }
