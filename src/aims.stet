@@ -50,17 +50,28 @@ pub spec fn all_margins(shop: Shop, departures: Departures) -> [[Int]] {
     .map(gauge => margins(shop.gauges[gauge], departures.get(gauge) else []))
 }
 
-// The four aims, with the most important first. Lower is better.
-pub spec fn score(shop: Shop, policy: Policy, departures: Departures) -> (Int, Int, Int, Int) {
+// How many of the gauge's trips go to any but its preferred lab.
+pub spec fn detours(gauge: Gauge, trips: [Departure]) -> Int {
+  trips.count(trip => trip.lab != gauge.labs[0])
+}
+
+pub spec fn all_detours(shop: Shop, departures: Departures) -> Int {
+  range_list(0, shop.gauges.size)
+    .sum(gauge => detours(shop.gauges[gauge], departures.get(gauge) else []))
+}
+
+// The five aims, with the most important first. Lower is better.
+pub spec fn score(shop: Shop, policy: Policy, departures: Departures) -> (Int, Int, Int, Int, Int) {
   rental_days = roster.fewest_rental_days(shop, departures, policy.period)
   charges = shipping(shop, departures)
   by_gauge = all_margins(shop, departures)
   late_trips = by_gauge.sum(each => each.count(margin => margin < 0))
   days_early = by_gauge.sum(each => each.sum(margin => max(margin, 0)))
+  detour_count = all_detours(shop, departures)
   if policy.rental_charge is some(charge) {
-    (charges + rental_days * charge.units, rental_days, late_trips, days_early)
+    (charges + rental_days * charge.units, rental_days, late_trips, days_early, detour_count)
   } else {
-    (rental_days, charges, late_trips, days_early)
+    (rental_days, charges, late_trips, days_early, detour_count)
   }
 }
 

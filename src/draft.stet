@@ -20,6 +20,7 @@ type Trip {
   departure: Departure,
   due: Day,         // of the calibration that this trip renews
   absence: Period,  // includes any days that the gauge sits overdue before it leaves
+  is_detour: Bool,  // it goes to any but the gauge's preferred lab
 }
 
 spec fn departures_in(trips: [Trip]) -> [Departure] { trips.map(trip => trip.departure) }
@@ -34,6 +35,7 @@ spec fn are_sound(trips: [Trip], gauge: Gauge, shop: Shop, policy: Policy) -> Bo
       and trip.due == timing.due_after(gauge, previous)
       and trip.absence.first == min(trip.departure.day, max(trip.due + 1, home))
       and is_return_day(shop, trip.departure, trip.absence.last + 1)
+      and trip.is_detour == (trip.departure.lab != gauge.labs[0])
   }
 }
 
@@ -52,10 +54,10 @@ fn Trip.is_late(self) -> Bool { @departure.day > @due }
 
 fn Trip.days_early(self) -> Int { max(@due - @departure.day, 0) }
 
-type Cost { rental_days: Int, charges: i128, late_trips: Int, days_early: Int }
+type Cost { rental_days: Int, charges: i128, late_trips: Int, days_early: Int, detours: Int }
 
 // Lower is better, and an earlier item outweighs all the later ones.
-pub type Score = (i128, i128, Int, Int)
+pub type Score = (i128, i128, Int, Int, Int)
 
 pub type Draft {
   pub readonly shop: read Shop,
@@ -66,6 +68,7 @@ pub type Draft {
   charges: i128 = 0,  // in cents
   late_trips: Int = 0,
   days_early: Int = 0,
+  detours: Int = 0,
 }
   claim @trips.size == @shop.gauges.size
   claim every gauge, trips in @trips { are_sound(trips, @shop.gauges[gauge], @shop, @policy) }
@@ -81,6 +84,7 @@ pub type Draft {
     == shipment_cents_in(@shipment_sizes, @shop) + @trips.sum(trips => gauge_cents_in(trips, @shop))
   claim @late_trips == @trips.sum(trips => late_in(trips))
   claim @days_early == @trips.sum(trips => days_early_in(trips))
+  claim @detours == @trips.sum(trips => detours_in(trips))
 
 spec fn shipment_cents_in(sizes: Map<Departure, Int>, shop: Shop) -> Int {
   sizes.entry_list().sum(entry => aims.shipment_cents(shop, entry.key.lab))
@@ -95,6 +99,8 @@ spec fn late_in(trips: [Trip]) -> Int { trips.count(trip => trip.departure.day >
 spec fn days_early_in(trips: [Trip]) -> Int {
   trips.sum(trip => max(trip.due - trip.departure.day, 0))
 }
+
+spec fn detours_in(trips: [Trip]) -> Int { trips.count(trip => trip.is_detour) }
 
 spec fn leaving_on(trips: [Trip], departure: Departure) -> Int {
   trips.count(trip => trip.departure == departure)
@@ -113,7 +119,7 @@ pub spec fn Draft.all_sent(self) -> [[Departure]] {
   @trips.map(trips => departures_in(trips))
 }
 
-pub spec fn Draft.true_score(self) -> (Int, Int, Int, Int) {
+pub spec fn Draft.true_score(self) -> (Int, Int, Int, Int, Int) {
   aims.score(@shop, @policy, @all_sent())
 }
 
@@ -209,15 +215,22 @@ pub fn Draft.score(self) -> Score {
     charges: @charges,
     late_trips: @late_trips,
     days_early: @days_early,
+    detours: @detours,
   })
 }
 
 fn Draft.score_of(self, cost: Cost) -> Score {
   rental_days = i128(cost.rental_days)
   if @policy.rental_charge is some(charge) {
-    (cost.charges + rental_days * charge.units, rental_days, cost.late_trips, cost.days_early)
+    (
+      cost.charges + rental_days * charge.units,
+      rental_days,
+      cost.late_trips,
+      cost.days_early,
+      cost.detours,
+    )
   } else {
-    (rental_days, cost.charges, cost.late_trips, cost.days_early)
+    (rental_days, cost.charges, cost.late_trips, cost.days_early, cost.detours)
   }
 }
 
@@ -260,32 +273,37 @@ fn added_charge(shop: Shop, shipment_sizes: Map<Departure, Int>, departure: Depa
   i128(opening) + lab.gauge_charge.units
 }
 
-fn Draft.trip_on(self, window: Window, departure: Departure) -> Trip {
+fn Draft.trip_on(self, gauge: GaugeIndex, window: Window, departure: Departure) -> Trip {
   overdue_from = max(window.due + 1, window.in_shop_from)
   absence = Period {
     first: min(departure.day, overdue_from),
     last: @shop.return_day(departure) - 1,
   }
 
-  Trip { departure, due: window.due, absence }
+  is_detour = departure.lab != @shop.gauges[gauge].labs[0]
+  Trip { departure, due: window.due, absence, is_detour }
 }
 
-// Returns the day in the gauge's window that adds least to the score.
+// Returns the day in the gauge's window, and the approved lab, that add least to the score.
 pub fn Draft.best_departure(edit self, gauge: GaugeIndex, window: Window) -> Departure {
   claim window.allows(result.day, @shop) and @shop.gauges[gauge].labs.has(result.lab)
   claim @differs_only_in(old self, gauge) and @sent(gauge) == old @sent(gauge)
 
-  lab = @shop.gauges[gauge].labs[0]
-  latest_return = @shop.return_day(Departure { day: window.days.last, lab })
-  reach = Period { first: window.days.first, last: latest_return - 1 }
-  needed = @coverage.days_needed(gauge, reach)
-  @shipping_days(window).map(day => Departure { day, lab }).min_by(departure => {
-    trip = @trip_on(window, departure)
+  labs = @shop.gauges[gauge].labs
+  slowest = labs.max_by(lab => @shop.labs[lab].turnaround) else panic("a gauge has a lab")
+  latest_return = @shop.return_day(Departure { day: window.days.last, lab: slowest })
+  needed =
+    @coverage.days_needed(gauge, Period { first: window.days.first, last: latest_return - 1 })
+  days = @shipping_days(window)
+  choices = labs.flat_map(lab => days.map(day => Departure { day, lab }))
+  choices.min_by(departure => {
+    trip = @trip_on(gauge, window, departure)
     @score_of(Cost {
       rental_days: needed.count(day => trip.absence.has(day)),
       charges: added_charge(@shop, @shipment_sizes, departure),
       late_trips: if trip.is_late() { 1 } else { 0 },
       days_early: trip.days_early(),
+      detours: if trip.is_detour { 1 } else { 0 },
     })
   }) else panic("a window ends on a shipping day")
 }
@@ -295,12 +313,13 @@ pub fn Draft.add_trip(edit self, gauge: GaugeIndex, window: Window, departure: D
   proved require @shop.gauges[gauge].labs.has(departure.lab)
   claim @differs_only_in(old self, gauge) and @sent(gauge) == old @sent(gauge) + [departure]
 
-  trip = @trip_on(window, departure)
+  trip = @trip_on(gauge, window, departure)
   @coverage.take_out(gauge, trip.absence)
   @charges += added_charge(@shop, @shipment_sizes, departure)
   @shipment_sizes.get_or_insert(departure, 0) += 1
   if trip.is_late() { @late_trips += 1 }
   @days_early += trip.days_early()
+  if trip.is_detour { @detours += 1 }
   @trips[gauge].push(trip)
 }
 
@@ -335,6 +354,7 @@ pub fn Draft.cut_trips(edit self, gauge: GaugeIndex, kept: Size) -> List<Departu
     invariant @late_trips == @trips.sum(trips => late_in(trips)) + late_in(removed[at..])
     invariant @days_early
       == @trips.sum(trips => days_early_in(trips)) + days_early_in(removed[at..])
+    invariant @detours == @trips.sum(trips => detours_in(trips)) + detours_in(removed[at..])
     invariant counts_departures(@shipment_sizes, @trips + [removed[at..]])
 
     @coverage.put_back(gauge, trip.absence)
@@ -343,6 +363,7 @@ pub fn Draft.cut_trips(edit self, gauge: GaugeIndex, kept: Size) -> List<Departu
     @charges -= added_charge(@shop, @shipment_sizes, trip.departure)
     if trip.is_late() { @late_trips -= 1 }
     @days_early -= trip.days_early()
+    if trip.is_detour { @detours -= 1 }
   }
 
   removed.map(trip => trip.departure)

@@ -1,5 +1,5 @@
 import sim
-import ./fixtures { Model, gauge_due, inspection_on, to_lab, weekly_lab }
+import ./fixtures { Model, gauge_due, Approval, inspection_on, to_lab }
 import ./plan { Plan }
 import ./shop { Gauge, Lab, Money }
 
@@ -11,34 +11,54 @@ type FewDays = Int where 0 <= it <= 20
 type OneOfFour = Int where 0 <= it < 4
 
 // Like the input, this rules out a calibration that ends before the gauge is back.
-data DrawnGauge { model: Model, due: NearDay, back: NearDay?, days_beyond_turnaround: FewDays }
-  where (back else due) <= due
+data DrawnGauge {
+  model: Model,
+  due: NearDay,
+  back: NearDay?,
+  days_beyond_turnaround: FewDays,
+  approval: Approval,
+} where (back else due) <= due
+
+data DrawnLab { turnaround: Int where 1 <= it <= 10, shipment_cents: u16, gauge_cents: u16 }
 
 data DrawnShop {
   stock: [DrawnGauge; 4],
   work: [(Model, NearDay, NearDay); 4],
-  turnaround: Int where 1 <= it <= 10,
+  labs: [DrawnLab; 2],
   closed: [NearDay; 2],
+}
+
+fn DrawnShop.slowest(self, approval: Approval) -> Int {
+  approval.labs().map(lab => @labs[lab].turnaround).max() else panic("a gauge has a lab")
 }
 
 fn DrawnShop.shop(self) -> Shop {
   Shop {
     gauges: @stock.map(gauge => Gauge {
       ..gauge_due(gauge.due, gauge.model.capability()),
-      interval: @turnaround + gauge.days_beyond_turnaround,
+      interval: gauge.days_beyond_turnaround + @slowest(gauge.approval),
+      labs: gauge.approval.labs(),
       back: gauge.back,
     }),
     inspections: @work.map(
       ((model, a, b)) => inspection_on(min(a, b), max(a, b), model.capability())
     ),
-    labs: [Lab { ..weekly_lab(), turnaround: @turnaround }],
+    labs: @labs.map(lab => Lab {
+      turnaround: lab.turnaround,
+      shipment_charge: Money.units(lab.shipment_cents),
+      gauge_charge: Money.units(lab.gauge_cents),
+    }),
     closed: Set.of(@closed.map(day => Int(day))),
   }
 }
 
+fn Draft.choices(self, gauge: GaugeIndex, window: Window) -> List<Departure> {
+  @shipping_days(window).flat_map(day => @shop.gauges[gauge].labs.map(lab => to_lab(lab, day)))
+}
+
 fn Draft.add_any_trips(edit self, gauge: GaugeIndex) {
   while @next_window(gauge) is some(window) {
-    @add_trip(gauge, window, to_lab(0, sim.one_of(@shipping_days(window))))
+    @add_trip(gauge, window, sim.one_of(@choices(gauge, window)))
   }
 }
 
@@ -53,7 +73,11 @@ fn expect_true_score(schedule: Draft) {
     )
   })
 
-  (first_aim, second_aim, late_trips, days_early) = schedule.score()
+  (first_aim, second_aim, late_trips, days_early, detours) = schedule.score()
+  expect detours == plan.shipments().sum(shipment => {
+    shipment.gauges.count(gauge => plan.shop.gauges[gauge].labs[0] != shipment.departure.lab)
+  })
+
   expect late_trips == margins.count(margin => margin < 0)
   expect days_early == margins.sum(margin => max(margin, 0))
   if schedule.policy.rental_charge is some(charge) {
@@ -93,7 +117,7 @@ fn Draft.score_with(edit self, gauge: GaugeIndex, window: Window, departure: Dep
   score
 }
 
-test "no day in a window scores better than the best departure" (
+test "no day in a window, with any approved lab, scores better than the best departure" (
   drawn: DrawnShop,
   max_early: FewDays,
   has_rental_charge: Bool,
@@ -103,7 +127,7 @@ test "no day in a window scores better than the best departure" (
   var schedule = Draft(shop, Policy { period: month, max_early, rental_charge })
   for gauge in 0..shop.gauges.size {
     while schedule.next_window(gauge) is some(window) {
-      choices = schedule.shipping_days(window).map(day => to_lab(0, day))
+      choices = schedule.choices(gauge, window)
       scores = choices.map(choice => schedule.score_with(gauge, window, choice))
       best = schedule.best_departure(gauge, window)
       expect schedule.score_with(gauge, window, best) == scores.min()

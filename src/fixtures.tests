@@ -46,6 +46,18 @@ pub fn until(last: Day) -> Policy {
   Policy { period: Period { first: 0, last }, max_early: 30, rental_charge: none }
 }
 
+// Which of two labs a generated gauge may go to.
+pub type Approval = only_first | only_second | prefers_first | prefers_second
+
+pub fn Approval.labs(self) -> List<LabIndex> {
+  match self {
+    :only_first => [0]
+    :only_second => [1]
+    :prefers_first => [0, 1]
+    :prefers_second => [1, 0]
+  }
+}
+
 // A few capabilities that overlap in different ways, for generated shops.
 pub type Model = small | large | wide | fine
 

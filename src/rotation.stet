@@ -1,5 +1,5 @@
-// Chooses the days on which gauges leave for the lab. Whatever it chooses, no inspection gets an
-// unfit gauge, since the roster works from each gauge's status.
+// Chooses when gauges leave, and for which labs. Whatever it chooses, no inspection gets an unfit
+// gauge, since the roster works from each gauge's status.
 //
 // It builds a schedule greedily, and then keeps taking out a few related trips and putting them
 // back another way, keeping each result that's no worse.
@@ -47,7 +47,8 @@ pub fn choose_departures(shop: Shop, policy: Policy) -> Departures {
 
 spec fn are_distinct(gauges: [GaugeIndex]) -> Bool { gauges.all_distinct(gauge => gauge) }
 
-// Schedules these gauges again, from a day on. The first `scattered` of them get a random day.
+// Schedules these gauges again, from a day on. The first `scattered` of them get a random day and
+// lab.
 type Change { gauges: List<GaugeIndex>, from_day: Day, scattered: Size }
 
 // Picks one of the lead gauge's trips, to be moved along with its shipment or with some neighbors.
@@ -161,7 +162,7 @@ spec fn only_adds_trips(before: Draft, after: Draft, gauges: [GaugeIndex]) -> Bo
   }
 }
 
-// Gives each of these gauges its next trip, on a random day.
+// Gives each of these gauges its next trip, on a random day and to a random approved lab.
 fn scatter(edit schedule: Draft, gauges: [GaugeIndex], edit rng: Rng) {
   claim only_adds_trips(old schedule, schedule, gauges)
 
@@ -170,7 +171,11 @@ fn scatter(edit schedule: Draft, gauges: [GaugeIndex], edit rng: Rng) {
 
     window = schedule.next_window(gauge) else panic("the trip that was removed is still needed")
     day = rng.choice(schedule.shipping_days(window)) else panic("a window ends on a shipping day")
-    schedule.add_trip(gauge, window, Departure { day, lab: schedule.shop.gauges[gauge].labs[0] })
+
+    // A needless draw would change the plans of shops that have one lab.
+    labs = schedule.shop.gauges[gauge].labs
+    lab = labs[if labs.size == 1 { 0 } else { rng.below(labs.size) }]
+    schedule.add_trip(gauge, window, Departure { day, lab })
   }
 }
 

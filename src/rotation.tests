@@ -1,5 +1,8 @@
-import ./fixtures { Model, fewest_rentals, gauge_due, inspection_on, micrometer, shop_of, until }
-import ./shop { Capability, Gauge, Lab, Money }
+import ./fixtures {
+  Approval, Model, fewest_rentals, gauge_due, inspection_on, micrometer, shop_of, to_lab, until,
+  weekly_lab, with_rush,
+}
+import ./shop { Capability, Gauge, Lab, LabIndex, Money }
 
 fn days_chosen(shop: Shop, policy: Policy) -> List<List<Day>> {
   choose_departures(shop, policy).map(trips => trips.map(trip => trip.day))
@@ -77,6 +80,29 @@ test "and across a long weekend, even if the lab is quick" {
   shop.labs[0].turnaround = 1
   shop.closed = Set.of([18])
   expect days_chosen(shop, Policy { ..until(23), max_early: 1 }) == [[19], [19]]
+}
+
+test "a rush service saves a rental, but only if it's approved" {
+  (labs, expected): (List<LabIndex>, Departure) = each(([0, 1], to_lab(1, 5)), ([0], to_lab(0, 1)))
+  gauges = [Gauge { ..gauge_due(6), labs }]
+  shop = with_rush(shop_of(gauges, [inspection_on(0, 1), inspection_on(7, 15)]))
+  expect choose_departures(shop, until(15)) == [[expected]]
+}
+
+test "the preferred lab wins a tie, and gives way to a cent or a day" {
+  var shop = shop_of([Gauge { ..gauge_due(11), labs: [1, 0] }], [inspection_on(18, 18)])
+  shop.labs = [weekly_lab(), weekly_lab()]
+  expect choose_departures(shop, until(30)) == [[to_lab(1, 11)]]
+  shop.labs[1] =
+    each(Lab { ..weekly_lab(), gauge_charge: 5.01 }, Lab { ..weekly_lab(), turnaround: 8 })
+  expect choose_departures(shop, until(30)) == [[to_lab(0, 11)]]
+}
+
+test "a lab that's dearer for one gauge gets a shipment that's large enough" {
+  (count, lab) = each((11, 0), (13, 1))
+  var shop = shop_of(List.filled(count, Gauge { ..gauge_due(11), labs: [0, 1] }), [])
+  shop.labs.push(Lab { ..weekly_lab(), shipment_charge: 100, gauge_charge: 0 })
+  expect choose_departures(shop, until(30)).all(trips => trips == [to_lab(lab, 11)])
 }
 
 // A model of a shop whose gauges each make one trip, small enough to try every schedule.
@@ -192,21 +218,26 @@ test "nor is one better when gauges start at the lab" (small: SmallShop) {
   expect_best_schedule(small)
 }
 
-// A second model, whose gauges may go several times, and whose lab has holidays and both charges.
+// A second model, whose gauges may go several times, and which has holidays and two labs.
 // Its windows are narrow, so that every schedule can still be tried.
 const busy_last_day = 23
 
-data BusyGauge { model: Model, due: DueDay, back: BackDay?, interval: Int where 10 <= it <= 20 }
-  where (back else due) <= due
+data BusyGauge {
+  model: Model,
+  due: DueDay,
+  back: BackDay?,
+  interval: Int where 10 <= it <= 20,
+  approval: Approval,
+} where (back else due) <= due
+
+data BusyLab { turnaround: Int where 1 <= it <= 9, shipment_cents: u8, gauge_cents: u8 }
 
 data BusyShop {
   stock: [BusyGauge; 2],
   work: [(Model, WorkDay, WorkDay); 2],
   holidays: [WorkDay; 3],
-  turnaround: Int where 1 <= it <= 9,
+  labs: [BusyLab; 2],
   max_early: Int where 0 <= it <= 4,
-  shipment_cents: u8,
-  gauge_cents: u8,
   rental_cents: u8?,
 }
 
@@ -214,10 +245,11 @@ data BusyShop {
 data Itinerary {
   due: Day,
   home: Day,
-  departures: List<Day> = [],
+  departures: List<Departure> = [],
   ready_spells: List<(Day, Day)> = [],  // before the last departure
   late_trips: Int = 0,
   days_early: Int = 0,
+  detours: Int = 0,
 }
 
 fn Itinerary.is_ready(self, day: Day) -> Bool {
@@ -229,32 +261,37 @@ fn BusyShop.is_open(self, day: Day) -> Bool {
 }
 
 // Every way to carry on from `start`.
-fn BusyShop.itineraries(self, start: Itinerary, interval: Int) -> List<Itinerary> {
+fn BusyShop.itineraries(self, start: Itinerary, gauge: BusyGauge) -> List<Itinerary> {
   if start.due >= busy_last_day or start.home > busy_last_day { return [start] }
 
   var found = List<Itinerary>()
   for day in max(start.home, start.due - @max_early)..99 {
     if not @is_open(day) { continue }
-    var home = day + @turnaround
-    while not @is_open(home) { home += 1 }
-    next = Itinerary {
-      due: day + interval,
-      home,
-      departures: start.departures + [day],
-      ready_spells: start.ready_spells + [(start.home, min(start.due, day - 1))],
-      late_trips: start.late_trips + Int(day > start.due),
-      days_early: start.days_early + max(start.due - day, 0),
+    approved = gauge.approval.labs()
+    for lab in approved {
+      var home = day + @labs[lab].turnaround
+      while not @is_open(home) { home += 1 }
+      next = Itinerary {
+        due: day + gauge.interval,
+        home,
+        departures: start.departures + [to_lab(lab, day)],
+        ready_spells: start.ready_spells + [(start.home, min(start.due, day - 1))],
+        late_trips: start.late_trips + Int(day > start.due),
+        days_early: start.days_early + max(start.due - day, 0),
+        detours: start.detours + Int(lab != approved[0]),
+      }
+
+      found.append(@itineraries(next, gauge))
     }
 
-    found.append(@itineraries(next, interval))
     if day > start.due { break }
   }
 
   found
 }
 
-// The four aims, in README.md's order.
-fn BusyShop.outcome(self, chosen: [Itinerary]) -> (Int, Int, Int, Int) {
+// The five aims, in README.md's order.
+fn BusyShop.outcome(self, chosen: [Itinerary]) -> (Int, Int, Int, Int, Int) {
   var rental_days = 0
   for day in 0..=busy_last_day {
     var ready = List<Model>()
@@ -267,56 +304,60 @@ fn BusyShop.outcome(self, chosen: [Itinerary]) -> (Int, Int, Int, Int) {
   }
 
   departures = chosen.flat_map(itinerary => itinerary.departures)
-  charges = Set.of(departures).size * @shipment_cents + departures.size * @gauge_cents
+  charges = Set.of(departures).keys().sum(shipment => Int(@labs[shipment.lab].shipment_cents))
+    + departures.sum(trip => Int(@labs[trip.lab].gauge_cents))
   late_trips = chosen.sum(itinerary => itinerary.late_trips)
   days_early = chosen.sum(itinerary => itinerary.days_early)
+  detours = chosen.sum(itinerary => itinerary.detours)
   if @rental_cents is some(cents) {
-    (charges + rental_days * cents, rental_days, late_trips, days_early)
+    (charges + rental_days * cents, rental_days, late_trips, days_early, detours)
   } else {
-    (rental_days, charges, late_trips, days_early)
+    (rental_days, charges, late_trips, days_early, detours)
   }
 }
 
-fn BusyShop.search(self) -> List<List<Day>> {
+fn BusyShop.search(self) -> Departures {
   shop = Shop {
     gauges: @stock.map(gauge => Gauge {
       ..gauge_due(gauge.due, gauge.model.capability()),
       interval: gauge.interval,
+      labs: gauge.approval.labs(),
       back: gauge.back,
     }),
     inspections: @work.map(
       ((model, a, b)) => inspection_on(min(a, b), max(a, b), model.capability())
     ),
-    labs: [
-      Lab {
-        turnaround: @turnaround,
-        shipment_charge: Money.units(@shipment_cents),
-        gauge_charge: Money.units(@gauge_cents),
-      },
-    ],
+    labs: @labs.map(lab => Lab {
+      turnaround: lab.turnaround,
+      shipment_charge: Money.units(lab.shipment_cents),
+      gauge_charge: Money.units(lab.gauge_cents),
+    }),
     closed: Set.of(@holidays.map(day => Int(day))),
   }
 
   rental_charge = @rental_cents.map(cents => Money.units(cents))
-  days_chosen(shop, Policy { ..until(busy_last_day), max_early: @max_early, rental_charge })
+  choose_departures(shop, Policy { ..until(busy_last_day), max_early: @max_early, rental_charge })
 }
 
-fn BusyShop.every_schedule(self) -> List<[Itinerary; 2]> {
-  choices = @stock.map(gauge => {
-    @itineraries(Itinerary { due: gauge.due, home: max(gauge.back else 0, 0) }, gauge.interval)
-  })
-
-  choices[0].flat_map(first => choices[1].map(second => [first, second]))
-}
-
-// Returns the schedule that the search finds, and all those that are better.
-fn BusyShop.compare(self) -> ([Itinerary; 2], List<[Itinerary; 2]>) {
+// Returns the schedule that the search finds, and the better ones in which each gauge's itinerary
+// is near enough to the one that was found.
+fn BusyShop.compare(
+  self,
+  is_near: fn(Itinerary, Itinerary) -> Bool,
+) -> ([Itinerary; 2], List<[Itinerary; 2]>) {
   departures = @search()
-  schedules = @every_schedule()
-  found = schedules.first_where(schedule => schedule.map(each => each.departures) == departures)
-    else panic("the model doesn't allow these departures")
+  var found = List<Itinerary>(), choices = List<List<Itinerary>>()
+  for at, gauge in @stock {
+    all = @itineraries(Itinerary { due: gauge.due, home: max(gauge.back else 0, 0) }, gauge)
+    chosen = all.first_where(each => each.departures == departures[at])
+      else panic("the model doesn't allow these departures")
+    found.push(chosen)
+    choices.push(all.filter(each => is_near(each, chosen)))
+  }
+
+  schedules = choices[0].flat_map(first => choices[1].map(second => [first, second]))
   outcome = @outcome(found)
-  (found, schedules.filter(schedule => @outcome(schedule) < outcome))
+  ([found[0], found[1]], schedules.filter(schedule => @outcome(schedule) < outcome))
 }
 
 fn Itinerary.differs_only_in_last_trip(self, other: Itinerary) -> Bool {
@@ -326,15 +367,20 @@ fn Itinerary.differs_only_in_last_trip(self, other: Itinerary) -> Bool {
 
 // The search moves nearby trips, one for each gauge, and fills in the later ones greedily. So it
 // can miss a schedule that only pays once an early trip and a later one have both moved.
-test "with repeated trips, holidays and a gauge charge, no other last trips are better on any aim" (
-  busy: BusyShop,
+test "with repeated trips, holidays and one lab, no other last trips are better on any aim" (
+  drawn: BusyShop,
 ) {
   set_time_limit(120s)
-  (found, better) = busy.compare()
-  for schedule in better {
-    expect not (schedule[0].differs_only_in_last_trip(found[0])
-      and schedule[1].differs_only_in_last_trip(found[1]))
-  }
+  var busy = drawn
+  for edit gauge in busy.stock { gauge.approval = :only_first }
+  (_, better) = busy.compare((a, b) => a.differs_only_in_last_trip(b))
+  expect better.is_empty()
+}
+
+test "nor with two labs" (busy: BusyShop) {
+  set_time_limit(120s)
+  (_, better) = busy.compare((a, b) => a.differs_only_in_last_trip(b))
+  expect better.is_empty()
 }
 
 fn busy_shop(number: u64) -> BusyShop {
@@ -346,6 +392,7 @@ fn busy_shop(number: u64) -> BusyShop {
       due,
       back: if rng.below(4) == 0 { min(rng.below(10), due) } else { none },
       interval: 10 + rng.below(11),
+      approval: :only_first,
     }
   })
 
@@ -353,14 +400,16 @@ fn busy_shop(number: u64) -> BusyShop {
     2,
     _ => (Model.all[rng.below(4)], WorkDay(rng.below(28)), WorkDay(rng.below(28))),
   )
+  holidays: [WorkDay; 3] = [rng.below(28), rng.below(28), rng.below(28)]
+  turnaround = 1 + rng.below(9)
+  max_early = rng.below(5)
+  lab = BusyLab { turnaround, shipment_cents: u8(rng.below(100)), gauge_cents: u8(rng.below(100)) }
   BusyShop {
     stock: [stock[0], stock[1]],
     work: [work[0], work[1]],
-    holidays: [rng.below(28), rng.below(28), rng.below(28)],
-    turnaround: 1 + rng.below(9),
-    max_early: rng.below(5),
-    shipment_cents: u8(rng.below(100)),
-    gauge_cents: u8(rng.below(100)),
+    holidays,
+    labs: [lab, lab],
+    max_early,
     rental_cents: if rng.below(2) == 0 { u8(rng.below(50)) } else { none },
   }
 }
@@ -369,7 +418,7 @@ test "of 200 such shops, only one has any better schedule" {
   set_time_limit(120s)
   var missed = List<Int>()
   for number in 0..200 {
-    (_, better) = busy_shop(u64(number)).compare()
+    (_, better) = busy_shop(u64(number)).compare((_, _) => true)
     if not better.is_empty() { missed.push(number) }
   }
 

@@ -65,6 +65,7 @@ proof fn totals_are_true(schedule: Draft) {
   claim schedule.charges == aims.shipping(shop, departures)
   claim schedule.late_trips == margins.sum(each => each.count(margin => margin < 0))
   claim schedule.days_early == margins.sum(each => each.sum(margin => max(margin, 0)))
+  claim schedule.detours == aims.all_detours(shop, departures)
 
   rentals_are_true(schedule, departures)
   prove every departure: Departure {
