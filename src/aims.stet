@@ -75,6 +75,30 @@ pub spec fn score(shop: Shop, policy: Policy, departures: Departures) -> (Int, I
   }
 }
 
+// These trips, with the one that leaves on `from` going to `lab` instead.
+pub spec fn switched(trips: [Departure], from: Departure, lab: LabIndex) -> [Departure] {
+  trips.map(trip => if trip == from { Departure { day: from.day, lab } } else { trip })
+}
+
+// The rival keeps the rules, and is better.
+pub spec fn beats(shop: Shop, policy: Policy, rival: Departures, departures: Departures) -> Bool {
+  timing.is_valid_schedule(shop, policy, rival)
+    and score(shop, policy, rival) < score(shop, policy, departures)
+}
+
+// Changing only the lab of one trip, or of one whole shipment, gives nothing better.
+pub spec fn has_best_labs(shop: Shop, policy: Policy, departures: Departures) -> Bool {
+  every gauge, trips in departures {
+    every from in trips {
+      every lab in 0..shop.labs.size {
+        alone = departures.with_item_at(gauge, switched(trips, from, lab))
+        together = departures.map(each => switched(each, from, lab))
+        not beats(shop, policy, alone, departures) and not beats(shop, policy, together, departures)
+      }
+    }
+  }
+}
+
 // Any list that has each departure once comes to the same shipment charges.
 pub proof fn counts_shipments(shop: Shop, departures: Departures, listed: [Departure]) {
   require listed.all_distinct(departure => departure)

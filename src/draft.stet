@@ -203,6 +203,14 @@ pub fn Draft.leaves_during(self, gauge: GaugeIndex, days: Period) -> Bool {
   @trips[gauge].any(trip => days.has(trip.departure.day))
 }
 
+pub fn Draft.shipments(self) -> List<Departure> { @shipment_sizes.keys() }
+
+pub fn Draft.gauges_leaving(self, departure: Departure) -> List<GaugeIndex> {
+  List
+    .filled_by(@trips.size, gauge => GaugeIndex(gauge))
+    .filter(gauge => @trips[gauge].any(trip => trip.departure == departure))
+}
+
 pub fn Draft.shipment_size(self, departure: Departure) -> Int {
   @shipment_sizes.get(departure) else 0
 }
@@ -306,6 +314,15 @@ pub fn Draft.best_departure(edit self, gauge: GaugeIndex, window: Window) -> Dep
       detours: if trip.is_detour { 1 } else { 0 },
     })
   }) else panic("a window ends on a shipping day")
+}
+
+pub fn Draft.may_add(self, gauge: GaugeIndex, window: Window, departure: Departure) -> Bool {
+  claim result
+    == (window.allows(departure.day, @shop) and @shop.gauges[gauge].labs.has(departure.lab))
+
+  window.days.has(departure.day)
+    and calendar.next_shipping_day(departure.day, @shop.closed) == departure.day
+    and @shop.gauges[gauge].labs.has(departure.lab)
 }
 
 pub fn Draft.add_trip(edit self, gauge: GaugeIndex, window: Window, departure: Departure) {

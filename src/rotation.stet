@@ -4,10 +4,12 @@
 // It builds a schedule greedily, and then keeps taking out a few related trips and putting them
 // back another way, keeping each result that's no worse.
 import random { Rng }
+import ./aims
 import ./calendar { Day, Period }
 import ./draft { Draft }
 import ./roster { Departures }
 import ./shop { Departure, GaugeIndex, Policy, Shop }
+import ./switching
 import ./timing
 
 // Effort is counted in trips that are moved, and not in time, so that the same input always gives
@@ -21,6 +23,7 @@ const max_neighbors = 4
 
 pub fn choose_departures(shop: Shop, policy: Policy) -> Departures {
   claim timing.is_valid_schedule(shop, policy, result)
+  claim aims.has_best_labs(shop, policy, result)
 
   gauges = List.filled_by(shop.gauges.size, gauge => GaugeIndex(gauge))
   var schedule = Draft(shop, policy)
@@ -42,6 +45,7 @@ pub fn choose_departures(shop: Shop, policy: Policy) -> Departures {
     effort -= try_change(edit schedule, change, edit rng)
   }
 
+  switching.settle_labs(edit schedule)
   schedule.departures()
 }
 

@@ -383,6 +383,24 @@ test "nor with two labs" (busy: BusyShop) {
   expect better.is_empty()
 }
 
+fn Itinerary.days(self) -> List<Day> { @departures.map(departure => departure.day) }
+
+// The departures that the rival sends to other labs, each with where it goes instead.
+fn switches(found: [Itinerary], rival: [Itinerary]) -> List<(Departure, LabIndex)> {
+  ours = found.flat_map(itinerary => itinerary.departures)
+  theirs = rival.flat_map(itinerary => itinerary.departures)
+  List
+    .filled_by(ours.size, at => (ours[at], theirs[at].lab))
+    .filter(((from, lab)) => from.lab != lab)
+}
+
+// A shipment has at most two gauges here, so each part of one is either one trip or all of it.
+test "no other lab is better for any one trip or shipment" (busy: BusyShop) {
+  set_time_limit(120s)
+  (found, better) = busy.compare((a, b) => a.days() == b.days())
+  expect better.all(schedule => Set.of(switches(found, schedule)).size > 1)
+}
+
 fn busy_shop(number: u64) -> BusyShop {
   var rng = random.new(number)
   stock = List.filled_by(2, _ => {
