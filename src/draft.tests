@@ -44,6 +44,7 @@ fn DrawnShop.shop(self) -> Shop {
       ((model, a, b)) => inspection_on(min(a, b), max(a, b), model.capability())
     ),
     labs: @labs.map(lab => Lab {
+      id: none,
       turnaround: lab.turnaround,
       shipment_charge: Money.units(lab.shipment_cents),
       gauge_charge: Money.units(lab.gauge_cents),

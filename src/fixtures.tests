@@ -23,7 +23,9 @@ pub fn inspection_on(
   Inspection { id: "I", days: Period { first, last }, need, usual_gauge, line: 2 }
 }
 
-pub fn weekly_lab() -> Lab { Lab { turnaround: 7, shipment_charge: 40, gauge_charge: 5 } }
+pub fn weekly_lab() -> Lab {
+  Lab { id: none, turnaround: 7, shipment_charge: 40, gauge_charge: 5 }
+}
 
 pub fn shop_of(take gauges: List<Gauge>, take inspections: List<Inspection>) -> Shop {
   Shop { gauges, inspections, labs: [weekly_lab()], closed: Set() }
@@ -31,7 +33,7 @@ pub fn shop_of(take gauges: List<Gauge>, take inspections: List<Inspection>) -> 
 
 // Lab 1 is a rush service.
 pub fn with_rush(take shop: Shop) -> Shop {
-  shop.labs.push(Lab { turnaround: 2, shipment_charge: 110, gauge_charge: 20 })
+  shop.labs.push(Lab { id: "Rush", turnaround: 2, shipment_charge: 110, gauge_charge: 20 })
   shop
 }
 

@@ -2,7 +2,9 @@
 import csv
 import time
 import ./calendar { Period }
-import ./shop { Capability, Gauge, GaugeIndex, Inspection, Lab, Measure, PositiveDays }
+import ./shop {
+  Approved, Capability, Charge, Gauge, GaugeIndex, Inspection, Lab, LabIndex, Measure, PositiveDays,
+}
 import ./spelling
 
 const default_interval = 365
@@ -16,6 +18,8 @@ data BadRow { message: Text }
 
 type Name = Text where not spelling.standard(it).is_empty(), "can't be blank"
 
+data LabRow { id: Name, turnaround: PositiveDays, shipment_charge: Charge, gauge_charge: Charge? }
+
 data GaugeRow {
   id: Name,
   kind: Name,
@@ -26,6 +30,7 @@ data GaugeRow {
   due: time.Date,
   interval_days: PositiveDays?,
   back: time.Date?,
+  labs: Text?,
 }
 
 data InspectionRow {
@@ -40,18 +45,41 @@ data InspectionRow {
   gauge: Text?,
 }
 
+LabRow is csv.Csv
 GaugeRow is csv.Csv { low as "min", high as "max" }
 InspectionRow is csv.Csv { low as "min", high as "max" }
 
-pub fn read_gauges(text: Str, lab: Lab) -> List<Gauge> {
+pub fn read_labs(text: Str) -> List<Lab> {
+  var labs = List<Lab>(), ids = Set<Text>()
+  each_row<LabRow>(text, ["gauge_charge"], (row, _) => {
+    if row.id.has(';') { fail BadRow { message: "id: can't have a semicolon" } }
+    if not ids.add(spelling.key(row.id)) { fail BadRow { message: "lab {row.id} is listed twice" } }
+
+    labs.push(Lab {
+      id: row.id,
+      turnaround: row.turnaround,
+      shipment_charge: row.shipment_charge,
+      gauge_charge: row.gauge_charge else 0,
+    })
+  })
+
+  labs
+}
+
+pub fn read_gauges(text: Str, labs: [Lab]) -> List<Gauge> {
+  var lab_by_id = Map<Text, LabIndex>()
+  for index, lab in labs {
+    if lab.id is some(id) { lab_by_id[spelling.key(id)] = index }
+  }
+
   var gauges = List<Gauge>(), ids = Set<Text>()
-  each_row<GaugeRow>(text, ["interval_days", "back"], (row, line) => {
+  each_row<GaugeRow>(text, ["interval_days", "back", "labs"], (row, line) => {
     // One gauge on two rows could be given to two inspections at once.
     if not ids.add(spelling.key(row.id)) {
       fail BadRow { message: "gauge {row.id} is listed twice" }
     }
 
-    gauges.push(row.to_gauge(line, lab))
+    gauges.push(row.to_gauge(line, labs, lab_by_id))
   })
 
   gauges
@@ -68,10 +96,36 @@ pub fn read_inspections(text: Str, gauges: [Gauge]) -> List<Inspection> {
   inspections
 }
 
-fn GaugeRow.to_gauge(self, line: Int, lab: Lab) -> Gauge {
+fn approved_labs(cell: Str, labs: [Lab], lab_by_id: Map<Text, LabIndex>) -> Approved {
+  is_blank = spelling.standard(cell).is_empty()
+  if labs is [only] and only.id is none {
+    if not is_blank {
+      fail BadRow { message: "labs: must be blank unless --labs is given" }
+    }
+
+    return [0]
+  }
+
+  if is_blank { fail BadRow { message: "labs: must name at least one lab" } }
+
+  var approved = List<LabIndex>()
+  for typed in cell.split(';') {
+    name = spelling.standard(typed)
+    if name.is_empty() { fail BadRow { message: "labs: a name is blank" } }
+    lab = lab_by_id.get(spelling.key(name)) else fail BadRow { message: "there's no lab {name}" }
+    if approved.has(lab) { fail BadRow { message: "lab {name} is named twice" } }
+    approved.push(lab)
+  }
+
+  approved
+}
+
+fn GaugeRow.to_gauge(self, line: Int, labs: [Lab], lab_by_id: Map<Text, LabIndex>) -> Gauge {
+  approved = approved_labs(@labs else "", labs, lab_by_id)
   interval = @interval_days else default_interval
-  if interval < lab.turnaround {
-    fail BadRow { message: "a {interval}-day calibration would run out before the lab returns it" }
+  if approved.first_where(lab => interval < labs[lab].turnaround) is some(lab) {
+    name = labs[lab].id else "the lab"
+    fail BadRow { message: "a {interval}-day calibration would run out before {name} returns it" }
   }
 
   if @back is some(back) and @due < back { fail BadRow { message: due_before_back } }
@@ -82,7 +136,7 @@ fn GaugeRow.to_gauge(self, line: Int, lab: Lab) -> Gauge {
     due: @due.day_number(),
     interval,
     back: @back.map(date => Int(date.day_number())),
-    labs: [0],
+    labs: approved,
     line,
   }
 }

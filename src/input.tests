@@ -1,7 +1,7 @@
 import ./fixtures { any_padding, gauge_due, inspection_on, micrometer, retyped, weekly_lab }
 
 fn gauges_in(rows: Str) -> List<Gauge> {
-  read_gauges("id,kind,unit,min,max,accuracy,due,interval_days,back\n{rows}", weekly_lab())
+  read_gauges("id,kind,unit,min,max,accuracy,due,interval_days,back\n{rows}", [weekly_lab()])
 }
 
 fn inspections_in_shop(rows: Str, gauges: [Gauge]) -> List<Inspection> {
@@ -18,7 +18,7 @@ fn refusal<T>(attempt: fn() -> T fails Problem) -> Text {
 test "reads a spreadsheet's export, in any order of columns" {
   text = "\u{feff}Due, ID ,Note,kind,unit,min,max,accuracy\r\n"
     + "1970-01-10, G ,\"worn, but fine\",Micrometer,mm,0,25.0,0.002\r\n,,,,,,,\r\n"
-  expect read_gauges(text, weekly_lab())
+  expect read_gauges(text, [weekly_lab()])
     == [gauge_due(9, Capability { ..micrometer(), kind: "Micrometer" })]
 }
 
@@ -62,8 +62,8 @@ test "a bad inspection is refused, with its line" {
 }
 
 test "a missing or misspelled column is refused" {
-  expect refusal(() => read_gauges("", weekly_lab())) == "1: the column id is missing"
-  expect refusal(() => read_gauges("id,kind,unit,min,max,accuracy,due,interval", weekly_lab()))
+  expect refusal(() => read_gauges("", [weekly_lab()])) == "1: the column id is missing"
+  expect refusal(() => read_gauges("id,kind,unit,min,max,accuracy,due,interval", [weekly_lab()]))
     .starts_with("1: unknown column \"interval\"")
 }
 
@@ -102,4 +102,69 @@ test "units that look different stay different" {
   (a, b) = each(("mN", "MN"), ("m s", "ms"), ("10³ N", "103 N"), ("\u{b5}m", "um"))
   gauges = gauges_in("A,m,{a},0,25,0.1,2027-01-01,,\nB,m,{b},0,25,0.1,2027-01-01,,")
   expect gauges[0].capability.unit == a and gauges[1].capability.unit == b
+}
+
+fn labs_in(rows: Str) -> List<Lab> {
+  read_labs("id,turnaround,shipment_charge,gauge_charge\n{rows}")
+}
+
+test "reads labs, whose gauge charge is 0 if it's blank or left out" {
+  north = Lab { id: "North", turnaround: 7, shipment_charge: 40.25, gauge_charge: 0 }
+  expect labs_in("North,7,40.25,\nRush,3652425,0,1000000000") == [
+    north,
+    Lab { id: "Rush", turnaround: 3_652_425, shipment_charge: 0, gauge_charge: 1_000_000_000 },
+  ]
+  expect read_labs("Shipment_Charge,note, ID ,turnaround\n40.25,slow, North ,7") == [north]
+}
+
+test "a bad lab is refused, with its line" {
+  (row, message) = each(
+    ("\u{200b},7,40,", "id: can't be blank"),
+    ("NORTH\u{200b},7,40,", "lab NORTH\u{200b} is listed twice"),
+    ("A;B,7,40,", "id: can't have a semicolon"),
+    ("A,0,40,", "turnaround: must be 1 to 3652425"),
+    ("A,3652426,40,", "turnaround: must be 1 to 3652425"),
+    ("A,7,-1,", "shipment_charge: must be 0 to 1000000000"),
+    ("A,7,,", "shipment_charge: is empty, but must be a number with at most 2 decimal places"),
+    ("A,7,40,1000000000.01", "gauge_charge: must be 0 to 1000000000"),
+    ("A,7,40,0.001", "gauge_charge: must be a number with at most 2 decimal places"),
+  )
+  expect refusal(() => labs_in("North,7,40,\n{row}")) == "3: {message}"
+}
+
+// The gauge isn't due for a long time, and its calibration lasts ten days.
+fn approved_by(cell: Str, labs: [Lab]) -> List<LabIndex> {
+  header = "id,kind,unit,min,max,accuracy,due,interval_days,labs"
+  read_gauges("{header}\nG,m,mm,0,25,0.1,2999-01-01,10,{cell}", labs)[0].labs
+}
+
+fn three_labs() -> List<Lab> { labs_in("North,10,40,\nNorth rush,2,90,\nSlow,11,20,") }
+
+test "a gauge's labs keep their order, and match as gauge ids do" (_seed: u8) {
+  expect approved_by("{retyped("north RUSH")};{retyped("NORTH")}", three_labs()) == [1, 0]
+}
+
+test "a bad list of labs is refused, with its line" {
+  (cell, message) = each(
+    ("", "labs: must name at least one lab"),
+    ("\u{200b}", "labs: must name at least one lab"),
+    ("North; East side", "there's no lab East side"),
+    ("North;North rush;north", "lab north is named twice"),
+    ("North;", "labs: a name is blank"),
+    (";North", "labs: a name is blank"),
+    ("North; \u{200b};North rush", "labs: a name is blank"),
+    ("North;slow", "a 10-day calibration would run out before Slow returns it"),
+  )
+  expect refusal(() => approved_by(cell, three_labs())) == "2: {message}"
+}
+
+test "a labs file with one lab, or none, doesn't excuse a gauge from naming one" {
+  labs = labs_in(each("", "North,7,40,"))
+  expect refusal(() => approved_by("", labs)) == "2: labs: must name at least one lab"
+}
+
+test "without a labs file, the column has to be blank" {
+  expect approved_by(each("", " \u{200b}"), [weekly_lab()]) == [0]
+  expect refusal(() => approved_by(each("North", ";"), [weekly_lab()]))
+    == "2: labs: must be blank unless --labs is given"
 }

@@ -10,13 +10,10 @@ import ./kinds { Kinds }
 import ./plan { Plan }
 import ./report
 import ./rotation
-import ./shop { Days, Lab, Money, Policy, PositiveDays, Shop, has_returns_moved, is_awaited }
+import ./shop { Charge, Days, Lab, Policy, PositiveDays, Shop, has_returns_moved, is_awaited }
 
 // The most days from a plan's first to its last.
 const max_plan_days = 3_660
-
-// The upper limit keeps totals from overflowing.
-type Charge = Money where 0 <= it <= 1_000_000_000
 
 // Staggers shipments of gauges to a calibration lab, so that every inspection can go ahead.
 data Options {
@@ -59,12 +56,13 @@ fn read_table<T: Owned>(file: cli.File, parse: fn(Str) -> T fails input.Problem)
 
 fn read_shop(options: Options) -> Shop {
   lab = Lab {
+    id: none,
     turnaround: options.turnaround,
     shipment_charge: options.shipment_charge,
     gauge_charge: options.gauge_charge,
   }
 
-  var gauges = read_table(options.gauges, text => input.read_gauges(text, lab))
+  var gauges = read_table(options.gauges, text => input.read_gauges(text, [lab]))
   var inspections = read_table(options.inspections, text => input.read_inspections(text, gauges))
 
   var known = Kinds()

@@ -328,6 +328,7 @@ fn BusyShop.search(self) -> Departures {
       ((model, a, b)) => inspection_on(min(a, b), max(a, b), model.capability())
     ),
     labs: @labs.map(lab => Lab {
+      id: none,
       turnaround: lab.turnaround,
       shipment_charge: Money.units(lab.shipment_cents),
       gauge_charge: Money.units(lab.gauge_cents),

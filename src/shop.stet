@@ -6,6 +6,9 @@ pub type Measure = Decimal(9)
 
 pub type Money = Decimal(2)
 
+// The upper limit keeps totals from overflowing.
+pub type Charge = Money where 0 <= it <= 1_000_000_000
+
 // Up to the length of the calendar, which is 10,000 years.
 pub type Days = Int where 0 <= it <= 3_652_425
 pub type PositiveDays = Int where 1 <= it <= 3_652_425
@@ -62,6 +65,7 @@ pub data Inspection {
 }
 
 pub data Lab {
+  id: Text?,                 // none for the one lab of a shop that has no labs file
   turnaround: PositiveDays,  // door to door
   shipment_charge: Money,
   gauge_charge: Money,
