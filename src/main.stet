@@ -1,4 +1,4 @@
-// The command: reads the options and the two files, and prints a plan.
+// The command: reads the options and the files, and prints a plan.
 import cli
 import io
 import system
@@ -15,24 +15,32 @@ import ./shop { Charge, Days, Lab, Policy, PositiveDays, Shop, has_returns_moved
 // The most days from a plan's first to its last.
 const max_plan_days = 3_660
 
-// Staggers shipments of gauges to a calibration lab, so that every inspection can go ahead.
+// Staggers shipments of gauges to calibration labs, so that every inspection can go ahead.
 data Options {
-  gauges: cli.File,          // CSV: id, kind, unit, min, max, accuracy, due [, interval_days, back]
-  inspections: cli.File,     // CSV: id, date, kind, unit, min, max, accuracy [, last_date, gauge]
-  turnaround: PositiveDays,  // calendar days from leaving the shop to being usable again
-  shipment_charge: Charge,   // the charge for each shipment, there and back
-  gauge_charge: Charge = 0,  // the further charge for each gauge in a shipment
-  rental_charge: Charge?,    // a day's rent for one gauge, to rent where that's cheaper
-  max_early: Days = 30,      // how long before its due date a gauge may leave
-  closed: List<time.Date>,   // a weekday on which nothing ships or arrives
-  start: time.Date?,         // the plan's first day, if not today
-  until: time.Date?,         // plan at least this far, even past the last inspection
-  status: Bool,              // also print each gauge's status on each day
+  gauges: cli.File,  // CSV: id, kind, unit, min, max, accuracy, due [, interval_days, back, labs]
+  inspections: cli.File,  // CSV: id, date, kind, unit, min, max, accuracy [, last_date, gauge]
+  labs: cli.File?,  // CSV: id, turnaround, shipment_charge [, gauge_charge]
+  // without --labs, required: calendar days until a gauge is usable again
+  turnaround: PositiveDays?,
+  // without --labs, required: the charge for each shipment, there and back
+  shipment_charge: Charge?,
+  gauge_charge: Charge?,    // without --labs: any further charge for each gauge in a shipment
+  rental_charge: Charge?,   // a day's rent for one gauge, to rent where that's cheaper
+  max_early: Days = 30,     // how long before its due date a gauge may leave
+  closed: List<time.Date>,  // a weekday on which nothing ships or arrives
+  start: time.Date?,        // the plan's first day, if not today
+  until: time.Date?,        // plan at least this far, even past the last inspection
+  status: Bool,             // also print each gauge's status on each day
 }
+  where labs is not none or turnaround is not none, "--turnaround is needed",
+    labs is not none or shipment_charge is not none, "--shipment-charge is needed",
+    labs is none or (turnaround is none and shipment_charge is none and gauge_charge is none),
+    "--labs can't be used with --turnaround, --shipment-charge or --gauge-charge"
 
 Options is cli.Cli {
   gauges as "GAUGES"
   inspections as "INSPECTIONS"
+  labs as "--labs FILE"
   turnaround as "--turnaround DAYS"
   shipment_charge as "--shipment-charge AMOUNT"
   gauge_charge as "--gauge-charge AMOUNT"
@@ -54,15 +62,22 @@ fn read_table<T: Owned>(file: cli.File, parse: fn(Str) -> T fails input.Problem)
   }
 }
 
-fn read_shop(options: Options) -> Shop {
-  lab = Lab {
-    id: none,
-    turnaround: options.turnaround,
-    shipment_charge: options.shipment_charge,
-    gauge_charge: options.gauge_charge,
-  }
+fn read_labs(options: Options) -> List<Lab> {
+  if options.labs is some(file) { return read_table(file, text => input.read_labs(text)) }
 
-  var gauges = read_table(options.gauges, text => input.read_gauges(text, [lab]))
+  [
+    Lab {
+      id: none,
+      turnaround: options.turnaround else panic("it's required without --labs"),
+      shipment_charge: options.shipment_charge else panic("it's required without --labs"),
+      gauge_charge: options.gauge_charge else 0,
+    },
+  ]
+}
+
+fn read_shop(options: Options) -> Shop {
+  labs = read_labs(options)
+  var gauges = read_table(options.gauges, text => input.read_gauges(text, labs))
   var inspections = read_table(options.inspections, text => input.read_inspections(text, gauges))
 
   var known = Kinds()
@@ -75,7 +90,7 @@ fn read_shop(options: Options) -> Shop {
   }
 
   closed = Set.of(options.closed.map(date => Int(date.day_number())))
-  Shop { gauges, inspections, labs: [lab], closed }
+  Shop { gauges, inspections, labs, closed }
 }
 
 fn today() -> time.Date {

@@ -3,7 +3,7 @@ import unicode
 import ./calendar { Day, Period, date_of }
 import ./plan { Plan, Shipment }
 import ./roster { Assignment }
-import ./shop { Capability, GaugeIndex, InspectionIndex, Measure, Shop }
+import ./shop { Capability, GaugeIndex, InspectionIndex, Measure, Money, Shop }
 import ./spelling
 import ./status { Status }
 
@@ -30,10 +30,16 @@ pub fn status_text(plan: Plan) -> Text {
 }
 
 fn summary(plan: Plan, shipments: [Shipment]) -> Text {
-  shipping = plan.shipping_charges()
   rental_days = plan.rental_days()
   var text = "Calibration plan for {dates(plan.policy.period)}\n"
-  text += "{shipments.size.with_noun("shipment", "shipments")}, costing {shipping}\n"
+  text += shipping_line(shipments.size, plan.shipping_charges())
+  for index, lab in plan.shop.labs {
+    id = lab.id else continue
+    sent = shipments.filter(shipment => shipment.departure.lab == index)
+    if sent.is_empty() { continue }
+    text += "  {id}: " + shipping_line(sent.size, sent.sum(shipment => plan.charge_for(shipment)))
+  }
+
   text += rental_days.with_noun("rental day", "rental days")
   if plan.policy.rental_charge is some(charge) { text += ", costing {charge * rental_days}" }
   text += "\n"
@@ -46,6 +52,10 @@ fn summary(plan: Plan, shipments: [Shipment]) -> Text {
   text
 }
 
+fn shipping_line(count: Size, charges: Money) -> Text {
+  "{count.with_noun("shipment", "shipments")}, costing {charges}\n"
+}
+
 fn packing_list(plan: Plan, shipment: Shipment) -> Text {
   departure = shipment.departure
   var rows = List<Row>()
@@ -56,7 +66,8 @@ fn packing_list(plan: Plan, shipment: Shipment) -> Text {
     rows.push([gauge.id, describe(gauge.capability), "{due}", "{next_due}"])
   }
 
-  "Ship {date_of(departure.day)}, back {date_of(plan.shop.return_day(departure))}: "
+  to_lab = if plan.shop.labs[departure.lab].id is some(id) { " to {id}" } else { "" }
+  "Ship {date_of(departure.day)}{to_lab}, back {date_of(plan.shop.return_day(departure))}: "
     + "{rows.size.with_noun("gauge", "gauges")}, costing {plan.charge_for(shipment)}\n"
     + columns(["Gauge", "Description", "Due", "Next due"], rows)
 }
