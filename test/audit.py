@@ -15,9 +15,11 @@ from decimal import Decimal
 START = date(2027, 1, 9).toordinal()  # a Saturday
 
 Capability = namedtuple("Capability", "unit kind low high accuracy")
-Gauge = namedtuple("Gauge", "capability due interval back")
+Lab = namedtuple("Lab", "turnaround shipment_charge gauge_charge")
+Gauge = namedtuple("Gauge", "capability due interval back labs", defaults=[("",)])
 Inspection = namedtuple("Inspection", "name need first last usual")
-Shop = namedtuple("Shop", "gauges inspections last turnaround max_early closed rental_charge")
+# `labs` is by id. If there's no labs file, the only id is blank.
+Shop = namedtuple("Shop", "gauges inspections last labs max_early closed rental_charge")
 Line = namedtuple("Line", "gauge usual")  # `usual` is None if the line doesn't say
 
 
@@ -52,6 +54,10 @@ def first_day_in_shop(shop, gauge):
     return next_shipping_day(shop, gauge.back) if gauge.back > START else START
 
 
+def one_lab(turnaround):
+    return {"": Lab(turnaround, 40, 5)}
+
+
 def make_shop(seed, gauge_count, inspection_count, length):
     rng = random.Random(seed)
 
@@ -77,22 +83,29 @@ def make_shop(seed, gauge_count, inspection_count, length):
             inspections.append(Inspection(name, need, first, first + rng.choice([0, 0, 2, 9]), usual))
 
     closed = {START + rng.randrange(length) for _ in range(8)}
-    return Shop(gauges, inspections, START + length, rng.randint(1, 14), rng.choice([0, 30, 30]),
-                closed, rng.choice([None, None, "0.00", "2.35", "90.00"]))
+    return Shop(gauges, inspections, START + length, one_lab(rng.randint(1, 14)),
+                rng.choice([0, 30, 30]), closed, rng.choice([None, None, "0.00", "2.35", "90.00"]))
 
 
 def run(shop, time_limit=None):
     with open("gauges.csv", "w") as file:
-        print("id,unit,kind,min,max,accuracy,due,interval_days,back", file=file)
-        for name, (capability, due, interval, back) in shop.gauges.items():
-            print(name, *capability, iso(due), interval, iso(back), sep=",", file=file)
+        print("id,unit,kind,min,max,accuracy,due,interval_days,back,labs", file=file)
+        for name, (capability, due, interval, back, labs) in shop.gauges.items():
+            print(name, *capability, iso(due), interval, iso(back), ";".join(labs), sep=",", file=file)
     with open("inspections.csv", "w") as file:
         print("id,unit,kind,min,max,accuracy,date,last_date,gauge", file=file)
         for name, need, first, last, usual in shop.inspections:
             print(name, *need, iso(first), iso(last), usual, sep=",", file=file)
 
-    options = (f"--from {iso(START)} --until {iso(shop.last)} --turnaround {shop.turnaround} "
-               f"--max-early {shop.max_early} --shipment-charge 40 --gauge-charge 5 --status")
+    options = f"--from {iso(START)} --until {iso(shop.last)} --max-early {shop.max_early} --status"
+    if "" in shop.labs:
+        options += " --turnaround {} --shipment-charge {} --gauge-charge {}".format(*shop.labs[""])
+    else:
+        options += " --labs labs.csv"
+        with open("labs.csv", "w") as file:
+            print("id,turnaround,shipment_charge,gauge_charge", file=file)
+            for name, lab in shop.labs.items():
+                print(name, *lab, sep=",", file=file)
     options += "".join(f" --closed {iso(day)}" for day in shop.closed)
     if shop.rental_charge:
         options += f" --rental-charge {shop.rental_charge}"
@@ -104,34 +117,44 @@ def rows(table):
     return [re.split(r"  +", line) for line in table.strip().splitlines()[1:]]
 
 
+def shipping_line(charges):
+    return f"{len(charges):,} shipment{'' if len(charges) == 1 else 's'}, costing {sum(charges)}.00\n"
+
+
 def audit_packing_lists(shop, summary, section):
-    """Returns each gauge's trips, as a map from the day it leaves to the day it's back."""
+    """Returns each gauge's trips, as a map from the day it leaves to its lab and return."""
     trips = defaultdict(dict)
     due = {name: gauge.due for name, gauge in shop.gauges.items()}
     home = {name: first_day_in_shop(shop, gauge) for name, gauge in shop.gauges.items()}
-    total, departures = 0, []
+    charges, departures = {lab_id: [] for lab_id in shop.labs}, []
     for packing_list in section.split("Ship ")[1:]:
         heading, table = packing_list.split("\n", 1)
-        leaves, back = map(day_of, re.findall(r"\d+-\d+-\d+", heading))
+        leaves, lab_id, back = re.match(r"(\S+)(?: to (.+))?, back (\S+):", heading).groups("")
+        leaves, lab, back = day_of(leaves), shop.labs[lab_id], day_of(back)
         assert leaves == next_shipping_day(shop, leaves), heading
-        assert back == next_shipping_day(shop, leaves + shop.turnaround), heading
+        assert back == next_shipping_day(shop, leaves + lab.turnaround), heading
         count = len(rows(table))
-        assert count and re.search(f": {count:,} gauges?, costing {40 + 5 * count}.00$", heading)
-        total += 40 + 5 * count
-        departures.append(leaves)
+        charge = lab.shipment_charge + lab.gauge_charge * count
+        assert count and re.search(f": {count:,} gauges?, costing {charge}.00$", heading)
+        charges[lab_id].append(charge)
+        departures.append((leaves, list(shop.labs).index(lab_id)))
         for name, description, printed_due, next_due in rows(table):
             assert description == describe(shop.gauges[name].capability), name
+            assert lab_id in shop.gauges[name].labs, name
             assert due[name] < shop.last, name
             assert leaves >= max(home[name], due[name] - shop.max_early), name
             assert leaves <= next_shipping_day(shop, max(home[name], due[name] + 1)), name
             assert day_of(printed_due) == due[name], name
             due[name], home[name] = leaves + shop.gauges[name].interval, back
             assert day_of(next_due) == due[name], name
-            trips[name][leaves] = back
+            trips[name][leaves] = lab_id, back
 
     assert all(due[name] >= shop.last or home[name] > shop.last for name in shop.gauges)
     assert departures == sorted(set(departures))
-    assert re.search(f"\n{len(departures):,} shipments?, costing {total}.00\n", summary)
+    lines = shipping_line(sum(charges.values(), []))
+    lines += "".join(f"  {lab_id}: {shipping_line(each)}"
+                     for lab_id, each in charges.items() if lab_id and each)
+    assert re.search(f"\n{re.escape(lines)}[\\d,]+ rental", summary), summary
     return trips
 
 
@@ -145,7 +168,7 @@ def audit_statuses(shop, trips, section):
         due, back, expected = gauge.due, first_day_in_shop(shop, gauge), []
         for day in range(START, shop.last + 1):
             if day in trips[name]:
-                due, back = day + gauge.interval, trips[name][day]
+                due, back = day + gauge.interval, trips[name][day][1]
             status = "away" if day < back else "overdue" if day > due else "ready"
             expected.append((day, status))
             if status == "ready":
@@ -249,6 +272,7 @@ def audit(title, shop, time_limit=None):
     trips = audit_packing_lists(shop, summary, packing_lists)
     ready = audit_statuses(shop, trips, statuses)
     audit_assignments(shop, ready, summary, stand_ins, rentals)
+    return trips
 
 
 if __name__ == "__main__":

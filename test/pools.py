@@ -4,7 +4,7 @@ import random
 import sys
 
 sys.dont_write_bytecode = True
-from audit import START, Capability, Gauge, Inspection, Shop, audit
+from audit import START, Capability, Gauge, Inspection, Shop, audit, one_lab
 
 TIME_LIMIT = 60  # seconds for one plan, which takes 2 or 3
 
@@ -19,7 +19,7 @@ def make_pool(size, model_count, spare_count):
         need = model._replace(low=rng.randrange(50), high=model.high - rng.randrange(50))
         if number >= spare_count:
             inspections.append(Inspection(f"I{number}", need, START, START + 90, f"G{number}"))
-    return Shop(gauges, inspections, START + 90, 7, 30, set(), None)
+    return Shop(gauges, inspections, START + 90, one_lab(7), 30, set(), None)
 
 
 for model_count in [1, 3]:
