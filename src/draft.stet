@@ -266,6 +266,7 @@ pub fn Draft.shipping_days(self, window: Window) -> List<Day> {
   claim every day: Day { result.has(day) == window.allows(day, @shop) }
 
   var days = List<Day>(), day = calendar.next_shipping_day(window.days.first, @shop.closed)
+  days.reserve(window.days.last - window.days.first + 1)
   while day <= window.days.last {
     days.push(day)
     day = calendar.next_shipping_day(day + 1, @shop.closed)
@@ -303,17 +304,25 @@ pub fn Draft.best_departure(edit self, gauge: GaugeIndex, window: Window) -> Dep
   needed =
     @coverage.days_needed(gauge, Period { first: window.days.first, last: latest_return - 1 })
   days = @shipping_days(window)
-  choices = labs.flat_map(lab => days.map(day => Departure { day, lab }))
-  choices.min_by(departure => {
-    trip = @trip_on(gauge, window, departure)
-    @score_of(Cost {
-      rental_days: needed.count(day => trip.absence.has(day)),
-      charges: added_charge(@shop, @shipment_sizes, departure),
-      late_trips: if trip.is_late() { 1 } else { 0 },
-      days_early: trip.days_early(),
-      detours: if trip.is_detour { 1 } else { 0 },
-    })
-  }) else panic("a window ends on a shipping day")
+  var best: (Score, Departure)? = none
+  for lab in labs {
+    for day in days {
+      departure = Departure { day, lab }
+      trip = @trip_on(gauge, window, departure)
+      score = @score_of(Cost {
+        rental_days: needed.count(each => trip.absence.has(each)),
+        charges: added_charge(@shop, @shipment_sizes, departure),
+        late_trips: if trip.is_late() { 1 } else { 0 },
+        days_early: trip.days_early(),
+        detours: if trip.is_detour { 1 } else { 0 },
+      })
+
+      if best is not some((lowest, _)) or score < lowest { best = (score, departure) }
+    }
+  }
+
+  (_, chosen) = best else panic("a window ends on a shipping day")
+  chosen
 }
 
 pub fn Draft.may_add(self, gauge: GaugeIndex, window: Window, departure: Departure) -> Bool {
