@@ -176,9 +176,10 @@ fn scatter(edit schedule: Draft, gauges: [GaugeIndex], edit rng: Rng) {
     window = schedule.next_window(gauge) else panic("the trip that was removed is still needed")
     day = rng.choice(schedule.shipping_days(window)) else panic("a window ends on a shipping day")
 
-    // A needless draw would change the plans of shops that have one lab.
+    // It leans to the preferred lab, since trying a rush service is usually wasted effort. A draw
+    // for a gauge that has no choice would change the plans of shops that have one lab.
     labs = schedule.shop.gauges[gauge].labs
-    lab = labs[if labs.size == 1 { 0 } else { rng.below(labs.size) }]
+    lab = labs[if labs.size == 1 or rng.below(2) == 0 { 0 } else { rng.below(labs.size) }]
     schedule.add_trip(gauge, window, Departure { day, lab })
   }
 }
