@@ -82,20 +82,43 @@ pub spec fn switched(trips: [Departure], from: Departure, lab: LabIndex) -> [Dep
 
 // The rival keeps the rules, and is better.
 pub spec fn beats(shop: Shop, policy: Policy, rival: Departures, departures: Departures) -> Bool {
+  opaque
+
   timing.is_valid_schedule(shop, policy, rival)
     and score(shop, policy, rival) < score(shop, policy, departures)
 }
 
-// Changing only the lab of one trip, or of one whole shipment, gives nothing better.
+// Changing only the lab of one of this gauge's trips gives nothing better.
+pub spec fn is_best_alone(shop: Shop, policy: Policy, departures: Departures, gauge: Int) -> Bool {
+  trips = departures.get(gauge) else return true
+  every from in trips {
+    every lab in 0..shop.labs.size {
+      not beats(
+        shop,
+        policy,
+        departures.with_item_at(gauge, switched(trips, from, lab)),
+        departures,
+      )
+    }
+  }
+}
+
+// Changing only the lab of this whole shipment gives nothing better.
+pub spec fn is_best_together(
+  shop: Shop,
+  policy: Policy,
+  departures: Departures,
+  from: Departure,
+) -> Bool {
+  every lab in 0..shop.labs.size {
+    not beats(shop, policy, departures.map(trips => switched(trips, from, lab)), departures)
+  }
+}
+
 pub spec fn has_best_labs(shop: Shop, policy: Policy, departures: Departures) -> Bool {
   every gauge, trips in departures {
-    every from in trips {
-      every lab in 0..shop.labs.size {
-        alone = departures.with_item_at(gauge, switched(trips, from, lab))
-        together = departures.map(each => switched(each, from, lab))
-        not beats(shop, policy, alone, departures) and not beats(shop, policy, together, departures)
-      }
-    }
+    is_best_alone(shop, policy, departures, gauge)
+      and every from in trips { is_best_together(shop, policy, departures, from) }
   }
 }
 
@@ -112,4 +135,19 @@ pub proof fn counts_shipments(shop: Shop, departures: Departures, listed: [Depar
 
   claim listed.sum(each => shipment_cents(shop, each.lab))
     == shipments(departures).sum(each => shipment_cents(shop, each.lab))
+
+  same_members_same_sum(listed, shipments(departures), each => shipment_cents(shop, each.lab))
+}
+
+pub proof fn same_members_same_sum<T: Exact>(first: [T], second: [T], f: fn(T) -> Int) {
+  require first.all_distinct(item => item) and second.all_distinct(item => item)
+  require first.all(item => second.has(item)) and second.all(item => first.has(item))
+  claim first.sum(f) == second.sum(f)
+
+  if first.last() is some(last) and second.find(last) is some(at) {
+    same_members_same_sum(first[..first.size - 1], second.without(at), f)
+    sum_without(second, at, f)
+  } else {
+    prove if second.size > 0 { first.has(second[0]) }
+  }
 }

@@ -203,9 +203,23 @@ pub fn Draft.leaves_during(self, gauge: GaugeIndex, days: Period) -> Bool {
   @trips[gauge].any(trip => days.has(trip.departure.day))
 }
 
-pub fn Draft.shipments(self) -> List<Departure> { @shipment_sizes.keys() }
+pub fn Draft.shipments(self) -> List<Departure> {
+  claim every gauge in 0..@shop.gauges.size {
+    every departure in @sent(gauge) { result.has(departure) }
+  }
+
+  prove every trips in @trips {
+    every trip in trips {
+      leaving_on(trips, trip.departure) > 0 and @shipment_sizes.has(trip.departure)
+    }
+  }
+
+  @shipment_sizes.keys()
+}
 
 pub fn Draft.gauges_leaving(self, departure: Departure) -> List<GaugeIndex> {
+  claim every gauge: GaugeIndex { result.has(gauge) == @sent(gauge).has(departure) }
+
   List
     .filled_by(@trips.size, gauge => GaugeIndex(gauge))
     .filter(gauge => @trips[gauge].any(trip => trip.departure == departure))

@@ -160,7 +160,14 @@ fn Plan.distinct_departures(self) -> List<Departure> {
   }
 
   var found = Set<Departure>()
-  for trips in @departures { found.extend(trips) }
+  for gauge, trips in @departures {
+    invariant every departure: Departure {
+      found.has(departure) == any earlier in @departures[..gauge] { earlier.has(departure) }
+    }
+
+    found.extend(trips)
+  }
+
   found.keys().sorted()
 }
 
@@ -189,6 +196,10 @@ pub fn Plan.rental_days(self) -> Int {
 }
 
 pub fn Plan.charge_for(self, shipment: Shipment) -> Money {
+  spec lab = shipment.departure.lab
+  claim result.units
+    == aims.shipment_cents(@shop, lab) + aims.gauge_cents(@shop, lab) * shipment.gauges.size
+
   @shop.labs[shipment.departure.lab].charge_for(shipment.gauges.size)
 }
 

@@ -68,6 +68,13 @@ proof fn totals_are_true(schedule: Draft) {
   claim schedule.detours == aims.all_detours(shop, departures)
 
   rentals_are_true(schedule, departures)
+  prove every gauge, trips in schedule.trips {
+    aims.detours(shop.gauges[gauge], departures[gauge]) == detours_in(trips)
+  }
+
+  prove range_list(0, shop.gauges.size)
+      .map(gauge => aims.detours(shop.gauges[gauge], departures.get(gauge) else []))
+    == schedule.trips.map(trips => detours_in(trips))
   prove every departure: Departure {
     schedule.shipment_sizes.has(departure)
       == any trips in schedule.trips { leaving_on(trips, departure) > 0 }

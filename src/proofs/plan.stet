@@ -1,6 +1,12 @@
 part of plan
 
+// What these trips add to the shipment's charge.
+spec fn share(shop: Shop, departure: Departure, trips: [Departure]) -> Int {
+  if trips.has(departure) { aims.gauge_cents(shop, departure.lab) } else { 0 }
+}
+
 proof fn each_trip_is_packed_once(plan: Plan, shipments: [Shipment]) {
+  spec shop = plan.shop
   spec departures = plan.departures
 
   require shipments.all_distinct(shipment => shipment.departure)
@@ -16,7 +22,9 @@ proof fn each_trip_is_packed_once(plan: Plan, shipments: [Shipment]) {
     }
   }
 
-  claim shipments.sum(shipment => shipment.gauges.size) == departures.sum(trips => trips.size)
+  claim shipments.sum(
+    shipment => aims.gauge_cents(shop, shipment.departure.lab) * shipment.gauges.size
+  ) == departures.sum(trips => trips.sum(trip => aims.gauge_cents(shop, trip.lab)))
 
   prove every shipment in shipments {
     shipment.gauges.size == departures.sum(trips => Int(trips.has(shipment.departure)))
@@ -31,22 +39,40 @@ proof fn each_trip_is_packed_once(plan: Plan, shipments: [Shipment]) {
     same_members_same_size(shipment.gauges, leaving)
   }
 
-  prove every gauge, trips in departures {
-    trips.size == shipments.sum(shipment => Int(trips.has(shipment.departure)))
+  prove every shipment in shipments {
+    aims.gauge_cents(shop, shipment.departure.lab) * shipment.gauges.size
+      == departures.sum(trips => share(shop, shipment.departure, trips))
   } by {
-    timing.trips_are_spaced(plan.shop.gauges[gauge], trips, plan.shop, plan.policy)
-    same_members_same_size(
-      trips,
-      shipments.map(shipment => shipment.departure).filter(each => trips.has(each)),
+    sum_scaled(
+      departures,
+      aims.gauge_cents(shop, shipment.departure.lab),
+      trips => Int(trips.has(shipment.departure)),
+      trips => share(shop, shipment.departure, trips),
     )
+  }
+
+  prove every gauge, trips in departures {
+    trips.sum(trip => aims.gauge_cents(shop, trip.lab))
+      == shipments.sum(shipment => share(shop, shipment.departure, trips))
+  } by {
+    timing.trips_are_spaced(shop.gauges[gauge], trips, shop, plan.policy)
+    listed = shipments.map(shipment => shipment.departure)
+    prove trips.all_distinct(trip => trip) and listed.all_distinct(each => each)
+    prove every trip in trips { listed.has(trip) }
+    aims.same_members_same_sum(
+      trips,
+      listed.filter(each => trips.has(each)),
+      trip => aims.gauge_cents(shop, trip.lab),
+    )
+    filter_sum(listed, each => trips.has(each), trip => aims.gauge_cents(shop, trip.lab))
   }
 
   sum_by_rows_or_columns(
     shipments,
     departures,
-    (shipment, trips) => Int(trips.has(shipment.departure)),
-    shipment => shipment.gauges.size,
-    trips => trips.size,
+    (shipment, trips) => share(shop, shipment.departure, trips),
+    shipment => aims.gauge_cents(shop, shipment.departure.lab) * shipment.gauges.size,
+    trips => trips.sum(trip => aims.gauge_cents(shop, trip.lab)),
   )
 }
 
