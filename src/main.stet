@@ -4,6 +4,7 @@ import io
 import system
 import time
 import zone
+import ./aims
 import ./calendar { Day, Period }
 import ./input
 import ./kinds { Kinds }
@@ -176,6 +177,11 @@ fn make_plan(options: Options, take shop: Shop) -> Plan {
   // No gauge is kept away any longer than that, and nothing else differs from the files.
   claim if succeeds {
     has_returns_moved(result.shop, given, result.policy.period.first)
+  }
+
+  // No other lab would be better for any one trip, or any one shipment.
+  claim if succeeds {
+    aims.has_best_labs(result.shop, result.policy, result.departures)
   }
 
   period = period_to_plan(options, shop)

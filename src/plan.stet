@@ -111,6 +111,24 @@ pub fn Plan.due_after(self, gauge: GaugeIndex, departure: Departure) -> Day {
   departure.day + @shop.gauges[gauge].interval
 }
 
+// From this departure until its own lab can have returned the gauge, nobody uses or packs it.
+pub spec fn Plan.waits_for(self, gauge: GaugeIndex, departure: Departure) -> Bool {
+  lab = @shop.labs.get(departure.lab) else return true
+  trips = @departures.get(gauge) else return false
+  every day: Day {
+    has_arrived = any arrival in departure.day + lab.turnaround..=day {
+      is_shipping_day(arrival, @shop.closed)
+    }
+
+    if day >= departure.day and not has_arrived {
+      trips.all(trip => trip == departure or trip.day != day)
+        and if @rosters.get(day - @policy.period.first) is some(assignments) {
+          assignments.all(assignment => assignment.source != :own(gauge))
+        }
+    }
+  }
+}
+
 pub data Shipment { departure: Departure, gauges: List<GaugeIndex> }
 
 // In order of date, and then of lab.
@@ -140,6 +158,19 @@ pub fn Plan.shipments(self) -> List<Shipment> {
   claim every shipment in result {
     is_shipping_day(shipment.departure.day, @shop.closed)
       and shipment.departure.day >= @policy.period.first
+  }
+
+  // A gauge goes only to an approved lab, and isn't counted on until that lab has returned it.
+  claim every shipment in result {
+    every gauge in shipment.gauges {
+      @shop.gauges[gauge].labs.has(shipment.departure.lab) and @waits_for(gauge, shipment.departure)
+    }
+  }
+
+  prove every gauge, trips in @departures {
+    every trip in trips { @waits_for(gauge, trip) }
+  } by {
+    is_left_alone(self, gauge, trip)
   }
 
   @distinct_departures()

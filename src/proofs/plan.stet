@@ -84,3 +84,10 @@ proof fn same_members_same_size<T: Exact>(first: [T], second: [T]) {
   pigeonhole(first, item => item, second)
   pigeonhole(second, item => item, first)
 }
+
+proof fn is_left_alone(plan: Plan, gauge: GaugeIndex, trip: Departure) {
+  require gauge < plan.departures.size and plan.departures[gauge].has(trip)
+  claim plan.waits_for(gauge, trip)
+
+  timing.trips_are_spaced(plan.shop.gauges[gauge], plan.departures[gauge], plan.shop, plan.policy)
+}
