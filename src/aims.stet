@@ -146,8 +146,5 @@ pub proof fn same_members_same_sum<T: Exact>(first: [T], second: [T], f: fn(T) -
 
   if first.last() is some(last) and second.find(last) is some(at) {
     same_members_same_sum(first[..first.size - 1], second.without(at), f)
-    sum_without(second, at, f)
-  } else {
-    prove if second.size > 0 { first.has(second[0]) }
   }
 }

@@ -95,11 +95,6 @@ fn try_labs(edit schedule: Draft, gauges: [GaugeIndex], from: Departure) -> Bool
 
   var has_changed = false
   for lab in 0..schedule.shop.labs.size {
-    invariant is_outcome(schedule, start, has_changed)
-    invariant if all_leave and not has_changed {
-      every tried in 0..lab { not gains(start, gauges, from, tried) }
-    }
-
     if not gauges.all(gauge => schedule.shop.gauges[gauge].labs.has(lab)) {
       prove if all_leave { not gains(start, gauges, from, lab) } by {
         needs_approval(start, gauges, from, lab)

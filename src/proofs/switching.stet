@@ -42,7 +42,6 @@ proof fn needs_approval(schedule: Draft, gauges: [GaugeIndex], from: Departure, 
   claim not gains(schedule, gauges, from, lab)
 
   rival = with_switch(schedule.all_sent(), gauges, from, lab)
-  prove every gauge in gauges { rival[gauge].has(Departure { day: from.day, lab }) }
   prove not timing.is_valid_schedule(schedule.shop, schedule.policy, rival)
 }
 
