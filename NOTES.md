@@ -42,5 +42,6 @@ None.
 - A shipment is what leaves for one lab on one day, and holds any number of gauges.
 - With `--labs`, every gauge names its approved labs, even one that isn't due. A blank before its first name is refused, like one between or after them.
 - Without `--labs` there's one lab, and anything but a blank in the `labs` column is refused, even a lone semicolon.
+- A control character in a lab's id, such as a line break, is printed as U+FFFD, as in a gauge's.
 - `--gauge-charge` is refused with `--labs` even if it's 0.
 - The same files, options and first day always give the same plan.

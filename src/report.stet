@@ -3,7 +3,7 @@ import unicode
 import ./calendar { Day, Period, date_of }
 import ./plan { Plan, Shipment }
 import ./roster { Assignment }
-import ./shop { Capability, GaugeIndex, InspectionIndex, Measure, Money, Shop }
+import ./shop { Capability, GaugeIndex, InspectionIndex, Lab, Measure, Money, Shop }
 import ./spelling
 import ./status { Status }
 
@@ -34,7 +34,7 @@ fn summary(plan: Plan, shipments: [Shipment]) -> Text {
   var text = "Calibration plan for {dates(plan.policy.period)}\n"
   text += shipping_line(shipments.size, plan.shipping_charges())
   for index, lab in plan.shop.labs {
-    id = lab.id else continue
+    id = lab_name(lab) else continue
     sent = shipments.filter(shipment => shipment.departure.lab == index)
     if sent.is_empty() { continue }
     text += "  {id}: " + shipping_line(sent.size, sent.sum(shipment => plan.charge_for(shipment)))
@@ -52,6 +52,11 @@ fn summary(plan: Plan, shipments: [Shipment]) -> Text {
   text
 }
 
+// It's printed as a gauge's id is in a table, so that no character in it can break a line.
+fn lab_name(lab: Lab) -> Text? {
+  lab.id.map(id => Text(unicode.format_table([[id]], []).trim_suffix("\n")))
+}
+
 fn shipping_line(count: Size, charges: Money) -> Text {
   "{count.with_noun("shipment", "shipments")}, costing {charges}\n"
 }
@@ -66,7 +71,7 @@ fn packing_list(plan: Plan, shipment: Shipment) -> Text {
     rows.push([gauge.id, describe(gauge.capability), "{due}", "{next_due}"])
   }
 
-  to_lab = if plan.shop.labs[departure.lab].id is some(id) { " to {id}" } else { "" }
+  to_lab = if lab_name(plan.shop.labs[departure.lab]) is some(id) { " to {id}" } else { "" }
   "Ship {date_of(departure.day)}{to_lab}, back {date_of(plan.shop.return_day(departure))}: "
     + "{rows.size.with_noun("gauge", "gauges")}, costing {plan.charge_for(shipment)}\n"
     + columns(["Gauge", "Description", "Due", "Next due"], rows)

@@ -61,6 +61,13 @@ test "the other reasons for a stand-in or a rental" {
     == ["G is in use", "no gauge was named", "G is unsuitable", in_use, "none owned"]
 }
 
+test "a control character in a lab's id doesn't break the lines that name it" {
+  var shop = shop_of([gauge_due(4)], [])
+  shop.labs[0].id = each("A\nB", "A\u{1b}B", "A\tB\u{200e}")
+  text = plan_text(Plan(shop, until(18), leaving([[4]])))
+  expect text.contains("\n  A\u{fffd}B: 1 shipment,") and text.contains(" to A\u{fffd}B, back ")
+}
+
 test "the status of each gauge" {
   expect status_text(plan_with([])) == """
 
