@@ -1,7 +1,7 @@
 # Notes
 
 ## Open questions
-None.
+- Should a `ship_on` be able to override `--max-early`, or keep a gauge in the shop past its last day to leave? The ticket doesn't say so, and rules 7 and 9 forbid both, so such a date is refused for now. A larger `--max-early` lets an early one through, but applies to every gauge.
 
 ## Rules that must always hold
 1. No inspection is given a gauge that's away or overdue.
@@ -21,6 +21,8 @@ None.
 15. No gauge is sent to a lab that isn't approved for it.
 16. No gauge is used or packed again before the lab on its packing list has returned it.
 17. Changing only the lab of one trip, or of one whole shipment, never gives a better plan that keeps the rules.
+18. No printed plan has a gauge's first trip on any day but its `ship_on`, if it has one.
+19. A gauge whose `ship_on` is within the plan is on that day's packing list.
 
 ## Other rules
 - A new calibration lasts 365 days from the day that the gauge leaves, unless `interval_days` is given.
@@ -29,7 +31,9 @@ None.
 - The last aim, after the other four, is the fewest trips to any but the gauge's preferred lab.
 - The order of aims is the same whether or not gauges are at the lab when the plan starts, even ones that come back after it ends. One that's back on or before the first day is in the shop from that day.
 - A gauge is away on the day that it leaves, and can be used on the day that it's back.
-- A gauge that's due on the plan's last day, or later, isn't sent. One that's due just before may leave after that day.
+- A gauge that's due on the plan's last day, or later, isn't sent, unless its `ship_on` is within the plan. One that's due just before may leave after that day.
+- A `ship_on` that would break rule 7, 9 or 13 is refused, and never moved: one that isn't a shipping day, is before the gauge is back, is earlier than `--max-early` allows, or is after the first shipping day on which the gauge is overdue and in the shop.
+- A `ship_on` after the plan's last day is held to those rules only if the plan has to send the gauge. Otherwise it may be any date.
 - An inspection gives up its usual gauge only if that saves a rental, or another inspection names the same gauge. After that, as many inspections as possible keep yesterday's gauge, but one may change gauges between days.
 - A usual gauge that doesn't suit its inspection isn't an error. The inspection gets a stand-in or a rental.
 - Inspections that ended before the plan's first day are left out, and the summary counts their rows. Those rows must still be valid, name no unknown gauge, and have no kind that differs from another only in case.
