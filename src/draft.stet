@@ -71,6 +71,7 @@ pub type Draft {
   detours: Int = 0,
 }
   claim @trips.size == @shop.gauges.size
+  claim timing.can_keep_days(@shop, @policy)
   claim every gauge, trips in @trips { are_sound(trips, @shop.gauges[gauge], @shop, @policy) }
   claim identical(@coverage.shop, @shop) and @coverage.period == @policy.period
   // The count of rentals knows of every absence, including one that began before the plan.
@@ -165,6 +166,7 @@ pub spec fn Draft.differs_only_in(self, other: Draft, changed: Int) -> Bool {
 // Starts with no trips, and with each gauge that's already at the lab out until it's back. A gauge
 // counts as ready after its last trip, until its next is added.
 pub fn Draft.new(shop: Shop, policy: Policy) -> Draft {
+  proved require timing.can_keep_days(shop, policy)
   claim identical(result.shop, shop) and result.policy == policy
 
   first = policy.period.first
@@ -256,6 +258,11 @@ fn Draft.score_of(self, cost: Cost) -> Score {
   }
 }
 
+// The day that's been announced for the gauge's next trip, if that's its first.
+fn Draft.announced_day(self, gauge: GaugeIndex) -> Day? {
+  if @trips[gauge].is_empty() { @shop.gauges[gauge].ship_on } else { none }
+}
+
 // Returns none if the gauge needs no further trip in this plan.
 pub fn Draft.next_window(self, gauge: GaugeIndex) -> Window? {
   claim (result is not none) == @needs_trip(gauge)
@@ -269,7 +276,12 @@ pub fn Draft.next_window(self, gauge: GaugeIndex) -> Window? {
     (record.due, max(record.back else period.first, period.first))
   }
 
-  if due >= period.last or in_shop_from > period.last { return none }
+  runs_out = due < period.last and in_shop_from <= period.last
+  if @announced_day(gauge) is some(day) and (runs_out or day <= period.last) {
+    return Window { due, in_shop_from, days: Period { first: day, last: day } }
+  }
+
+  if not runs_out { return none }
 
   first = max(in_shop_from, due - @policy.max_early)
   last = calendar.next_shipping_day(max(in_shop_from, due + 1), @shop.closed)

@@ -11,7 +11,7 @@ pub fn micrometer(low: Measure = 0, high: Measure = 25, accuracy: Measure = 0.00
 }
 
 pub fn gauge_due(due: Day, take capability: Capability = micrometer()) -> Gauge {
-  Gauge { id: "G", capability, due, interval: 365, back: none, labs: [0], line: 2 }
+  Gauge { id: "G", capability, due, interval: 365, back: none, ship_on: none, labs: [0], line: 2 }
 }
 
 pub fn inspection_on(

@@ -136,6 +136,7 @@ fn GaugeRow.to_gauge(self, line: Int, labs: [Lab], lab_by_id: Map<Text, LabIndex
     due: @due.day_number(),
     interval,
     back: @back.map(date => Int(date.day_number())),
+    ship_on: none,
     labs: approved,
     line,
   }

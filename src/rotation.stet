@@ -22,6 +22,7 @@ const seed = 1
 const max_neighbors = 4
 
 pub fn choose_departures(shop: Shop, policy: Policy) -> Departures {
+  proved require timing.can_keep_days(shop, policy)
   claim timing.is_valid_schedule(shop, policy, result)
   claim aims.has_best_labs(shop, policy, result)
 

@@ -105,6 +105,41 @@ test "a lab that's dearer for one gauge gets a shipment that's large enough" {
   expect choose_departures(shop, until(30)).all(trips => trips == [to_lab(lab, 11)])
 }
 
+fn announced(ship_on: Day, due: Day) -> Gauge { Gauge { ..gauge_due(due), ship_on } }
+
+test "a gauge keeps its announced day, though another would save a rental and a shipment" {
+  shop = shop_of([announced(19, due: 25), announced(20, due: 25)], [inspection_on(21, 21)])
+  expect days_chosen(shop, until(60)) == [[19], [20]]
+}
+
+test "other gauges join an announced shipment, or keep out of its way" {
+  gauges = [gauge_due(25), announced(12, due: 30)]
+  expect days_chosen(shop_of(gauges, []), until(60)) == [[12], [12]]
+  expect days_chosen(shop_of(gauges, [inspection_on(0, 60)]), until(60)) == [[25], [12]]
+}
+
+test "only the first trip is announced, and the next follows from its new due date" {
+  shop = shop_of([Gauge { ..announced(4, due: each(11, 34)), interval: 14 }], [])
+  expect days_chosen(shop, until(34)) == [[4, 18, 32]]
+}
+
+test "a gauge that isn't due goes just if its announced day is within the plan" {
+  shop = shop_of([announced(11, due: each(11, 20))], [])
+  expect days_chosen(shop, until(11)) == [[11]]
+  expect days_chosen(shop, until(10)) == [[]]
+}
+
+test "a gauge that's due during the plan keeps an announced day just after it" {
+  expect days_chosen(shop_of([announced(11, due: 8)], []), until(9)) == [[11]]
+}
+
+test "the lab of an announced trip is still chosen" {
+  (work, lab) = each((7, 1), (11, 0))
+  gauges = [Gauge { ..announced(4, due: 20), labs: [0, 1] }]
+  shop = with_rush(shop_of(gauges, [inspection_on(work, work)]))
+  expect choose_departures(shop, until(30)) == [[to_lab(lab, 4)]]
+}
+
 // A model of a shop whose gauges each make one trip, small enough to try every schedule.
 type DueDay = Int where -2 <= it <= 20
 type WorkDay = Int where 0 <= it <= 27

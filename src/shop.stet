@@ -43,6 +43,7 @@ pub data Gauge {
   due: Day,                // the last day of its calibration
   interval: PositiveDays,  // how long a new calibration lasts
   back: Day?,              // when it returns, if it was sent out before this plan
+  ship_on: Day?,           // the day that's been announced for its first trip of this plan
   labs: Approved,
   line: Int,  // in its file
 }

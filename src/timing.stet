@@ -25,7 +25,13 @@ pub spec fn can_ship(
     and if previous is some(departure) { day >= turnaround_end(shop, departure) }
 }
 
+// Only a gauge's first trip can have an announced day.
+pub spec fn announced_day(gauge: Gauge, previous: Departure?) -> Day? {
+  if previous is none { gauge.ship_on } else { none }
+}
+
 // Its calibration runs out during the plan, and it doesn't spend the rest of the plan at the lab.
+// Or else its trip has been announced for no later than the plan's last day.
 pub spec fn needs_trip(gauge: Gauge, previous: Departure?, shop: Shop, period: Period) -> Bool {
   is_back_by_end = if previous is some(departure) {
     is_back(departure, shop, period.last)
@@ -33,10 +39,12 @@ pub spec fn needs_trip(gauge: Gauge, previous: Departure?, shop: Shop, period: P
     (gauge.back else period.first) <= period.last
   }
 
-  due_after(gauge, previous) < period.last and is_back_by_end
+  (due_after(gauge, previous) < period.last and is_back_by_end)
+    or (announced_day(gauge, previous) is some(day) and day <= period.last)
 }
 
 // The trip is needed and possible. It's not too early, and an overdue gauge has missed no chance.
+// An announced day excuses none of that, and rules out every other day.
 pub spec fn may_leave(
   gauge: Gauge,
   previous: Departure?,
@@ -47,8 +55,20 @@ pub spec fn may_leave(
   due = due_after(gauge, previous)
   needs_trip(gauge, previous, shop, policy.period)
     and can_ship(gauge, previous, shop, policy.period, day)
+    and day == (announced_day(gauge, previous) else day)
     and day >= due - policy.max_early
     and every missed in due + 1..day { not can_ship(gauge, previous, shop, policy.period, missed) }
+}
+
+// If the gauge has an announced day and has to go, it may leave on that day.
+pub spec fn can_keep_day(gauge: Gauge, shop: Shop, policy: Policy) -> Bool {
+  if gauge.ship_on is some(day) and needs_trip(gauge, none, shop, policy.period) {
+    may_leave(gauge, none, shop, policy, day)
+  }
+}
+
+pub spec fn can_keep_days(shop: Shop, policy: Policy) -> Bool {
+  every gauge in shop.gauges { can_keep_day(gauge, shop, policy) }
 }
 
 // Each trip goes to an approved lab, on a day when the gauge may leave.
