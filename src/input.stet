@@ -31,6 +31,7 @@ data GaugeRow {
   interval_days: PositiveDays?,
   back: time.Date?,
   labs: Text?,
+  ship_on: time.Date?,
 }
 
 data InspectionRow {
@@ -73,7 +74,7 @@ pub fn read_gauges(text: Str, labs: [Lab]) -> List<Gauge> {
   }
 
   var gauges = List<Gauge>(), ids = Set<Text>()
-  each_row<GaugeRow>(text, ["interval_days", "back", "labs"], (row, line) => {
+  each_row<GaugeRow>(text, ["interval_days", "back", "labs", "ship_on"], (row, line) => {
     // One gauge on two rows could be given to two inspections at once.
     if not ids.add(spelling.key(row.id)) {
       fail BadRow { message: "gauge {row.id} is listed twice" }
@@ -136,7 +137,7 @@ fn GaugeRow.to_gauge(self, line: Int, labs: [Lab], lab_by_id: Map<Text, LabIndex
     due: @due.day_number(),
     interval,
     back: @back.map(date => Int(date.day_number())),
-    ship_on: none,
+    ship_on: @ship_on.map(date => Int(date.day_number())),
     labs: approved,
     line,
   }

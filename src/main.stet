@@ -5,7 +5,8 @@ import system
 import time
 import zone
 import ./aims
-import ./calendar { Day, Period }
+import ./announcements { Obstacle }
+import ./calendar { Day, Period, date_of }
 import ./input
 import ./kinds { Kinds }
 import ./plan { Plan }
@@ -18,9 +19,10 @@ const max_plan_days = 3_660
 
 // Staggers shipments of gauges to calibration labs, so that every inspection can go ahead.
 data Options {
-  gauges: cli.File,  // CSV: id, kind, unit, min, max, accuracy, due [, interval_days, back, labs]
+  // CSV: id, kind, unit, min, max, accuracy, due [, interval_days, back, labs, ship_on]
+  gauges: cli.File,
   inspections: cli.File,  // CSV: id, date, kind, unit, min, max, accuracy [, last_date, gauge]
-  labs: cli.File?,  // CSV: id, turnaround, shipment_charge [, gauge_charge]
+  labs: cli.File?,        // CSV: id, turnaround, shipment_charge [, gauge_charge]
   // without --labs, required: calendar days until a gauge is usable again
   turnaround: PositiveDays?,
   // without --labs, required: the charge for each shipment, there and back
@@ -150,6 +152,17 @@ fn period_to_plan(options: Options, shop: Shop) -> Period {
   Period { first, last }
 }
 
+fn explain(obstacle: Obstacle) -> Text {
+  match obstacle {
+    :before_plan(day) => "is before the plan's first day, {date_of(day)}"
+    :before_back(day) => "is before the gauge is back, on {date_of(day)}"
+    :too_early(day) => "is before {date_of(day)}, the earliest that --max-early allows"
+    :too_late(day) =>
+      "is after {date_of(day)}, the first shipping day on which the gauge is overdue"
+    :not_a_shipping_day => "is at a weekend or on a closed day"
+  }
+}
+
 fn make_plan(options: Options, take shop: Shop) -> Plan {
   spec given = old shop
 
@@ -193,6 +206,10 @@ fn make_plan(options: Options, take shop: Shop) -> Plan {
   }
 
   policy = Policy { period, max_early: options.max_early, rental_charge: options.rental_charge }
+  announcements.check(shop, policy) catch e {
+    fail BadInput { message: "{place(options.gauges, e.line)}: ship_on {explain(e.obstacle)}" }
+  }
+
   departures = rotation.choose_departures(shop, policy)
   Plan(shop, policy, departures)
 }
