@@ -16,7 +16,7 @@ START = date(2027, 1, 9).toordinal()  # a Saturday
 
 Capability = namedtuple("Capability", "unit kind low high accuracy")
 Lab = namedtuple("Lab", "turnaround shipment_charge gauge_charge")
-Gauge = namedtuple("Gauge", "capability due interval back labs", defaults=[("",)])
+Gauge = namedtuple("Gauge", "capability due interval back labs ship_on", defaults=[("",), 0])
 Inspection = namedtuple("Inspection", "name need first last usual")
 # `labs` is by id. If there's no labs file, the only id is blank.
 Shop = namedtuple("Shop", "gauges inspections last labs max_early closed rental_charge")
@@ -89,9 +89,10 @@ def make_shop(seed, gauge_count, inspection_count, length):
 
 def run(shop, time_limit=None):
     with open("gauges.csv", "w") as file:
-        print("id,unit,kind,min,max,accuracy,due,interval_days,back,labs", file=file)
-        for name, (capability, due, interval, back, labs) in shop.gauges.items():
-            print(name, *capability, iso(due), interval, iso(back), ";".join(labs), sep=",", file=file)
+        print("id,unit,kind,min,max,accuracy,due,interval_days,back,labs,ship_on", file=file)
+        for name, (capability, due, interval, back, labs, ship_on) in shop.gauges.items():
+            print(name, *capability, iso(due), interval, iso(back), ";".join(labs), iso(ship_on),
+                  sep=",", file=file)
     with open("inspections.csv", "w") as file:
         print("id,unit,kind,min,max,accuracy,date,last_date,gauge", file=file)
         for name, need, first, last, usual in shop.inspections:
@@ -141,7 +142,9 @@ def audit_packing_lists(shop, summary, section):
         for name, description, printed_due, next_due in rows(table):
             assert description == describe(shop.gauges[name].capability), name
             assert lab_id in shop.gauges[name].labs, name
-            assert due[name] < shop.last, name
+            ship_on = 0 if trips[name] else shop.gauges[name].ship_on
+            assert ship_on in (0, leaves), name
+            assert due[name] < shop.last or START <= ship_on <= shop.last, name
             assert leaves >= max(home[name], due[name] - shop.max_early), name
             assert leaves <= next_shipping_day(shop, max(home[name], due[name] + 1)), name
             assert day_of(printed_due) == due[name], name
@@ -150,6 +153,8 @@ def audit_packing_lists(shop, summary, section):
             trips[name][leaves] = lab_id, back
 
     assert all(due[name] >= shop.last or home[name] > shop.last for name in shop.gauges)
+    assert all(gauge.ship_on in trips[name] for name, gauge in shop.gauges.items()
+               if START <= gauge.ship_on <= shop.last)
     assert departures == sorted(set(departures))
     lines = shipping_line(sum(charges.values(), []))
     lines += "".join(f"  {lab_id}: {shipping_line(each)}"

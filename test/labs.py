@@ -26,7 +26,8 @@ def follow(shop, gauge, trips):
     due, home, ready, margins = gauge.due, first_day_in_shop(shop, gauge), set(), []
     for day, lab_id in sorted(trips.items()):
         latest = next_shipping_day(shop, max(home, due + 1))
-        if lab_id not in gauge.labs or max(due + 1, home) > shop.last or not home <= day <= latest:
+        is_needed = max(due + 1, home) <= shop.last or gauge.ship_on == day <= shop.last
+        if lab_id not in gauge.labs or not is_needed or not home <= day <= latest:
             return None
         ready.update(range(home, min(due + 1, day)))
         margins.append(due - day)
