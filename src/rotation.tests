@@ -1,3 +1,4 @@
+import sim
 import ./fixtures {
   Approval, Model, fewest_rentals, gauge_due, inspection_on, micrometer, shop_of, to_lab, until,
   weekly_lab, with_rush,
@@ -195,22 +196,27 @@ fn SmallShop.outcome(self, departures: [Day]) -> Outcome {
   (rental_days, Set.of(departures).size, late_trips, margins.sum(margin => max(margin, 0)))
 }
 
-fn SmallShop.every_outcome(self) -> List<Outcome> {
+fn SmallShop.choices(self, at: Size, ship_on: [Day?]) -> List<Day> {
+  if ship_on[at] is some(day) { [day] } else { @stock[at].allowed_departures() }
+}
+
+fn SmallShop.every_outcome(self, ship_on: [Day?]) -> List<Outcome> {
   var outcomes = List<Outcome>()
-  for a in @stock[0].allowed_departures() {
-    for b in @stock[1].allowed_departures() {
-      for c in @stock[2].allowed_departures() { outcomes.push(@outcome([a, b, c])) }
+  for a in @choices(0, ship_on) {
+    for b in @choices(1, ship_on) {
+      for c in @choices(2, ship_on) { outcomes.push(@outcome([a, b, c])) }
     }
   }
 
   outcomes
 }
 
-fn SmallShop.searched_outcome(self, rental_charge: Money?) -> Outcome {
+fn SmallShop.searched_outcome(self, ship_on: [Day?], rental_charge: Money?) -> Outcome {
   var gauges = @stock.map(gauge => {
     Gauge { ..gauge_due(gauge.due, gauge.model.capability()), back: gauge.back }
   })
 
+  for at, day in ship_on { gauges[at].ship_on = day }
   if @spare is some((model, back)) {
     gauges.push(Gauge { ..gauge_due(365, model.capability()), back })
   }
@@ -220,8 +226,8 @@ fn SmallShop.searched_outcome(self, rental_charge: Money?) -> Outcome {
     @work.map(((model, a, b)) => inspection_on(min(a, b), max(a, b), model.capability())),
   )
   found = days_chosen(shop, Policy { ..until(27), max_early: small_max_early, rental_charge })
-  for at, gauge in @stock {
-    expect found[at] is [departure] and gauge.allowed_departures().has(departure)
+  for at in 0..@stock.size {
+    expect found[at] is [departure] and @choices(at, ship_on).has(departure)
   }
 
   expect found[@stock.size..].all(departures => departures.is_empty())
@@ -233,10 +239,10 @@ fn with_rent(outcome: Outcome) -> (Int, Int, Int, Int) {
   (rental_days * 15 + shipments * 40, rental_days, late_trips, days_early)
 }
 
-fn expect_best_schedule(small: SmallShop) {
-  outcomes = small.every_outcome()
-  expect small.searched_outcome(none) == outcomes.min()
-  expect with_rent(small.searched_outcome(15)) == outcomes.map(with_rent).min()
+fn expect_best_schedule(small: SmallShop, ship_on: [Day?] = [none, none, none]) {
+  outcomes = small.every_outcome(ship_on)
+  expect small.searched_outcome(ship_on, none) == outcomes.min()
+  expect with_rent(small.searched_outcome(ship_on, 15)) == outcomes.map(with_rent).min()
 }
 
 test "in a small shop, no schedule is better than the one that's found" (
@@ -251,6 +257,15 @@ test "in a small shop, no schedule is better than the one that's found" (
 test "nor is one better when gauges start at the lab" (small: SmallShop) {
   set_time_limit(120s)
   expect_best_schedule(small)
+}
+
+fn perhaps_one_of(days: [Day]) -> Day? {
+  if Sim.below(2) == 0 { none } else { sim.one_of(days) }
+}
+
+test "nor when some have an announced day" (small: SmallShop) {
+  set_time_limit(120s)
+  expect_best_schedule(small, small.stock.map(gauge => perhaps_one_of(gauge.allowed_departures())))
 }
 
 // A second model, whose gauges may go several times, and which has holidays and two labs.
@@ -351,8 +366,8 @@ fn BusyShop.outcome(self, chosen: [Itinerary]) -> (Int, Int, Int, Int, Int) {
   }
 }
 
-fn BusyShop.search(self) -> Departures {
-  shop = Shop {
+fn BusyShop.search(self, ship_on: [Day?]) -> Departures {
+  var shop = Shop {
     gauges: @stock.map(gauge => Gauge {
       ..gauge_due(gauge.due, gauge.model.capability()),
       interval: gauge.interval,
@@ -371,8 +386,14 @@ fn BusyShop.search(self) -> Departures {
     closed: Set.of(@holidays.map(day => Int(day))),
   }
 
+  for at, day in ship_on { shop.gauges[at].ship_on = day }
   rental_charge = @rental_cents.map(cents => Money.units(cents))
   choose_departures(shop, Policy { ..until(busy_last_day), max_early: @max_early, rental_charge })
+}
+
+fn BusyShop.all_itineraries(self, gauge: BusyGauge, ship_on: Day? = none) -> List<Itinerary> {
+  @itineraries(Itinerary { due: gauge.due, home: max(gauge.back else 0, 0) }, gauge)
+    .filter(each => ship_on is none or each.departures[0].day == ship_on)
 }
 
 // Returns the schedule that the search finds, and the better ones in which each gauge's itinerary
@@ -380,11 +401,12 @@ fn BusyShop.search(self) -> Departures {
 fn BusyShop.compare(
   self,
   is_near: fn(Itinerary, Itinerary) -> Bool,
+  ship_on: [Day?] = [none, none],
 ) -> ([Itinerary; 2], List<[Itinerary; 2]>) {
-  departures = @search()
+  departures = @search(ship_on)
   var found = List<Itinerary>(), choices = List<List<Itinerary>>()
   for at, gauge in @stock {
-    all = @itineraries(Itinerary { due: gauge.due, home: max(gauge.back else 0, 0) }, gauge)
+    all = @all_itineraries(gauge, ship_on[at])
     chosen = all.first_where(each => each.departures == departures[at])
       else panic("the model doesn't allow these departures")
     found.push(chosen)
@@ -416,6 +438,16 @@ test "with repeated trips, holidays and one lab, no other last trips are better 
 test "nor with two labs" (busy: BusyShop) {
   set_time_limit(120s)
   (_, better) = busy.compare((a, b) => a.differs_only_in_last_trip(b))
+  expect better.is_empty()
+}
+
+test "nor with announced first trips" (busy: BusyShop) {
+  set_time_limit(120s)
+  ship_on = busy.stock.map(gauge => {
+    perhaps_one_of(busy.all_itineraries(gauge).map(each => each.departures[0].day))
+  })
+
+  (_, better) = busy.compare((a, b) => a.differs_only_in_last_trip(b), ship_on)
   expect better.is_empty()
 }
 
