@@ -1,6 +1,7 @@
 // Refuses an announced shipping day that no plan could keep without breaking a rule. Moving it
 // instead would print a day that the inspectors weren't told.
 import ./calendar { Day }
+import ./roster { Departures }
 import ./shop { Gauge, Policy, Shop }
 import ./timing
 
@@ -16,6 +17,11 @@ pub data CannotKeep { line: Int, obstacle: Obstacle }
 
 pub fn check(shop: Shop, policy: Policy) {
   claim succeeds == timing.can_keep_days(shop, policy)
+
+  // Nothing is refused that some schedule could have kept.
+  claim every departures: Departures {
+    if timing.is_valid_schedule(shop, policy, departures) { succeeds }
+  }
 
   for gauge in shop.gauges {
     if obstacle_for(gauge, shop, policy) is some(obstacle) {

@@ -192,6 +192,18 @@ fn make_plan(options: Options, take shop: Shop) -> Plan {
     has_returns_moved(result.shop, given, result.policy.period.first)
   }
 
+  // There's no plan if an announced day has passed, and any other is the day of the first trip.
+  claim if succeeds {
+    every gauge, record in given.gauges {
+      if record.ship_on is some(day) {
+        day >= result.policy.period.first and match result.departures[gauge].first() {
+          some(trip) => trip.day == day
+          none => day > result.policy.period.last
+        }
+      }
+    }
+  }
+
   // No other lab would be better for any one trip, or any one shipment.
   claim if succeeds {
     aims.has_best_labs(result.shop, result.policy, result.departures)

@@ -131,6 +131,10 @@ pub spec fn Plan.waits_for(self, gauge: GaugeIndex, departure: Departure) -> Boo
 
 pub data Shipment { departure: Departure, gauges: List<GaugeIndex> }
 
+pub spec fn is_packed(shipments: [Shipment], gauge: Int, day: Day) -> Bool {
+  any shipment in shipments { shipment.departure.day == day and shipment.gauges.has(gauge) }
+}
+
 // In order of date, and then of lab.
 pub fn Plan.shipments(self) -> List<Shipment> {
   // The packing lists send exactly the gauges that the rosters take to be away.
@@ -167,10 +171,33 @@ pub fn Plan.shipments(self) -> List<Shipment> {
     }
   }
 
+  // A gauge whose announced day is within the plan is on that day's packing list.
+  claim every gauge, record in @shop.gauges {
+    if record.ship_on is some(day) and @policy.period.has(day) { is_packed(result, gauge, day) }
+  }
+
+  // If it's on any list at all, then the first is that day's.
+  claim every shipment in result {
+    every gauge in shipment.gauges {
+      if @shop.gauges[gauge].ship_on is some(day) {
+        day <= shipment.departure.day and is_packed(result, gauge, day)
+      }
+    }
+  }
+
   prove every gauge, trips in @departures {
     every trip in trips { @waits_for(gauge, trip) }
   } by {
     is_left_alone(self, gauge, trip)
+  }
+
+  prove every gauge, trips in @departures {
+    if @shop.gauges[gauge].ship_on is some(day) {
+      (trips.size > 0 or day > @policy.period.last)
+        and every trip in trips { trips[0].day == day and day <= trip.day }
+    }
+  } by {
+    timing.keeps_announced_day(@shop.gauges[gauge], trips, @shop, @policy)
   }
 
   @distinct_departures()

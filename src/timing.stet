@@ -120,6 +120,22 @@ pub proof fn in_the_shop_when_packed(
   claim not is_away(gauge, departures.without(trip), shop, departures[trip].day)
 }
 
+// A gauge that has an announced day leaves on it first, and only stays if it's after the plan.
+pub proof fn keeps_announced_day(
+  gauge: Gauge,
+  departures: [Departure],
+  shop: Shop,
+  policy: Policy,
+) {
+  require is_complete(gauge, departures, shop, policy)
+  claim if gauge.ship_on is some(day) {
+    (departures.size > 0 or day > policy.period.last)
+      and every trip in departures { departures[0].day == day and day <= trip.day }
+  }
+
+  trips_are_spaced(gauge, departures, shop, policy)
+}
+
 pub proof fn trips_are_spaced(gauge: Gauge, departures: [Departure], shop: Shop, policy: Policy) {
   require is_allowed(gauge, departures, shop, policy)
   claim every later in 0..departures.size {
