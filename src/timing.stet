@@ -132,8 +132,6 @@ pub proof fn keeps_announced_day(
     (departures.size > 0 or day > policy.period.last)
       and every trip in departures { departures[0].day == day and day <= trip.day }
   }
-
-  trips_are_spaced(gauge, departures, shop, policy)
 }
 
 pub proof fn trips_are_spaced(gauge: Gauge, departures: [Departure], shop: Shop, policy: Policy) {
