@@ -73,6 +73,17 @@ Here the torque wrenches have `TorqueCal;TorqueCal rush` in their `labs` column,
 
 A shipment is what leaves for one lab on one day, so two labs on one day are two shipments. Shipping days and the rules for when a gauge leaves are the same for every lab. Add `--rental-charge 30`, and the plan rents instead, since that's cheaper than the rush.
 
+## Keeping an announced day
+Once you've told the inspectors when to hand a gauge in, put that date in its `ship_on` column. The gauge then leaves on that day for its first trip of the plan, even where another day would save a rental or a shipment. The plan still chooses its lab and its later trips, and other gauges may join its shipment. Clear the date once the gauge has left.
+
+If the date is within the plan, the gauge goes even if it isn't due until the plan's last day or later. If the date is after the plan, and the gauge needn't go, it's left out. The date never lengthens the plan.
+
+A date before the plan's first day is refused. So is one that would have the plan send the gauge:
+- at a weekend or on a closed day,
+- before it's `back`,
+- earlier than `--max-early` allows, or
+- after the first shipping day on which it's overdue and in the shop.
+
 ## The files
 All are CSV in UTF-8, with a header. Columns may come in any order. One called `note` is ignored, and any other unknown column is refused. Dates are YYYY-MM-DD.
 
@@ -86,6 +97,7 @@ All are CSV in UTF-8, with a header. Columns may come in any order. One called `
 | `interval_days` | gauges, optional | How long a new calibration lasts, from the day it leaves. The default is 365. |
 | `back` | gauges, optional | When it returns, if it's at the lab now. `due` is then its new due date. A `back` date after the plan's first day that isn't a shipping day moves to the next one. `due` doesn't move, and can't be before it. |
 | `labs` | gauges, with `--labs` | Its approved labs, separated by semicolons, with the preferred one first. Every gauge needs at least one, and its interval can't be shorter than any of their turnarounds. Without `--labs`, leave it out or blank. |
+| `ship_on` | gauges, optional | The day that's been announced for its first trip of the plan. Leave it blank to let the plan choose. |
 | `date` | inspections | Its day. It occupies one gauge for the whole day. |
 | `last_date` | inspections, optional | Its last day, if it takes several. Weekends count. |
 | `gauge` | inspections, optional | Its usual gauge. |
@@ -109,12 +121,12 @@ A kind is printed with the capitals that were typed. Two kinds that differ only 
 | `--until DATE` | Plans at least this far. Otherwise the plan ends with the last inspection. |
 | `--status` | Also prints whether each gauge is ready, away or overdue on each day. |
 
-A plan's last day may be at most 3,660 days after its first, which is about ten years. An inspection or an `--until` that goes further is refused. The limit isn't on `due`, `back` or `--closed`, on dates before the plan, or on the dates in a packing list.
+A plan's last day may be at most 3,660 days after its first, which is about ten years. An inspection or an `--until` that goes further is refused. The limit isn't on `due`, `back`, `ship_on` or `--closed`, on dates before the plan, or on the dates in a packing list.
 
 It exits with 0 when it has printed a plan, even one with rentals, with 2 for a wrong option or file, and with 3 if the output couldn't be written.
 
 ## How it chooses
-A gauge whose calibration would run out during the plan leaves no later than the first shipping day after its due date, or as soon as it can if it's already overdue. Within that, the command aims first for the fewest rental days, then for the lowest shipping charges of all labs together, then to send gauges by their due dates, then to send them as late as it can, and last for the fewest trips to any but a gauge's preferred lab. It doesn't count on a gauge that's already at the lab until the day that it's `back`.
+A gauge whose calibration would run out during the plan leaves no later than the first shipping day after its due date, or as soon as it can if it's already overdue. One with a `ship_on` makes its first trip on that day. Within that, the command aims first for the fewest rental days, then for the lowest shipping charges of all labs together, then to send gauges by their due dates, then to send them as late as it can, and last for the fewest trips to any but a gauge's preferred lab. It doesn't count on a gauge that's already at the lab until the day that it's `back`.
 
 It's a search, so a better plan may exist, though never one that differs only in the lab of one trip or of one whole shipment. A year with 2,000 gauges and 20,000 inspections takes up to about 10 seconds, and one with five times as many of each can take several minutes. It's slower when most gauges are in use every day: a quarter with 200 like gauges, all in use, takes 2 seconds, and one with 1,600 takes 50. Choosing between two labs for each gauge takes about as long as having one.
 
@@ -132,8 +144,10 @@ The proofs run from the data that was read to the plan that's handed over for pr
 - Each row of the inspections file has one gauge or one rental on each of its days from the plan's first on, and nothing on any other day.
 
 **Proved of the shipments:**
-- A gauge is sent when, and only when, its calibration runs out during the plan, unless it's at the lab until after the plan ends. It leaves by the first shipping day on which it's overdue and in the shop, so no gauge's status is ever overdue on a shipping day.
+- A gauge is sent when, and only when, its `ship_on` is within the plan, or its calibration runs out during the plan and it isn't at the lab until after the plan ends. It leaves by the first shipping day on which it's overdue and in the shop, so no gauge's status is ever overdue on a shipping day.
 - A gauge leaves only on a shipping day, from the plan's first day on, while it's in the shop, and no earlier than `--max-early` allows.
+- A gauge whose `ship_on` is within the plan is on that day's packing list, and no gauge's first trip is on any day but its `ship_on`, if it has one.
+- There's no plan if a `ship_on` is before the first day. The check of these dates refuses nothing that a schedule could have kept within these rules.
 - A gauge is sent only to a lab that's approved for it, and is neither used nor packed again before the lab on its packing list has returned it.
 - The packing lists send the same gauges, on the same days and to the same labs, that the statuses and assignments assume. They're in order of date and then of the labs file, with at most one a day for each lab. None is empty, or has a gauge twice.
 - A packing list's Due and Next due are the dates that the gauge's status follows before and after that trip.
@@ -146,6 +160,6 @@ The proofs run from the data that was read to the plan that's handed over for pr
 **Checked on every run:** a day has no more rentals than its ready gauges make necessary. The gauges are handed out by a library's solver, which isn't proved. Each day's answer is compared with a count that's proved to be the fewest possible, and the command would panic rather than print more.
 
 **Only tested:**
-- How good the schedule is. On generated shops with one lab and three gauges that go once, no schedule beats the search's on the four aims. With two gauges that may go several times, holidays, a gauge charge and one or two labs, no other choice of their last trips does, on all five. With one lab, about 1 such shop in 100 has a better schedule that moves earlier trips too. Misses are commoner in longer plans: over a year, about 1 in 10 for a gauge that goes every 90 days, and half for one that goes every 30. Approving a further lab sends the search another way, so it can give a slightly worse plan: on made-up shops where a rush seldom pays, about 1 in 5 cost more with it approved, by up to 6%.
+- How good the schedule is. On generated shops with one lab and three gauges that go once, no schedule beats the search's on the four aims. With two gauges that may go several times, holidays, a gauge charge and one or two labs, no other choice of their last trips does, on all five. Both hold when some gauges have a `ship_on`, too. With one lab, about 1 such shop in 100 has a better schedule that moves earlier trips too. Misses are commoner in longer plans: over a year, about 1 in 10 for a gauge that goes every 90 days, and half for one that goes every 30. Approving a further lab sends the search another way, so it can give a slightly worse plan: on made-up shops where a rush seldom pays, about 1 in 5 cost more with it approved, by up to 6%.
 - That as many inspections as possible keep their usual gauges, and then yesterday's, and the reasons that are printed when one can't.
-- Reading the files and options, and printing, including the cost of the rentals and each lab's line in the summary. Matching the names in a gauge's `labs` to the labs file is part of that reading. It's also only tested that a kind keeps its capitals as it's read, and that two which differ only in case are refused. test/audit.py checks the built program's output against the rules, for shops of up to 2,000 gauges, with several units, rental charges and inspections that need several gauges. test/pools.py does the same, within a time limit, for 200 gauges of one kind that are nearly all in use. test/labs.py does it for shops of up to 1,000 gauges with four labs, and on the small ones tries every other lab for each trip and each shipment.
+- Reading the files and options, the reason that's given for a refusal, and printing, including the cost of the rentals and each lab's line in the summary. Matching the names in a gauge's `labs` to the labs file is part of that reading. It's also only tested that a kind keeps its capitals as it's read, and that two which differ only in case are refused. test/audit.py checks the built program's output against the rules, for shops of up to 2,000 gauges, with several units, rental charges and inspections that need several gauges. test/pools.py does the same, within a time limit, for 200 gauges of one kind that are nearly all in use. test/labs.py does it for shops of up to 1,000 gauges with four labs, and on the small ones tries every other lab for each trip and each shipment. test/announced.py does both for shops whose gauges have a `ship_on`.
