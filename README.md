@@ -128,38 +128,55 @@ It exits with 0 when it has printed a plan, even one with rentals, with 2 for a 
 ## How it chooses
 A gauge whose calibration would run out during the plan leaves no later than the first shipping day after its due date, or as soon as it can if it's already overdue. One with a `ship_on` makes its first trip on that day. Within that, the command aims first for the fewest rental days, then for the lowest shipping charges of all labs together, then to send gauges by their due dates, then to send them as late as it can, and last for the fewest trips to any but a gauge's preferred lab. It doesn't count on a gauge that's already at the lab until the day that it's `back`.
 
-It's a search, so a better plan may exist, though never one that differs only in the lab of one trip or of one whole shipment. A year with 2,000 gauges and 20,000 inspections takes up to about 10 seconds, and one with five times as many of each can take several minutes. It's slower when most gauges are in use every day: a quarter with 200 like gauges, all in use, takes 2 seconds, and one with 1,600 takes 50. Choosing between two labs for each gauge takes about as long as having one.
+It's a search, so a better plan may exist, though never one that differs only in the lab of one trip or of one whole shipment. A year with 2,000 gauges and 20,000 inspections takes about 10 seconds, or 50 if every gauge goes monthly. One with five times as many of each can take several minutes. It's slower when most gauges are in use every day: a quarter with 200 like gauges, all in use, takes 2 seconds, one with 1,600 takes 50, and one with 500 of assorted ranges takes 100. Choosing between two labs for each gauge takes about as long as having one.
 
 ## What's proved, and what's tested
-The proofs run from the data that was read to the plan that's handed over for printing. They're about the plans that the command makes, and don't show that it always finishes with one.
+The proofs are about the plan that the command works out. They don't show that it always finishes with one. The steps before and after are only tested, and every rule below relies on them:
+- **Reading the files and options.** That includes refusing a gauge that's on two rows, keeping a kind's capitals, refusing kinds that differ only in case, matching a gauge's `labs` to the labs file, and the reason that's given for any refusal.
+- **Passing the plan's dates, `--max-early` and `--rental-charge` to the planner.** The rules are proved for the values that it's given.
+- **Printing the plan.** That includes listing every stand-in and rental, the cost of the rentals, and each lab's line in the summary.
 
-**Proved of the plan's dates:** it starts on `--from`, if that's given, and runs just far enough to reach `--until` and the last inspection. Its last day is never more than 3,660 days after its first.
+**Proved of the plan's dates:** they're chosen to start on `--from`, if that's given, and to run just far enough to reach `--until` and the last inspection. The last day is never more than 3,660 days after the first.
 
 **Proved of the assignments:**
-- No inspection is given a gauge that's away or overdue. A gauge that's sent is away until the first shipping day once the turnaround of that trip's lab is over.
-- A gauge that's still at the lab on the plan's first day is away until the first shipping day on or after its `back` date, and is neither used nor packed before then. Moving that date changes nothing else that was read.
+- No inspection is given a gauge that's away or overdue.
+- A gauge that's sent is away until its lab's turnaround is over, and then until the next shipping day if that isn't one.
+- A gauge whose `back` date is after the plan's first day is away until the first shipping day on or after that date. It's neither used nor packed before then.
 - A gauge that's given to an inspection has its kind and unit, and covers its whole range at its accuracy or better.
-- No gauge is given to two inspections on one day. That a gauge can't be on two rows of its file is only tested.
+- No gauge is given to two inspections on one day.
 - Every gauge has exactly one status on each day.
-- Each row of the inspections file has one gauge or one rental on each of its days from the plan's first on, and nothing on any other day.
+- Each row of the inspections file has one gauge or one rental on each of its days within the plan, and nothing on any other day.
 
 **Proved of the shipments:**
-- A gauge is sent when, and only when, its `ship_on` is within the plan, or its calibration runs out during the plan and it isn't at the lab until after the plan ends. It leaves by the first shipping day on which it's overdue and in the shop, so no gauge's status is ever overdue on a shipping day.
+- A gauge is sent if it's due before the plan's last day, unless it's at the lab until after the plan ends. It's also sent if its `ship_on` is within the plan. No other gauge is sent, not even one that's due on the last day.
+- A gauge leaves by the first shipping day on which it's overdue and in the shop, which may be after the plan ends. So its status is never overdue on a shipping day.
 - A gauge leaves only on a shipping day, from the plan's first day on, while it's in the shop, and no earlier than `--max-early` allows.
-- A gauge whose `ship_on` is within the plan is on that day's packing list, and no gauge's first trip is on any day but its `ship_on`, if it has one.
-- There's no plan if a `ship_on` is before the first day. The check of these dates refuses nothing that a schedule could have kept within these rules.
-- A gauge is sent only to a lab that's approved for it, and is neither used nor packed again before the lab on its packing list has returned it.
-- The packing lists send the same gauges, on the same days and to the same labs, that the statuses and assignments assume. They're in order of date and then of the labs file, with at most one a day for each lab. None is empty, or has a gauge twice.
+- A gauge whose `ship_on` is within the plan is on that day's packing list. If a gauge has a `ship_on`, its first trip is never on any other day.
+- There's no plan if a `ship_on` is before the first day. A later date is refused only if keeping it would break one of these rules.
+- A gauge is sent only to a lab that's approved for it, and is neither used nor packed again before that lab has returned it.
+- The packing lists agree with the statuses and assignments about which gauges leave, when, and for which labs.
+- The packing lists are in order of date and then of the labs file, with at most one a day for each lab. None is empty, or has a gauge twice.
 - A packing list's Due and Next due are the dates that the gauge's status follows before and after that trip.
 
 **Proved of the search:**
-- It scores each finished schedule by the rental days and shipping charges that its plan would have, and then by its late trips, days early and trips to other than the preferred lab. The charges are those of the labs that it uses, and are the total of its packing lists' charges.
+- It compares finished schedules by the rental days and packing-list charges that they'd really have, and then by late trips, days early and trips to any but the preferred lab.
+- It never keeps a change that makes a schedule worse by that measure.
 - Changing only the lab of one trip, or of one whole shipment, never gives a better plan that keeps the rules.
-- It never keeps a change that makes that score worse. That it finds a good schedule is only tested.
 
-**Checked on every run:** a day has no more rentals than its ready gauges make necessary. The gauges are handed out by a library's solver, which isn't proved. Each day's answer is compared with a count that's proved to be the fewest possible, and the command would panic rather than print more.
+**Checked on every run:** a day has no more rentals than its ready gauges make necessary. The gauges are handed out by a library's solver, which isn't proved. Each day's answer is compared with a count that's proved to be the fewest possible, and the command would stop with an error rather than print more. Other shipping days might still have needed fewer rentals.
 
 **Only tested:**
-- How good the schedule is. On generated shops with one lab and three gauges that go once, no schedule beats the search's on the four aims. With two gauges that may go several times, holidays, a gauge charge and one or two labs, no other choice of their last trips does, on all five. Both hold when some gauges have a `ship_on`, too. With one lab, about 1 such shop in 100 has a better schedule that moves earlier trips too. Misses are commoner in longer plans: over a year, about 1 in 10 for a gauge that goes every 90 days, and half for one that goes every 30. Approving a further lab sends the search another way, so it can give a slightly worse plan: on made-up shops where a rush seldom pays, about 1 in 5 cost more with it approved, by up to 6%.
 - That as many inspections as possible keep their usual gauges, and then yesterday's, and the reasons that are printed when one can't.
-- Reading the files and options, the reason that's given for a refusal, and printing, including the cost of the rentals and each lab's line in the summary. Matching the names in a gauge's `labs` to the labs file is part of that reading. It's also only tested that a kind keeps its capitals as it's read, and that two which differ only in case are refused. test/audit.py checks the built program's output against the rules, for shops of up to 2,000 gauges, with several units, rental charges and inspections that need several gauges. test/pools.py does the same, within a time limit, for 200 gauges of one kind that are nearly all in use. test/labs.py does it for shops of up to 1,000 gauges with four labs, and on the small ones tries every other lab for each trip and each shipment. test/announced.py does both for shops whose gauges have a `ship_on`.
+- How good the schedule is. The tests compare it with others on tiny shops, with and without `ship_on`. For three gauges that each go once, to one lab, no schedule is better. For two that may go several times, to one or two labs, no other choice of their last trips is better.
+
+**The search is known to miss better schedules.** On made-up shops:
+- With two gauges that may go several times to one lab, it misses in about 1 shop in 100.
+- Over a year, it misses about 1 time in 10 for a gauge that goes every 90 days, and half the time for one that goes every 30.
+- With like gauges that have one spare and must go one a week, it rents needlessly in about 1 in 20 shops of 12 gauges, and 3 in 4 shops of 26, for up to 8 days.
+- Approving a further lab can give a slightly worse plan. Where a rush seldom pays, about 1 shop in 5 cost more with it approved, by up to 6%.
+
+These scripts check the built program's output against the rules:
+- test/audit.py, for shops of up to 2,000 gauges, with several units, rental charges and inspections that need several gauges.
+- test/pools.py, within a time limit, for 200 gauges of one kind that are nearly all in use.
+- test/labs.py, for up to 1,000 gauges with four labs. On the small shops, it tries every other lab for each trip and each shipment.
+- test/announced.py, in the same way, for shops whose gauges have a `ship_on`.
