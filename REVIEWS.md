@@ -33,3 +33,31 @@ None of these is counted as a bug, but each could hurt a user. The worst is firs
 Smaller things:
 - `2.5E+01` in a file is refused as not "a number with at most 9 decimal places", though `2.5E-02` is read.
 - If `--from` or `--turnaround` is given twice, the last one wins, with no warning.
+
+## 2027-01-08, a second review, at c40241c
+**No bug was found.** This one looked where the first didn't, and the first one's questions still stand.
+
+### What was tried
+All of it ran on the built program.
+- **Planning again after every shipment.** 200 made-up shops were each planned up to 12 times. Each new gauges file took `due` and `back` from the last packing list, and `ship_on` from the next month's lists. None of the 2,050 plans was refused, and all passed test/audit.py.
+- **The tickets' promise that plans stay as they were.** 600 shops got the same output as from the build before `ship_on`. The 300 with one lab also got the same as from the build before `--labs`.
+- **Text that resembles something else.** Ids such as `#12`, `null`, `=A1` and `None.`, or with escape codes. Decimal commas, fractions, exponents and numbers that overflow. Kinds and units that look nearly alike, short and long rows, two files joined together, lists and blanks as options, and the plan piped back in. Each was read rightly or refused, with the right line even after blank lines and cells of several lines.
+- **Other ways to be large.** `--max-early` up to 9,999, 60-day turnarounds, 1-day intervals for ten years, 2,700 closed days, 200,000 past inspections (10 s), a year of 2,000 gauges of many kinds that are all in daily use (23 s), and a year of 10,000 gauges (51 s).
+- **Plans against a rival.** Shops with no inspections were compared with the fewest shipments possible. Others were compared with their own plans under fewer labs, a smaller `--max-early`, or no `--rental-charge`. In 120 shops, approving a rush for every gauge saved as many rentals as using nothing but the rush.
+
+### For the owner to decide
+README.md says that a better plan may exist, so none of these is counted as a bug. But the first three are misses where each gauge goes just once, and README.md doesn't describe them. The worst is first.
+
+1. **Should the search try harder to gather gauges for a lab that's cheap in bulk?** Approving a second lab raised a quarter's charges by up to 40%, from 2,250 to 3,150 for 150 gauges. README.md's "up to 6%" is only for a rush service. For a small case, take 30 gauges, one due each day from 2027-01-11, with no inspections, `--from 2027-01-11 --until 2027-02-10`, and the labs below. With `Post;Visit` approved, the plan has 22 shipments to Post, costing 1,200. With just `Visit`, it has one, costing 1,150.
+
+       id,turnaround,shipment_charge,gauge_charge
+       Post,7,0,40
+       Visit,1,1000,5
+
+2. **Should it try harder to save shipments when `--max-early` is small?** Take 90 gauges, one due each day from 2027-01-11, with no inspections, and `--from 2027-01-11 --until 2027-04-11 --turnaround 7 --shipment-charge 40 --max-early 7`. The plan has 13 shipments, costing 520. Ten would do, costing 400, as `ship_on` shows: keep shipping on the first shipping day after the earliest due date that's left, with every gauge that may go. That sends some gauges late, but charges are the higher aim. With 354 such gauges it's 50 shipments against 38, or 12 against 11 with the default `--max-early`.
+3. **May `--rental-charge` give a dearer plan than leaving it out?** Counting rentals at 30 a day in both, it did in 1 of 100 shops of 10 gauges, 11 of 100 with 40, and 30 of 100 with 150, by up to 70. Some of those plans rented more and saved nothing on shipping.
+4. **May a new plan be worse than the rest of the old one, when nothing has changed?** With gauges that go several times, it was worse in rentals or cost in 137 of the 1,850 plans that were made again. Three of those had no rental charge and still rented more, by up to 3 days.
+
+Smaller things:
+- A cell that holds only a no-break space looks blank, but is refused in `gauge` and `interval_days`. In `gauge`, the message is "there's no gauge", followed by nothing that can be seen.
+- Ten days with 1,000 gauges of one kind, nearly all in use, whose ranges overlap in one long chain, took 9 s. With 2,000 it took 41 s, and with 4,000 it was stopped at 200 s. A real shop is unlikely to look like that.
