@@ -1158,3 +1158,55 @@ test "--help lists ship_on" with scenarios {
     expect run_command("--help").stdout.contains("back, labs, ship_on]")
   })
 }
+
+const joined_rows = "a stray quote may have joined rows: "
+  + "this one spans several lines, and its cells hold enough commas for another"
+
+test "ditto marks don't lose a gauge" with scenarios {
+  with_tool(() => {
+    outcome = plan_announced(
+      [
+        "A,mic,mm,0,25,0.002,2027-09-01,bench 3",
+        `B,mic,mm,0,25,0.002,2027-09-01,"`,
+        `C,mic,mm,0,25,0.002,2027-01-15,"`,
+      ],
+      [],
+      "{terms} --until 2027-02-10",
+      columns: "due,note",
+    )
+    expect outcome == refusal("g.csv: line 3: {joined_rows}")
+  })
+}
+
+test "a note may have several lines, or many commas" with scenarios {
+  expected = """
+    Calibration plan for 2027-01-11 to 2027-02-10
+    1 shipment, costing 40.00
+    0 rental days
+
+    PACKING LISTS
+    Ship 2027-01-15, back 2027-01-22: 2 gauges, costing 40.00
+    Gauge  Description            Due         Next due
+    A      mic 0 to 25 mm ±0.002  2027-01-15  2028-01-15
+    B      mic 0 to 25 mm ±0.002  2027-01-22  2028-01-15
+
+    STAND-INS
+    None.
+
+    RENTALS
+    None.
+
+    """
+  with_tool(() => {
+    outcome = plan_announced(
+      [
+        "A,mic,mm,0,25,0.002,2027-01-15,\"benches 1, 2, 3, 4\ndropped, cleaned, oiled, checked\"",
+        `B,mic,mm,0,25,0.002,2027-01-22,"benches 1, 2, 3, 4, 5, 6, 7, 8, 9"`,
+      ],
+      [],
+      "{terms} --until 2027-02-10",
+      columns: "due,note",
+    )
+    expect outcome == CommandResult { stdout: expected }
+  })
+}
