@@ -1,3 +1,4 @@
+import sim
 import ./fixtures { any_padding, gauge_due, inspection_on, micrometer, retyped, weekly_lab }
 
 fn gauges_in(rows: Str) -> List<Gauge> {
@@ -167,4 +168,82 @@ test "without a labs file, the column has to be blank" {
   expect approved_by(each("", " \u{200b}"), [weekly_lab()]) == [0]
   expect refusal(() => approved_by(each("North", ";"), [weekly_lab()]))
     == "2: labs: must be blank unless --labs is given"
+}
+
+type Sheet = gauges | inspections | labs
+
+// Has a header, and then three complete rows.
+fn Sheet.cells(self) -> List<List<Text>> {
+  (header, row) = match self {
+    :gauges => ("id,kind,unit,min,max,accuracy,due,back,note", "m,mm,0,25,0.1,2027-01-01,,worn")
+    :inspections =>
+      ("id,note,date,kind,unit,min,max,accuracy,gauge", "rush,2027-01-01,m,mm,0,25,0.1,")
+    :labs => ("id,turnaround,shipment_charge,gauge_charge,note", "7,40,,slow")
+  }
+
+  lines: List<Text> = [header, "A,{row}", "B,{row}", "C,{row}"]
+  lines.map(line => line.split(',').map(cell => Text(cell)))
+}
+
+fn file_of(cells: [List<Text>], line_ending: Str = "\n") -> Text {
+  cells.map(row => row.join(",")).join(line_ending)
+}
+
+fn Sheet.count_rows(self, text: Str) -> Int {
+  match self {
+    :gauges => read_gauges(text, [weekly_lab()]).size
+    :inspections => read_inspections(text, []).size
+    :labs => read_labs(text).size
+  }
+}
+
+type StrayQuote = ditto | opening | closing
+
+test "wherever quotes stray, a file is refused or has all of its rows" (
+  sheet: Sheet,
+  strays: List<(StrayQuote, StrayQuote)>,
+) {
+  var cells = sheet.cells()
+  for (first, second) in strays.first_items(2) {
+    // Quotes that are in one column are the likeliest to leave a row that looks complete.
+    column = Sim.below(cells[0].size)
+    for stray in [first, second] {
+      edit cell = cells[1 + Sim.below(3)][if Sim.below(4) == 0 { Sim.below(5) } else { column }]
+      cell = match stray {
+        :ditto => "\""
+        :opening => "\"{cell}"
+        :closing => "{cell}\""
+      }
+    }
+  }
+
+  text = file_of(cells[..2]) + sim.one_of(["\n", "\r\n", "\r"]) + file_of(cells[2..])
+  count = sheet.count_rows(text) catch _ { return }
+  expect count == 3
+}
+
+// A second mark that's further left than the first leaves too few commas, and too many cells.
+test "ditto marks in any two rows are refused at the first, whether or not the cells add up" {
+  sheet = each(Sheet.all)
+  var cells = sheet.cells()
+  (first, second) = each((1, 2), (1, 3), (2, 3))
+  column = each(0..cells[0].size)
+  cells[first][column] = "\""
+  cells[second][each(column..cells[0].size)] = "\""
+  expect refusal(() => sheet.count_rows(file_of(cells, "\r\n")))
+    .starts_with("{first + 1}: a stray quote may have joined rows")
+}
+
+test "a row of several lines is read if its cells have fewer commas between them than the header" {
+  sheet = each(Sheet.all)
+  var cells = sheet.cells()
+  note = cells[0].find("note") else panic("each sheet has notes")
+  (gap, shortfall) = (each("\n", "\r\n", "\r", " "), each(0, 1))
+  cells[2][0] = `"B,1"`
+  cells[2][note] = "\"worn{gap}{",".repeat(cells[0].size - 2 - shortfall)}\""
+  if gap == " " or shortfall > 0 {
+    expect sheet.count_rows(file_of(cells)) == 3
+  } else {
+    expect refusal(() => sheet.count_rows(file_of(cells))).starts_with("3: a stray quote")
+  }
 }
