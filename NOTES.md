@@ -23,6 +23,7 @@
 17. Changing only the lab of one trip, or of one whole shipment, never gives a better plan that keeps the rules.
 18. No printed plan has a gauge's first trip on any day but its `ship_on`, if it has one.
 19. A gauge whose `ship_on` is within the plan is on that day's packing list.
+20. Quotes never silently join two complete rows of a file into one.
 
 ## Other rules
 - A new calibration lasts 365 days from the day that the gauge leaves, unless `interval_days` is given.
@@ -40,6 +41,7 @@
 - Case doesn't matter in gauge ids, lab ids and column names. It does in units, since mN isn't MN.
 - Kinds that differ only as ß does from ss, or a ligature from its letters, are one kind, which is printed as it was first typed.
 - In ids, kinds and units, invisible characters and spare spaces don't matter, and nor does which µ or Ω was typed. Other letters from different alphabets differ, even if they look alike.
+- A carriage return alone in a quoted cell makes its row span several lines, as a line feed does.
 - A range or an accuracy with more than nine decimal places is refused, and never rounded. So is one beyond about 9.2 billion, with the same message.
 - A calibration interval that's shorter than the turnaround is refused. With `--labs`, that's the turnaround of any lab that the gauge names.
 - A `back` date that moves past the gauge's `due` is refused.

@@ -87,6 +87,8 @@ A date before the plan's first day is refused. So is one that would have the pla
 ## The files
 All are CSV in UTF-8, with a header. Columns may come in any order. One called `note` is ignored, and any other unknown column is refused. Dates are YYYY-MM-DD.
 
+A quoted cell, such as a note, may have several lines. But a row that spans several lines is refused if its cells hold, between them, at least as many commas as the header line has, since that's how two rows look when stray quotes or ditto marks have joined them. If it really is one row, put its note on one line, or use fewer commas.
+
 | Column | In | Meaning |
 |-|-|-|
 | `id` | gauges, inspections | A gauge's id is unique. An inspection that needs several gauges has a row for each. |

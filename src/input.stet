@@ -175,24 +175,33 @@ fn each_row<T: csv.Csv + Owned>(
   optional_columns: [Str],
   handle: fn(T, Int) fails BadRow,
 ) {
-  var reader = csv.named_reader(text, ',') catch e { fail syntax_problem(e) }
-  reader.rename_columns(name => name.trim().lower_ascii()) catch e { fail syntax_problem(e) }
-  check_header(reader.names, csv.column_names<T>(), optional_columns) catch e {
-    fail Problem { line: reader.line, message: e.message }
-  }
+  names = read_header(text, csv.column_names<T>(), optional_columns)
 
-  options = csv.RecordOptions { allow_missing: optional_columns, trim_cells: true }
+  // A reader that knew the names would refuse a row of the wrong length without showing its cells.
+  var reader = csv.reader(text, ',')
+  _ = reader.next() catch e { fail syntax_problem(e) }
   loop {
     has_row = reader.next() catch e { fail syntax_problem(e) }
     if not has_row { return }
-    if reader.row.all(cell => cell.is_blank()) { continue }
 
-    row = reader.decode<T>(options) catch e {
-      fail Problem { line: e.line, message: "{e.column}: {e.message}" }
+    {
+      check_shape(reader.row, names.size)
+      if reader.row.all(cell => cell.is_blank()) { continue }
+      handle(decode<T>(names, reader.row, optional_columns), reader.line)
+    } catch e {
+      fail Problem { line: reader.line, message: e.message }
     }
-
-    handle(row, reader.line) catch e { fail Problem { line: reader.line, message: e.message } }
   }
+}
+
+fn read_header(text: Str, columns: [Text], optional_columns: [Str]) -> List<Text> {
+  var reader = csv.named_reader(text, ',') catch e { fail syntax_problem(e) }
+  reader.rename_columns(name => name.trim().lower_ascii()) catch e { fail syntax_problem(e) }
+  check_header(reader.names, columns, optional_columns) catch e {
+    fail Problem { line: reader.line, message: e.message }
+  }
+
+  reader.names
 }
 
 // Unknown columns are refused, or a misspelled interval_days would silently become the default.
@@ -208,6 +217,33 @@ fn check_header(names: [Text], columns: [Text], optional_columns: [Str]) {
       fail BadRow { message: "unknown column \"{name}\" (expected {columns.join(", ")} or note)" }
     }
   }
+}
+
+// Two rows have twice the header's commas. So if quotes join them into a row of the right length,
+// half of those are left inside its cells.
+fn check_shape(cells: [Text], column_count: Size) {
+  spans_lines = cells.any(cell => cell.has('\n') or cell.has('\r'))
+  if spans_lines and cells.sum(cell => cell.count(",")) >= column_count - 1 {
+    fail BadRow {
+      message: "a stray quote may have joined rows: "
+        + "this one spans several lines, and its cells hold enough commas for another",
+    }
+  }
+
+  if cells.size != column_count {
+    fail BadRow { message: "{csv.ErrorKind.wrong_cell_count.message()}" }
+  }
+}
+
+// The library only makes records from text, so this gives it a file of one row.
+fn decode<T: csv.Csv + Owned>(names: [Text], cells: [Text], optional_columns: [Str]) -> T {
+  var text = ""
+  csv.add_exact_row(edit text, names, ',')
+  csv.add_exact_row(edit text, cells, ',')
+  var reader = csv.named_reader(text, ',') catch _ { panic("the header was just written") }
+  _ = reader.next() catch _ { panic("the row was just written") }
+  options = csv.RecordOptions { allow_missing: optional_columns, trim_cells: true }
+  reader.decode<T>(options) catch e { fail BadRow { message: "{e.column}: {e.message}" } }
 }
 
 fn syntax_problem(error: csv.ParseError) -> Problem {
