@@ -1210,3 +1210,12 @@ test "a note may have several lines, or many commas" with scenarios {
     expect outcome == CommandResult { stdout: expected }
   })
 }
+
+test "a no-break space alone in gauge names no gauge" with scenarios {
+  mic: List<Text> = ["A,mic,mm,0,25,0.002,2027-09-01,"]
+  with_tool(() => {
+    blank = plan_rows(mic, ["Hinge pins,2027-01-25,,mic,mm,1,20,0.004,"])
+    expect blank.stdout.contains("no gauge was named")
+    expect plan_rows(mic, ["Hinge pins,2027-01-25,,mic,mm,1,20,0.004,\u{a0}"]) == blank
+  })
+}
