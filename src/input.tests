@@ -175,9 +175,12 @@ type Sheet = gauges | inspections | labs
 // Has a header, and then three complete rows.
 fn Sheet.cells(self) -> List<List<Text>> {
   (header, row) = match self {
-    :gauges => ("id,kind,unit,min,max,accuracy,due,back,note", "m,mm,0,25,0.1,2027-01-01,,worn")
+    :gauges => (
+      "id,kind,unit,min,max,accuracy,due,interval_days,back,labs,ship_on,note",
+      "m,mm,0,25,0.1,2027-01-01,90,,,,worn",
+    )
     :inspections =>
-      ("id,note,date,kind,unit,min,max,accuracy,gauge", "rush,2027-01-01,m,mm,0,25,0.1,")
+      ("id,note,date,last_date,kind,unit,min,max,accuracy,gauge", "rush,2027-01-01,,m,mm,0,25,0.1,")
     :labs => ("id,turnaround,shipment_charge,gauge_charge,note", "7,40,,slow")
   }
 
@@ -189,11 +192,12 @@ fn file_of(cells: [List<Text>], line_ending: Str = "\n") -> Text {
   cells.map(row => row.join(",")).join(line_ending)
 }
 
-fn Sheet.count_rows(self, text: Str) -> Int {
+// Returns all that's read from each row.
+fn Sheet.read(self, text: Str) -> List<Text> {
   match self {
-    :gauges => read_gauges(text, [weekly_lab()]).size
-    :inspections => read_inspections(text, []).size
-    :labs => read_labs(text).size
+    :gauges => read_gauges(text, [weekly_lab()]).map(gauge => "{gauge}")
+    :inspections => read_inspections(text, []).map(inspection => "{inspection}")
+    :labs => read_labs(text).map(lab => "{lab}")
   }
 }
 
@@ -218,8 +222,8 @@ test "wherever quotes stray, a file is refused or has all of its rows" (
   }
 
   text = file_of(cells[..2]) + sim.one_of(["\n", "\r\n", "\r"]) + file_of(cells[2..])
-  count = sheet.count_rows(text) catch _ { return }
-  expect count == 3
+  rows = sheet.read(text) catch _ { return }
+  expect rows.size == 3
 }
 
 // A second mark that's further left than the first leaves too few commas, and too many cells.
@@ -230,7 +234,7 @@ test "ditto marks in any two rows are refused at the first, whether or not the c
   column = each(0..cells[0].size)
   cells[first][column] = "\""
   cells[second][each(column..cells[0].size)] = "\""
-  expect refusal(() => sheet.count_rows(file_of(cells, "\r\n")))
+  expect refusal(() => sheet.read(file_of(cells, "\r\n")))
     .starts_with("{first + 1}: a stray quote may have joined rows")
 }
 
@@ -242,8 +246,39 @@ test "a row of several lines is read if its cells have fewer commas between them
   cells[2][0] = `"B,1"`
   cells[2][note] = "\"worn{gap}{",".repeat(cells[0].size - 2 - shortfall)}\""
   if gap == " " or shortfall > 0 {
-    expect sheet.count_rows(file_of(cells)) == 3
+    expect sheet.read(file_of(cells)).size == 3
   } else {
-    expect refusal(() => sheet.count_rows(file_of(cells))).starts_with("3: a stray quote")
+    expect refusal(() => sheet.read(file_of(cells))).starts_with("3: a stray quote")
   }
+}
+
+fn Sheet.outcome(self, cells: [List<Text>]) -> List<Text> {
+  @read(file_of(cells)) catch e { ["{e.line}: {e.message}"] }
+}
+
+fn any_spaces() -> Text {
+  List
+    .filled_by(Sim.below(3), _ => Text(sim.one_of([" ", "\u{a0}", "\u{2007}", "\u{202f}"])))
+    .join("")
+}
+
+test "no spaces around any cell or column's name change what's read, or why it's refused" (
+  sheet: Sheet,
+  has_blank_cell: Bool,
+  has_blank_row: Bool,
+) {
+  var cells = sheet.cells()
+  if has_blank_cell { cells[2][Sim.below(cells[0].size)] = "" }
+  if has_blank_row { cells[1] = cells[1].map(_ => Text("")) }
+  padded = cells.map(row => row.map(cell => any_spaces() + cell + any_spaces()))
+  expect sheet.outcome(padded) == sheet.outcome(cells)
+}
+
+test "a usual gauge that looks blank is none" (_seed: u8) {
+  expect inspections_in("I,1970-01-02,,micrometer,mm,0,25,0.002,{any_padding()}")
+    == [inspection_on(1, 1)]
+}
+
+test "a no-break space inside a cell stays there" {
+  expect gauges_in("G\u{a0}1,m,mm,0,25,0.1,2027-01-01,,")[0].id == "G\u{a0}1"
 }
