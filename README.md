@@ -85,7 +85,7 @@ A date before the plan's first day is refused. So is one that would have the pla
 - after the first shipping day on which it's overdue and in the shop.
 
 ## The files
-All are CSV in UTF-8, with a header. Columns may come in any order. One called `note` is ignored, and any other unknown column is refused. Dates are YYYY-MM-DD.
+All are CSV in UTF-8, with a header. Columns may come in any order. One called `note` is ignored, and any other unknown column is refused. Dates are YYYY-MM-DD. Spaces at either end of a cell or a column's name are ignored, including no-break spaces, so a cell with nothing else is blank.
 
 A quoted cell, such as a note, may have several lines. But a row that spans several lines is refused if its cells hold, between them, at least as many commas as the header line has, since that's how two rows look when stray quotes or ditto marks have joined them. If it really is one row, put its note on one line, or use fewer commas.
 

@@ -1,6 +1,7 @@
 // Reads the quality office's CSV files, and refuses whatever could make a plan mislead.
 import csv
 import time
+import unicode
 import ./calendar { Period }
 import ./shop {
   Approved, Capability, Charge, Gauge, GaugeIndex, Inspection, Lab, LabIndex, Measure, PositiveDays,
@@ -149,7 +150,7 @@ fn InspectionRow.to_inspection(self, line: Int, gauge_by_id: Map<Text, GaugeInde
   if last < first { fail BadRow { message: "last_date is before date" } }
 
   var usual_gauge: GaugeIndex? = none
-  if @gauge is some(id) {
+  if @gauge is some(id) and not spelling.standard(id).is_empty() {
     usual_gauge = gauge_by_id.get(spelling.key(id))
       else fail BadRow { message: "there's no gauge {id}" }
   }
@@ -186,8 +187,9 @@ fn each_row<T: csv.Csv + Owned>(
 
     {
       check_shape(reader.row, names.size)
-      if reader.row.all(cell => cell.is_blank()) { continue }
-      handle(decode<T>(names, reader.row, optional_columns), reader.line)
+      cells = reader.row.map(cell => Text(spelling.trim(cell)))
+      if cells.all(cell => cell.is_blank()) { continue }
+      handle(decode<T>(names, cells, optional_columns), reader.line)
     } catch e {
       fail Problem { line: reader.line, message: e.message }
     }
@@ -196,7 +198,7 @@ fn each_row<T: csv.Csv + Owned>(
 
 fn read_header(text: Str, columns: [Text], optional_columns: [Str]) -> List<Text> {
   var reader = csv.named_reader(text, ',') catch e { fail syntax_problem(e) }
-  reader.rename_columns(name => name.trim().lower_ascii()) catch e { fail syntax_problem(e) }
+  reader.rename_columns(name => unicode.trim(name).lower_ascii()) catch e { fail syntax_problem(e) }
   check_header(reader.names, columns, optional_columns) catch e {
     fail Problem { line: reader.line, message: e.message }
   }
@@ -242,7 +244,7 @@ fn decode<T: csv.Csv + Owned>(names: [Text], cells: [Text], optional_columns: [S
   csv.add_exact_row(edit text, cells, ',')
   var reader = csv.named_reader(text, ',') catch _ { panic("the header was just written") }
   _ = reader.next() catch _ { panic("the row was just written") }
-  options = csv.RecordOptions { allow_missing: optional_columns, trim_cells: true }
+  options = csv.RecordOptions { allow_missing: optional_columns }
   reader.decode<T>(options) catch e { fail BadRow { message: "{e.column}: {e.message}" } }
 }
 

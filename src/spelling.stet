@@ -4,6 +4,23 @@ import unicode
 const micro_sign = "\u{b5}"
 const greek_mu = "\u{3bc}"
 
+// The last three are the no-break spaces.
+const spaces: List<Text> = [" ", "\t", "\u{a0}", "\u{2007}", "\u{202f}"]
+
+// Drops the spaces at either end. Unlike `unicode.trim`, it keeps line breaks.
+pub fn trim(cell: Str) -> Str {
+  var rest = cell
+  while spaces.first_where(each => rest.starts_with(each)) is some(space) {
+    rest = rest.trim_prefix(space)
+  }
+
+  while spaces.first_where(each => rest.ends_with(each)) is some(space) {
+    rest = rest.trim_suffix(space)
+  }
+
+  rest
+}
+
 // Drops invisible characters and spare spaces, and picks one form of µ, Ω and accented letters. It
 // keeps case and superscripts, since mN isn't MN, and 10³ isn't 103.
 pub fn standard(name: Str) -> Text {
