@@ -1219,3 +1219,33 @@ test "a no-break space alone in gauge names no gauge" with scenarios {
     expect plan_rows(mic, ["Hinge pins,2027-01-25,,mic,mm,1,20,0.004,\u{a0}"]) == blank
   })
 }
+
+test "a spreadsheet's exponents and no-break spaces are read" with scenarios {
+  expected = """
+    Calibration plan for 2027-01-11 to 2027-01-25
+    1 shipment, costing 40.00
+    0 rental days
+
+    PACKING LISTS
+    Ship 2027-01-15, back 2027-01-22: 1 gauge, costing 40.00
+    Gauge  Description            Due         Next due
+    A      mic 0 to 25 mm ±0.002  2027-01-15  2028-01-15
+
+    STAND-INS
+    Dates       Inspection  Needs                  Use  Because
+    2027-01-25  Hinge pins  mic 1 to 20 mm ±0.004  A    no gauge was named
+
+    RENTALS
+    None.
+
+    """
+  with_tool(() => {
+    outcome = plan_announced(
+      ["A,mic,mm,0.00E+00,2.5E+01,2E-03,2027-01-15\u{a0},\u{a0}"],
+      ["Hinge pins,mic,mm,1E0,2e1,0.004,2027-01-25,\u{a0},\u{a0}"],
+      terms,
+      columns: "due\u{a0},interval_days",
+    )
+    expect outcome == CommandResult { stdout: expected }
+  })
+}
