@@ -282,3 +282,69 @@ test "a usual gauge that looks blank is none" (_seed: u8) {
 test "a no-break space inside a cell stays there" {
   expect gauges_in("G\u{a0}1,m,mm,0,25,0.1,2027-01-01,,")[0].id == "G\u{a0}1"
 }
+
+fn capabilities_with(low: Str, high: Str, accuracy: Str) -> [Capability; 2] {
+  cells = "micrometer,mm,{low},{high},{accuracy}"
+  [
+    gauges_in("G,{cells},2027-01-01,,")[0].capability,
+    inspections_in("I,2027-01-01,,{cells},")[0].need,
+  ]
+}
+
+// Writes a number of billionths with the decimal point anywhere, and the exponent that goes with
+// it.
+fn any_notation(billionths: Int) -> Text {
+  zeros = Sim.below(25)
+  digits = "0".repeat(Sim.below(25)) + "{billionths}".trim_prefix("-") + "0".repeat(zeros)
+  point = Sim.below(digits.size + 1)
+  exponent = digits.size - point - zeros - 9
+  signs = [billionths, exponent].map(n => if n < 0 { "-" } else { sim.one_of(["", "+"]) })
+  "{signs[0]}{digits[..point]}.{digits[point..]}"
+    + "{sim.one_of(["E", "e"])}{signs[1]}{exponent.abs().zero_pad(Sim.below(6))}"
+}
+
+type Positive = Int where it > 0
+
+test "a range and an accuracy are read exactly, in any notation" (
+  a: Int,
+  b: Int,
+  accuracy: Positive,
+) {
+  (low, high) = (min(a, b), max(a, b))
+  expected = micrometer(Measure.units(low), Measure.units(high), Measure.units(accuracy))
+  expect capabilities_with(any_notation(low), any_notation(high), any_notation(accuracy))
+    == [expected, expected]
+}
+
+test "the limits are on a number's value, and not on its exponent" {
+  (typed, low): (Text, Measure) = each(
+    ("-9.223372036854775808E9", Measure.units(Int.min_value())),
+    ("10E-10", 0.000000001),
+    ("0E+99999999999999999999", 0),
+    ("0.{"0".repeat(1_000)}1E1001", 1),
+    ("1{"0".repeat(1_000)}E-1000", 1),
+  )
+  expect capabilities_with(typed, "25", "0.002") == [micrometer(low), micrometer(low)]
+}
+
+test "a number that's too fine, too large or malformed is refused" {
+  typed = each(
+    "1E-10",
+    "1.0000000001E0",
+    "1E10",
+    "9.223372036854775808E9",
+    "18446744073.709551616E0",
+    "1E99999999999999999999",
+    "1E-99999999999999999999",
+    "1E",
+    "E1",
+    "1E+",
+    "1E1.0",
+    "1 E1",
+    "inf",
+  )
+  expect refusal(() => capabilities_with("0", typed, "1"))
+    == "2: max: must be a number with at most 9 decimal places"
+  expect refusal(() => capabilities_with("0", "", "1"))
+    == "2: max: is empty, but must be a number with at most 9 decimal places"
+}
