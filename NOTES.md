@@ -43,7 +43,8 @@
 - In ids, kinds and units, invisible characters and spare spaces don't matter, and nor does which µ or Ω was typed. Other letters from different alphabets differ, even if they look alike.
 - The no-break spaces are U+00A0, the narrow U+202F and the figure space U+2007. A `gauge` cell with only invisible characters is blank too.
 - A carriage return alone in a quoted cell makes its row span several lines, as a line feed does.
-- A range or an accuracy with more than nine decimal places is refused, and never rounded. So is one beyond about 9.2 billion, with the same message.
+- A range or an accuracy with more than nine decimal places is refused, and never rounded. So is one beyond about 9.2 billion, with the same message. Both limits are on the value, however it's written.
+- A charge can't have a positive exponent, though a range or an accuracy can.
 - A calibration interval that's shorter than the turnaround is refused. With `--labs`, that's the turnaround of any lab that the gauge names.
 - A `back` date that moves past the gauge's `due` is refused.
 - A shipment is what leaves for one lab on one day, and holds any number of gauges.

@@ -107,6 +107,8 @@ A quoted cell, such as a note, may have several lines. But a row that spans seve
 | `turnaround`, `shipment_charge` | labs | As for the options of those names. |
 | `gauge_charge` | labs, optional | As for `--gauge-charge`. The default is 0. |
 
+`min`, `max` and `accuracy` may have an exponent, as in `2.5E+01` or `2e-3`, and are read exactly.
+
 A kind is printed with the capitals that were typed. Two kinds that differ only in case, in one file or between the two, are refused, since either might be a slip of the shift key. If they really are different gauges, give them different names, such as "thread plug 6H" and "thread ring 6h".
 
 ## Options

@@ -1,5 +1,6 @@
 // Reads the quality office's CSV files, and refuses whatever could make a plan mislead.
 import csv
+import decimal
 import time
 import unicode
 import ./calendar { Period }
@@ -187,7 +188,7 @@ fn each_row<T: csv.Csv + Owned>(
 
     {
       check_shape(reader.row, names.size)
-      cells = reader.row.map(cell => Text(spelling.trim(cell)))
+      cells = List.filled_by(names.size, at => tidy(reader.row[at], names[at]))
       if cells.all(cell => cell.is_blank()) { continue }
       handle(decode<T>(names, cells, optional_columns), reader.line)
     } catch e {
@@ -235,6 +236,28 @@ fn check_shape(cells: [Text], column_count: Size) {
   if cells.size != column_count {
     fail BadRow { message: "{csv.ErrorKind.wrong_cell_count.message()}" }
   }
+}
+
+fn tidy(cell: Str, column: Str) -> Text {
+  trimmed = spelling.trim(cell)
+
+  // The CSV library refuses a positive exponent, so a measure is written out in full for it.
+  if column is "min" | "max" | "accuracy" and read_measure(trimmed) is some(measure) {
+    return measure.text()
+  }
+
+  trimmed
+}
+
+// Unlike `Measure.read`, this takes an exponent of any length.
+fn read_measure(text: Str) -> Measure? {
+  written = try decimal.split(text)
+  (digits, scale) = written.significant()
+  if digits.is_empty() { return 0 }
+
+  magnitude = i128(try digits.to_u64())
+  signed = if written.is_negative { -magnitude } else { magnitude }
+  Measure.units(try decimal.from_digits(signed, scale, Measure.places))
 }
 
 // The library only makes records from text, so this gives it a file of one row.
