@@ -1249,3 +1249,55 @@ test "a spreadsheet's exponents and no-break spaces are read" with scenarios {
     expect outcome == CommandResult { stdout: expected }
   })
 }
+
+fn unit_clash(place: Str, unit: Str, first_place: Str, first_unit: Str) -> CommandResult {
+  refusal(
+    "{place}: the unit \"{unit}\" differs only in case from \"{first_unit}\" ({first_place}), "
+      + "for the same kind"
+  )
+}
+
+test "an inspection in MM is refused if its kind has a gauge in mm" with scenarios {
+  with_tool(() => {
+    outcome =
+      plan_rows(["A,mic,mm,0,25,0.002,2027-09-01,"], ["Hinge pins,2027-01-12,,mic,MM,0,25,0.002,A"])
+    expect outcome == unit_clash("i.csv: line 2", "MM", "g.csv: line 2", "mm")
+  })
+}
+
+test "degrees may be one character, and different kinds may have mΩ and MΩ" with scenarios {
+  expected = """
+    Calibration plan for 2027-01-11 to 2027-01-18
+    1 shipment, costing 40.00
+    0 rental days
+
+    PACKING LISTS
+    Ship 2027-01-15, back 2027-01-22: 1 gauge, costing 40.00
+    Gauge  Description                  Due         Next due
+    F      thermometer 32 to 400 °F ±1  2027-01-15  2028-01-15
+
+    STAND-INS
+    Dates       Inspection  Needs                        Use  Because
+    2027-01-18  Cure oven   thermometer 20 to 180 °C ±1  T    no gauge was named
+
+    RENTALS
+    None.
+
+    """
+  with_tool(() => {
+    outcome = plan_rows(
+      [
+        "T,thermometer,°C,0,200,0.5,2027-09-01,",
+        "F,thermometer,\u{2109},32,400,1,2027-01-15,",
+        "LO,milliohmmeter,mΩ,0,100,1,2027-09-01,",
+        "HI,megohmmeter,MΩ,0,100,1,2027-09-01,",
+      ],
+      [
+        "Cure oven,2027-01-18,,thermometer,\u{2103},20,180,1,",
+        "Bonding,2027-01-12,,milliohmmeter,mΩ,0,10,1,LO",
+        "Harness,2027-01-12,,megohmmeter,MΩ,1,100,2,HI",
+      ],
+    )
+    expect outcome == CommandResult { stdout: expected }
+  })
+}
