@@ -1301,3 +1301,67 @@ test "degrees may be one character, and different kinds may have mΩ and MΩ" wi
     expect outcome == CommandResult { stdout: expected }
   })
 }
+
+// Each list has one unit, with different capitals.
+const sample_units: List<List<Text>> = [
+  ["mm", "MM"],
+  ["m\u{3a9}", "M\u{3a9}"],
+  ["°C", "°c"],
+  ["°F/min", "°f/min"],
+]
+
+// The first two are one kind.
+const unit_owners: List<Text> = ["Maßband", "Massband", "meter"]
+
+data DrawnUnit {
+  owner: Int where 0 <= it < 3,
+  name: Int where 0 <= it < 4,
+  capitals: Int where 0 <= it < 2,
+  has_degree_sign: Bool,
+}
+
+fn DrawnUnit.text(self) -> Text { sample_units[@name][@capitals] }
+
+fn DrawnUnit.typed(self) -> Text {
+  if @has_degree_sign { return retyped(@text()) }
+  retyped(@text().replace("°C", "\u{2103}").replace("°F", "\u{2109}"))
+}
+
+fn DrawnUnit.is_like(self, other: DrawnUnit) -> Bool {
+  (@owner < 2) == (other.owner < 2) and @name == other.name
+}
+
+// The first two units are those of gauges, and the others those of inspections.
+test "units are refused just if two of one kind differ only in case, and else matched" (
+  units: [DrawnUnit; 4],
+  is_last_over: Bool,
+) with scenarios {
+  places = ["g.csv: line 2", "g.csv: line 3", "i.csv: line 2", "i.csv: line 3"]
+  var refusals = List<CommandResult>()
+  for later, unit in units {
+    for earlier, other in units[..later] {
+      if not unit.is_like(other) or unit.capitals == other.capitals { continue }
+      refusals.push(unit_clash(places[later], unit.text(), places[earlier], other.text()))
+    }
+  }
+
+  cells = units.map(unit => "{unit_owners[unit.owner]},{unit.typed()},0,9,1")
+  year = if is_last_over { 2026 } else { 2027 }
+  with_tool(() => {
+    outcome = plan_rows(
+      ["G0,{cells[0]},2028-01-01,", "G1,{cells[1]},2028-01-01,"],
+      ["I2,2027-01-20,,{cells[2]},", "I3,{year}-01-21,,{cells[3]},"],
+    )
+    if not refusals.is_empty() {
+      expect refusals.has(outcome)
+      return
+    }
+
+    for job in 2..4 - Int(is_last_over) {
+      line = outcome.stdout.lines().first_where(each => each.contains(" I{job} "))
+        else panic("an inspection that names no gauge is listed")
+      expect line.contains(" 0 to 9 {units[job].text()} ±1 ")
+      expect line.ends_with("none owned") != units[..2].any(unit => unit.is_like(units[job]))
+    }
+  })
+}
