@@ -24,6 +24,7 @@
 18. No printed plan has a gauge's first trip on any day but its `ship_on`, if it has one.
 19. A gauge whose `ship_on` is within the plan is on that day's packing list.
 20. Quotes never silently join two complete rows of a file into one.
+21. No plan is printed from files in which one kind has two units that differ only in case.
 
 ## Other rules
 - A new calibration lasts 365 days from the day that the gauge leaves, unless `interval_days` is given.
@@ -37,9 +38,9 @@
 - A `ship_on` after the plan's last day is held to those rules only if the plan has to send the gauge. Otherwise it may be any date.
 - An inspection gives up its usual gauge only if that saves a rental, or another inspection names the same gauge. After that, as many inspections as possible keep yesterday's gauge, but one may change gauges between days.
 - A usual gauge that doesn't suit its inspection isn't an error. The inspection gets a stand-in or a rental.
-- Inspections that ended before the plan's first day are left out, and the summary counts their rows. Those rows must still be valid, name no unknown gauge, and have no kind that differs from another only in case.
-- Case doesn't matter in gauge ids, lab ids and column names. It does in units, since mN isn't MN.
-- Kinds that differ only as ß does from ss, or a ligature from its letters, are one kind, which is printed as it was first typed.
+- Inspections that ended before the plan's first day are left out, and the summary counts their rows. Those rows must still be valid, name no unknown gauge, and have no kind, or unit of a kind, that differs from another only in case.
+- Case doesn't matter in gauge ids, lab ids and column names.
+- Kinds that differ only as ß does from ss, or a ligature from its letters, are one kind, which is printed as it was first typed. Units that differ in that way are two units, and aren't refused.
 - In ids, kinds and units, invisible characters and spare spaces don't matter, and nor does which µ or Ω was typed. Other letters from different alphabets differ, even if they look alike.
 - The no-break spaces are U+00A0, the narrow U+202F and the figure space U+2007. A `gauge` cell with only invisible characters is blank too.
 - A carriage return alone in a quoted cell makes its row span several lines, as a line feed does.

@@ -111,6 +111,8 @@ A quoted cell, such as a note, may have several lines. But a row that spans seve
 
 A kind is printed with the capitals that were typed. Two kinds that differ only in case, in one file or between the two, are refused, since either might be a slip of the shift key. If they really are different gauges, give them different names, such as "thread plug 6H" and "thread ring 6h".
 
+Two units of one kind that differ only in case, such as `mm` and `MM`, are refused in the same way. Different kinds may still have `mΩ` and `MΩ`. In a unit, `℃` is `°C` and `℉` is `°F`, and they're printed the second way.
+
 ## Options
 | Option | Meaning |
 |-|-|
@@ -136,7 +138,7 @@ It's a search, so a better plan may exist, though never one that differs only in
 
 ## What's proved, and what's tested
 The proofs are about the plan that the command works out. They don't show that it always finishes with one. The steps before and after are only tested, and every rule below relies on them:
-- **Reading the files and options.** That includes refusing a gauge that's on two rows, keeping a kind's capitals, refusing kinds that differ only in case, matching a gauge's `labs` to the labs file, and the reason that's given for any refusal.
+- **Reading the files and options.** That includes refusing a gauge that's on two rows, keeping a kind's capitals, refusing kinds or units that differ only in case, refusing rows that quotes may have joined, matching a gauge's `labs` to the labs file, and the reason that's given for any refusal.
 - **Passing the plan's dates, `--max-early` and `--rental-charge` to the planner.** The rules are proved for the values that it's given.
 - **Printing the plan.** That includes listing every stand-in and rental, the cost of the rentals, and each lab's line in the summary.
 

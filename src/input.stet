@@ -169,7 +169,13 @@ fn InspectionRow.to_inspection(self, line: Int, gauge_by_id: Map<Text, GaugeInde
 fn capability(kind: Str, unit: Str, low: Measure, high: Measure, accuracy: Measure) -> Capability {
   if low > high { fail BadRow { message: "min is above max" } }
   if accuracy <= 0 { fail BadRow { message: "accuracy must be above 0" } }
-  Capability { kind: spelling.standard(kind), unit: spelling.standard(unit), low, high, accuracy }
+  Capability {
+    kind: spelling.standard(kind),
+    unit: spelling.standard_unit(unit),
+    low,
+    high,
+    accuracy,
+  }
 }
 
 fn each_row<T: csv.Csv + Owned>(

@@ -85,11 +85,12 @@ fn read_shop(options: Options) -> Shop {
 
   var known = Kinds()
   for edit gauge in gauges {
-    gauge.capability.kind = known.admit(gauge.capability.kind, place(options.gauges, gauge.line))
+    edit offer = gauge.capability
+    offer.kind = known.admit(offer.kind, offer.unit, place(options.gauges, gauge.line))
   }
 
   for edit job in inspections {
-    job.need.kind = known.admit(job.need.kind, place(options.inspections, job.line))
+    job.need.kind = known.admit(job.need.kind, job.need.unit, place(options.inspections, job.line))
   }
 
   closed = Set.of(options.closed.map(date => Int(date.day_number())))

@@ -32,6 +32,11 @@ pub fn standard(name: Str) -> Text {
   unicode.nfc(unicode.words(visible).join(" ")).replace(greek_mu, micro_sign)
 }
 
+// Also spells out the single characters for degrees Celsius and Fahrenheit.
+pub fn standard_unit(unit: Str) -> Text {
+  standard(unit.replace("\u{2103}", "°C").replace("\u{2109}", "°F"))
+}
+
 // For comparing names whose case doesn't matter.
 pub fn key(name: Str) -> Text { unicode.name_key(standard(name)) }
 

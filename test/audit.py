@@ -62,9 +62,10 @@ def make_shop(seed, gauge_count, inspection_count, length):
     rng = random.Random(seed)
 
     def capability():
-        kind = f"k{rng.randrange(2 + gauge_count // 25)}"
+        number = rng.randrange(2 + gauge_count // 25)
+        kind = f"k{number}"
         low = rng.choice([-25, 0])
-        unit = rng.choice(["mN", "mN", "mN", "mN", "MN", "lbf"])
+        unit = rng.choice([["mN", "MN"][number % 2]] * 4 + ["kN", "lbf"])  # no kind may have both
         return Capability(unit, kind, low, low + rng.choice([25, 50]), rng.choice([0.001, 0.01]))
 
     gauges, inspections = {}, []
