@@ -1365,3 +1365,93 @@ test "units are refused just if two of one kind differ only in case, and else ma
     }
   })
 }
+
+const shutdown = "--until 2027-01-22 --closed 2027-01-25 --closed 2027-01-26 --closed 2027-01-27 "
+  + "--closed 2027-01-28 --closed 2027-01-29"
+
+test "a gauge leaves early, rather than come back from a shutdown overdue" with scenarios {
+  expected = """
+    Calibration plan for 2027-01-11 to 2027-01-22
+    1 shipment, costing 40.00
+    0 rental days
+
+    PACKING LISTS
+    Ship 2027-01-12, back 2027-01-22: 1 gauge, costing 40.00
+    Gauge  Description            Due         Next due
+    A      mic 0 to 25 mm ±0.002  2027-01-15  2027-01-26
+
+    STAND-INS
+    None.
+
+    RENTALS
+    None.
+
+    """
+  with_tool(() => {
+    outcome = plan_announced(
+      ["A,mic,mm,0,25,0.002,2027-01-15,14"],
+      [],
+      "--turnaround 10 --shipment-charge 40 {shutdown}",
+      columns: "due,interval_days",
+    )
+    expect outcome == CommandResult { stdout: expected }
+  })
+}
+
+test "or goes to a quicker lab, if its day has been announced" with scenarios {
+  expected = """
+    Calibration plan for 2027-01-11 to 2027-01-22
+    1 shipment, costing 110.00
+      Midland rush: 1 shipment, costing 110.00
+    0 rental days
+
+    PACKING LISTS
+    Ship 2027-01-15 to Midland rush, back 2027-01-18: 1 gauge, costing 110.00
+    Gauge  Description            Due         Next due
+    A      mic 0 to 25 mm ±0.002  2027-01-15  2027-01-29
+
+    STAND-INS
+    None.
+
+    RENTALS
+    None.
+
+    """
+  with_tool(() => {
+    scenarios.write_file(
+      "l.csv",
+      "id,turnaround,shipment_charge\nMidland,10,40\nMidland rush,3,110",
+    )
+    outcome = plan_announced(
+      ["A,mic,mm,0,25,0.002,2027-01-15,14,Midland;Midland rush,2027-01-15"],
+      [],
+      "--labs l.csv {shutdown}",
+      columns: "due,interval_days,labs,ship_on",
+    )
+    expect outcome == CommandResult { stdout: expected }
+  })
+}
+
+fn runs_out(interval: Int, ending: Str) -> CommandResult {
+  refusal(
+    "g.csv: line 2: a {interval}-day calibration would run out before gauge A is back from one of "
+      + "its trips, whichever allowed days and labs are chosen{ending}"
+  )
+}
+
+test "a gauge is refused if its calibration has to run out on some trip" with scenarios {
+  with_tool(() => {
+    expect plan_announced(
+      ["A,mic,mm,0,25,0.002,2027-01-11,7"],
+      [],
+      "{terms} --until 2027-01-29 --closed 2027-01-18 --closed 2027-01-19",
+      columns: "due,interval_days",
+    ) == runs_out(7, "")
+    expect plan_announced(
+      ["A,mic,mm,0,25,0.002,2027-01-15,14,2027-01-15"],
+      [],
+      "--turnaround 10 --shipment-charge 40 {shutdown}",
+      columns: "due,interval_days,ship_on",
+    ) == runs_out(14, " to go with its ship_on")
+  })
+}
