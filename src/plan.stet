@@ -171,6 +171,13 @@ pub fn Plan.shipments(self) -> List<Shipment> {
     }
   }
 
+  // No calibration is paid for that has run out by the day that the gauge is back.
+  claim every shipment in result {
+    every gauge in shipment.gauges {
+      @due_after(gauge, shipment.departure) >= @shop.return_day(shipment.departure)
+    }
+  }
+
   // A gauge whose announced day is within the plan is on that day's packing list.
   claim every gauge, record in @shop.gauges {
     if record.ship_on is some(day) and @policy.period.has(day) { is_packed(result, gauge, day) }

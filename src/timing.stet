@@ -71,11 +71,17 @@ pub spec fn can_keep_days(shop: Shop, policy: Policy) -> Bool {
   every gauge in shop.gauges { can_keep_day(gauge, shop, policy) }
 }
 
-// Each trip goes to an approved lab, on a day when the gauge may leave.
+// The gauge is back by the last day of the calibration that it gets on this trip.
+pub spec fn is_in_time(gauge: Gauge, departure: Departure, shop: Shop) -> Bool {
+  is_back(departure, shop, departure.day + gauge.interval)
+}
+
+// Each trip goes to an approved lab, on a day when the gauge may leave, and is back in time.
 pub spec fn is_allowed(gauge: Gauge, departures: [Departure], shop: Shop, policy: Policy) -> Bool {
   every trip, departure in departures {
     gauge.labs.has(departure.lab)
       and may_leave(gauge, departures.get(trip - 1), shop, policy, departure.day)
+      and is_in_time(gauge, departure, shop)
   }
 }
 

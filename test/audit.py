@@ -150,7 +150,7 @@ def audit_packing_lists(shop, summary, section):
             assert leaves <= next_shipping_day(shop, max(home[name], due[name] + 1)), name
             assert day_of(printed_due) == due[name], name
             due[name], home[name] = leaves + shop.gauges[name].interval, back
-            assert day_of(next_due) == due[name], name
+            assert back <= day_of(next_due) == due[name], name
             trips[name][leaves] = lab_id, back
 
     assert all(due[name] >= shop.last or home[name] > shop.last for name in shop.gauges)

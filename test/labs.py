@@ -33,6 +33,8 @@ def follow(shop, gauge, trips):
         margins.append(due - day)
         due = day + gauge.interval
         home = next_shipping_day(shop, day + shop.labs[lab_id].turnaround)
+        if home > due:
+            return None
     if max(due + 1, home) <= shop.last:
         return None
     return ready.union(range(home, due + 1)), margins
