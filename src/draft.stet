@@ -8,13 +8,7 @@ import ./roster { Departures }
 import ./shop { Departure, Gauge, GaugeIndex, Policy, Shop, is_return_day }
 import ./status
 import ./timing
-
-// When a gauge's next trip may start.
-pub data Window {
-  due: Day,
-  in_shop_from: Day,
-  days: Period,  // ends on a shipping day
-}
+import ./windows { Window }
 
 type Trip {
   departure: Departure,
@@ -149,10 +143,6 @@ pub spec fn Draft.is_next(self, gauge: Int, window: Window) -> Bool {
     }
 }
 
-pub spec fn Window.allows(self, day: Day, shop: Shop) -> Bool {
-  @days.first <= day <= @days.last and is_shipping_day(day, shop.closed)
-}
-
 pub spec fn Draft.has_same_task(self, other: Draft) -> Bool {
   identical(@shop, other.shop) and @policy == other.policy
 }
@@ -258,34 +248,13 @@ fn Draft.score_of(self, cost: Cost) -> Score {
   }
 }
 
-// The day that's been announced for the gauge's next trip, if that's its first.
-fn Draft.announced_day(self, gauge: GaugeIndex) -> Day? {
-  if @trips[gauge].is_empty() { @shop.gauges[gauge].ship_on } else { none }
-}
-
 // Returns none if the gauge needs no further trip in this plan.
 pub fn Draft.next_window(self, gauge: GaugeIndex) -> Window? {
   claim (result is not none) == @needs_trip(gauge)
   claim if result is some(window) { @is_next(gauge, window) }
 
-  record = @shop.gauges[gauge]
-  period = @policy.period
-  (due, in_shop_from) = if @trips[gauge].last() is some(trip) {
-    (trip.departure.day + record.interval, trip.absence.last + 1)
-  } else {
-    (record.due, max(record.back else period.first, period.first))
-  }
-
-  runs_out = due < period.last and in_shop_from <= period.last
-  if @announced_day(gauge) is some(day) and (runs_out or day <= period.last) {
-    return Window { due, in_shop_from, days: Period { first: day, last: day } }
-  }
-
-  if not runs_out { return none }
-
-  first = max(in_shop_from, due - @policy.max_early)
-  last = calendar.next_shipping_day(max(in_shop_from, due + 1), @shop.closed)
-  Window { due, in_shop_from, days: Period { first, last } }
+  previous = @trips[gauge].last().map(trip => trip.departure)
+  windows.after(@shop.gauges[gauge], previous, @shop, @policy)
 }
 
 pub fn Draft.shipping_days(self, window: Window) -> List<Day> {

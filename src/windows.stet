@@ -1,0 +1,55 @@
+// Works out the days on which a gauge's next trip may start.
+import ./calendar { Day, Period, is_shipping_day }
+import ./shop { Departure, Gauge, Policy, Shop, is_return_day }
+import ./timing
+
+pub data Window {
+  due: Day,
+  in_shop_from: Day,
+  days: Period,  // ends on a shipping day
+}
+
+pub spec fn Window.allows(self, day: Day, shop: Shop) -> Bool {
+  @days.first <= day <= @days.last and is_shipping_day(day, shop.closed)
+}
+
+// `previous` is the gauge's last departure in this plan, if it has had one. Returns none if it
+// needs no further trip.
+pub fn after(gauge: Gauge, previous: Departure?, shop: Shop, policy: Policy) -> Window? {
+  proved require timing.can_keep_day(gauge, shop, policy)
+  proved require if previous is some(departure) {
+    timing.can_ship(gauge, none, shop, policy.period, departure.day)
+  }
+
+  claim (result is not none) == timing.needs_trip(gauge, previous, shop, policy.period)
+  claim if result is some(window) {
+    window.due == timing.due_after(gauge, previous) and every day: Day {
+      timing.may_leave(gauge, previous, shop, policy, day) == window.allows(day, shop)
+    }
+  }
+
+  claim if result is some(window) {
+    match previous {
+      some(departure) => is_return_day(shop, departure, window.in_shop_from)
+      none => window.in_shop_from == max(gauge.back else policy.period.first, policy.period.first)
+    }
+  }
+
+  period = policy.period
+  (due, in_shop_from) = if previous is some(departure) {
+    (departure.day + gauge.interval, shop.return_day(departure))
+  } else {
+    (gauge.due, max(gauge.back else period.first, period.first))
+  }
+
+  runs_out = due < period.last and in_shop_from <= period.last
+  if previous is none and gauge.ship_on is some(day) and (runs_out or day <= period.last) {
+    return Window { due, in_shop_from, days: Period { first: day, last: day } }
+  }
+
+  if not runs_out { return none }
+
+  first = max(in_shop_from, due - policy.max_early)
+  last = calendar.next_shipping_day(max(in_shop_from, due + 1), shop.closed)
+  Window { due, in_shop_from, days: Period { first, last } }
+}
