@@ -1,7 +1,7 @@
 # Notes
 
 ## Open questions
-- Should a `ship_on` be able to override `--max-early`, or keep a gauge in the shop past its last day to leave? The ticket doesn't say so, and rules 7 and 9 forbid both, so such a date is refused for now. A larger `--max-early` lets an early one through, but applies to every gauge.
+- Should a gauge be refused because one of its labs has a turnaround that's longer than its interval, if another of them would do? That refusal was asked for with `--labs`, and one of the owner's examples still has it, so it stays. But it's the one case where a gauge is refused though some choice of trips would keep the rules. Taking the slow lab out of its `labs` gets a plan.
 
 ## Rules that must always hold
 1. No inspection is given a gauge that's away or overdue.
@@ -25,6 +25,7 @@
 19. A gauge whose `ship_on` is within the plan is on that day's packing list.
 20. Quotes never silently join two complete rows of a file into one.
 21. No plan is printed from files in which one kind has two units that differ only in case.
+22. No packing list has a gauge whose Next due is before the day that it's back.
 
 ## Other rules
 - A new calibration lasts 365 days from the day that the gauge leaves, unless `interval_days` is given.
@@ -35,6 +36,7 @@
 - A gauge is away on the day that it leaves, and can be used on the day that it's back.
 - A gauge that's due on the plan's last day, or later, isn't sent, unless its `ship_on` is within the plan. One that's due just before may leave after that day.
 - A `ship_on` that would break rule 7, 9 or 13 is refused, and never moved: one that isn't a shipping day, is before the gauge is back, is earlier than `--max-early` allows, or is after the first shipping day on which the gauge is overdue and in the shop.
+- A `ship_on` is also refused if no choice of labs and later trips could then keep rule 22.
 - A `ship_on` after the plan's last day is held to those rules only if the plan has to send the gauge. Otherwise it may be any date.
 - An inspection gives up its usual gauge only if that saves a rental, or another inspection names the same gauge. After that, as many inspections as possible keep yesterday's gauge, but one may change gauges between days.
 - A usual gauge that doesn't suit its inspection isn't an error. The inspection gets a stand-in or a rental.
@@ -47,6 +49,7 @@
 - A range or an accuracy with more than nine decimal places is refused, and never rounded. So is one beyond about 9.2 billion, with the same message. Both limits are on the value, however it's written.
 - A charge can't have a positive exponent, though a range or an accuracy can.
 - A calibration interval that's shorter than the turnaround is refused. With `--labs`, that's the turnaround of any lab that the gauge names.
+- Rule 22 looks only at this plan's trips. A gauge's last trip may leave a later plan with no way to keep it.
 - A `back` date that moves past the gauge's `due` is refused.
 - A shipment is what leaves for one lab on one day, and holds any number of gauges.
 - With `--labs`, every gauge names its approved labs, even one that isn't due. A blank before its first name is refused, like one between or after them.

@@ -23,6 +23,12 @@ pub spec fn is_shipping_day(day: Int, closed: Set<Day>) -> Bool {
   (day - 4).floor_mod(7) < 5 and not closed.has(day)
 }
 
+pub fn ships_on(day: Day, closed: Set<Day>) -> Bool {
+  claim result == is_shipping_day(day, closed)
+
+  not is_weekend(day) and not closed.has(day)
+}
+
 // Returns the first day, from `earliest` on, that's neither at a weekend nor closed.
 pub fn next_shipping_day(earliest: Day, closed: Set<Day>) -> Day {
   claim result >= earliest and is_shipping_day(result, closed)

@@ -4,6 +4,7 @@ part proofs/draft
 import ./aims
 import ./calendar { Day, Period, is_shipping_day }
 import ./coverage { Coverage }
+import ./dead_ends
 import ./roster { Departures }
 import ./shop { Departure, Gauge, GaugeIndex, Policy, Shop, is_return_day }
 import ./status
@@ -26,6 +27,7 @@ spec fn are_sound(trips: [Trip], gauge: Gauge, shop: Shop, policy: Policy) -> Bo
     home = home_after(trips, at, gauge, policy.period)
     gauge.labs.has(trip.departure.lab)
       and timing.may_leave(gauge, previous, shop, policy, trip.departure.day)
+      and timing.is_in_time(gauge, trip.departure, shop)
       and trip.due == timing.due_after(gauge, previous)
       and trip.absence.first == min(trip.departure.day, max(trip.due + 1, home))
       and is_return_day(shop, trip.departure, trip.absence.last + 1)
@@ -56,7 +58,8 @@ pub type Score = (i128, i128, Int, Int, Int)
 pub type Draft {
   pub readonly shop: read Shop,
   pub readonly policy: Policy,
-  trips: List<List<Trip>>,  // for each gauge, in order
+  trips: List<List<Trip>>,          // for each gauge, in order
+  dead_ends: List<Set<Departure>>,  // for each gauge
   coverage: Coverage,
   shipment_sizes: Map<Departure, Int> = Map(),
   charges: i128 = 0,  // in cents
@@ -154,10 +157,14 @@ pub spec fn Draft.differs_only_in(self, other: Draft, changed: Int) -> Bool {
 }
 
 // Starts with no trips, and with each gauge that's already at the lab out until it's back. A gauge
-// counts as ready after its last trip, until its next is added.
+// counts as ready after its last trip, until its next is added. It fails if some gauge's trips
+// can't keep the rules.
 pub fn Draft.new(shop: Shop, policy: Policy) -> Draft {
   proved require timing.can_keep_days(shop, policy)
-  claim identical(result.shop, shop) and result.policy == policy
+  claim if succeeds { identical(result.shop, shop) and result.policy == policy }
+  claim if fails {
+    any gauge in shop.gauges { dead_ends.has_no_way(gauge, shop, policy) }
+  }
 
   first = policy.period.first
   var coverage = Coverage(shop, policy.period)
@@ -173,7 +180,13 @@ pub fn Draft.new(shop: Shop, policy: Policy) -> Draft {
     }
   }
 
-  Draft { shop, policy, trips: shop.gauges.map(_ => List<Trip>()), coverage }
+  Draft {
+    shop,
+    policy,
+    trips: shop.gauges.map(_ => List<Trip>()),
+    dead_ends: dead_ends.find(shop, policy),
+    coverage,
+  }
 }
 
 pub fn Draft.departures(self) -> Departures {
@@ -288,9 +301,18 @@ fn Draft.trip_on(self, gauge: GaugeIndex, window: Window, departure: Departure) 
   Trip { departure, due: window.due, absence, is_detour }
 }
 
-// Returns the day in the gauge's window, and the approved lab, that add least to the score.
+// The trip is back in time, and leaves the gauge a way to finish the plan. As long as only such
+// trips are added, each window has another.
+pub fn Draft.is_promising(self, gauge: GaugeIndex, departure: Departure) -> Bool {
+  claim if result { timing.is_in_time(@shop.gauges[gauge], departure, @shop) }
+
+  dead_ends.is_promising(@shop.gauges[gauge], departure, @dead_ends[gauge], @shop)
+}
+
+// Returns the promising day in the gauge's window, and approved lab, that add least to the score.
 pub fn Draft.best_departure(edit self, gauge: GaugeIndex, window: Window) -> Departure {
   claim window.allows(result.day, @shop) and @shop.gauges[gauge].labs.has(result.lab)
+  claim timing.is_in_time(@shop.gauges[gauge], result, @shop)
   claim @differs_only_in(old self, gauge) and @sent(gauge) == old @sent(gauge)
 
   labs = @shop.gauges[gauge].labs
@@ -303,6 +325,7 @@ pub fn Draft.best_departure(edit self, gauge: GaugeIndex, window: Window) -> Dep
   for lab in labs {
     for day in days {
       departure = Departure { day, lab }
+      if not @is_promising(gauge, departure) { continue }
       trip = @trip_on(gauge, window, departure)
       score = @score_of(Cost {
         rental_days: needed.count(each => trip.absence.has(each)),
@@ -316,22 +339,26 @@ pub fn Draft.best_departure(edit self, gauge: GaugeIndex, window: Window) -> Dep
     }
   }
 
-  (_, chosen) = best else panic("a window ends on a shipping day")
+  (_, chosen) = best else panic("a window has a promising departure")
   chosen
 }
 
 pub fn Draft.may_add(self, gauge: GaugeIndex, window: Window, departure: Departure) -> Bool {
   claim result
-    == (window.allows(departure.day, @shop) and @shop.gauges[gauge].labs.has(departure.lab))
+    == (window.allows(departure.day, @shop)
+      and @shop.gauges[gauge].labs.has(departure.lab)
+      and timing.is_in_time(@shop.gauges[gauge], departure, @shop))
 
   window.days.has(departure.day)
     and calendar.next_shipping_day(departure.day, @shop.closed) == departure.day
     and @shop.gauges[gauge].labs.has(departure.lab)
+    and dead_ends.is_in_time(@shop.gauges[gauge], departure, @shop)
 }
 
 pub fn Draft.add_trip(edit self, gauge: GaugeIndex, window: Window, departure: Departure) {
   proved require @is_next(gauge, window) and window.allows(departure.day, @shop)
   proved require @shop.gauges[gauge].labs.has(departure.lab)
+  proved require timing.is_in_time(@shop.gauges[gauge], departure, @shop)
   claim @differs_only_in(old self, gauge) and @sent(gauge) == old @sent(gauge) + [departure]
 
   trip = @trip_on(gauge, window, departure)

@@ -10,7 +10,8 @@ type NearDay = Int where -5 <= it <= 40
 type FewDays = Int where 0 <= it <= 20
 type OneOfFour = Int where 0 <= it < 4
 
-// Like the input, this rules out a calibration that ends before the gauge is back.
+// Like the input, this rules out an interval that's shorter than a turnaround. A calibration may
+// still have to run out over a weekend, and then there's no draft to test.
 data DrawnGauge {
   model: Model,
   due: NearDay,
@@ -54,7 +55,9 @@ fn DrawnShop.shop(self) -> Shop {
 }
 
 fn Draft.choices(self, gauge: GaugeIndex, window: Window) -> List<Departure> {
-  @shipping_days(window).flat_map(day => @shop.gauges[gauge].labs.map(lab => to_lab(lab, day)))
+  @shipping_days(window)
+    .flat_map(day => @shop.gauges[gauge].labs.map(lab => to_lab(lab, day)))
+    .filter(departure => @is_promising(gauge, departure))
 }
 
 fn Draft.add_any_trips(edit self, gauge: GaugeIndex) {
@@ -99,7 +102,7 @@ test "any finished schedule is scored by the rental days and charges that its pl
   shop = drawn.shop()
   rental_charge: Money? = if has_rental_charge { 7.25 } else { none }
   policy = Policy { period: month, max_early, rental_charge }
-  var schedule = Draft(shop, policy)
+  var schedule = Draft(shop, policy) catch _ { return }
   for gauge in 0..shop.gauges.size { schedule.add_any_trips(gauge) }
   expect_true_score(schedule)
 
@@ -118,14 +121,14 @@ fn Draft.score_with(edit self, gauge: GaugeIndex, window: Window, departure: Dep
   score
 }
 
-test "no day in a window, with any approved lab, scores better than the best departure" (
+test "no promising day in a window, with any approved lab, scores better than the best departure" (
   drawn: DrawnShop,
   max_early: FewDays,
   has_rental_charge: Bool,
 ) {
   shop = drawn.shop()
   rental_charge: Money? = if has_rental_charge { 7.25 } else { none }
-  var schedule = Draft(shop, Policy { period: month, max_early, rental_charge })
+  var schedule = Draft(shop, Policy { period: month, max_early, rental_charge }) catch _ { return }
   for gauge in 0..shop.gauges.size {
     while schedule.next_window(gauge) is some(window) {
       choices = schedule.choices(gauge, window)

@@ -12,7 +12,9 @@ import ./kinds { Kinds }
 import ./plan { Plan }
 import ./report
 import ./rotation
-import ./shop { Charge, Days, Lab, Policy, PositiveDays, Shop, has_returns_moved, is_awaited }
+import ./shop {
+  Charge, Days, Gauge, Lab, Policy, PositiveDays, Shop, has_returns_moved, is_awaited,
+}
 
 // The most days from a plan's first to its last.
 const max_plan_days = 3_660
@@ -164,6 +166,12 @@ fn explain(obstacle: Obstacle) -> Text {
   }
 }
 
+fn explain_no_way(gauge: Gauge) -> Text {
+  "a {gauge.interval}-day calibration would run out before gauge {gauge.id} is back from one of "
+    + "its trips, whichever allowed days and labs are chosen"
+    + if gauge.ship_on is none { "" } else { " to go with its ship_on" }
+}
+
 fn make_plan(options: Options, take shop: Shop) -> Plan {
   spec given = old shop
 
@@ -223,7 +231,10 @@ fn make_plan(options: Options, take shop: Shop) -> Plan {
     fail BadInput { message: "{place(options.gauges, e.line)}: ship_on {explain(e.obstacle)}" }
   }
 
-  departures = rotation.choose_departures(shop, policy)
+  departures = rotation.choose_departures(shop, policy) catch e {
+    fail BadInput { message: "{place(options.gauges, e.gauge.line)}: {explain_no_way(e.gauge)}" }
+  }
+
   Plan(shop, policy, departures)
 }
 

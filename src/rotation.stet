@@ -23,8 +23,13 @@ const max_neighbors = 4
 
 pub fn choose_departures(shop: Shop, policy: Policy) -> Departures {
   proved require timing.can_keep_days(shop, policy)
-  claim timing.is_valid_schedule(shop, policy, result)
-  claim aims.has_best_labs(shop, policy, result)
+  claim if succeeds { timing.is_valid_schedule(shop, policy, result) }
+  claim if succeeds { aims.has_best_labs(shop, policy, result) }
+
+  // Nothing is refused that some schedule could have kept within the rules.
+  claim every departures: Departures {
+    if timing.is_valid_schedule(shop, policy, departures) { succeeds }
+  }
 
   gauges = List.filled_by(shop.gauges.size, gauge => GaugeIndex(gauge))
   var schedule = Draft(shop, policy)
@@ -167,7 +172,7 @@ spec fn only_adds_trips(before: Draft, after: Draft, gauges: [GaugeIndex]) -> Bo
   }
 }
 
-// Gives each of these gauges its next trip, on a random day and to a random approved lab.
+// Gives each of these gauges its next trip, on any promising day and to any promising lab.
 fn scatter(edit schedule: Draft, gauges: [GaugeIndex], edit rng: Rng) {
   claim only_adds_trips(old schedule, schedule, gauges)
 
@@ -175,11 +180,14 @@ fn scatter(edit schedule: Draft, gauges: [GaugeIndex], edit rng: Rng) {
     invariant only_adds_trips(old schedule, schedule, gauges)
 
     window = schedule.next_window(gauge) else panic("the trip that was removed is still needed")
-    day = rng.choice(schedule.shipping_days(window)) else panic("a window ends on a shipping day")
+    approved = schedule.shop.gauges[gauge].labs
+    var days = schedule.shipping_days(window)
+    days.retain(day => approved.any(lab => schedule.is_promising(gauge, Departure { day, lab })))
+    day = rng.choice(days) else panic("a window has a promising departure")
 
     // It leans to the preferred lab, since trying a rush service is usually wasted effort. A draw
     // for a gauge that has no choice would change the plans of shops that have one lab.
-    labs = schedule.shop.gauges[gauge].labs
+    labs = approved.filter(lab => schedule.is_promising(gauge, Departure { day, lab }))
     lab = labs[if labs.size == 1 or rng.below(2) == 0 { 0 } else { rng.below(labs.size) }]
     schedule.add_trip(gauge, window, Departure { day, lab })
   }

@@ -260,7 +260,7 @@ test "nor is one better when gauges start at the lab" (small: SmallShop) {
 }
 
 fn perhaps_one_of(days: [Day]) -> Day? {
-  if Sim.below(2) == 0 { none } else { sim.one_of(days) }
+  if days.is_empty() or Sim.below(2) == 0 { none } else { sim.one_of(days) }
 }
 
 test "nor when some have an announced day" (small: SmallShop) {
@@ -321,6 +321,7 @@ fn BusyShop.itineraries(self, start: Itinerary, gauge: BusyGauge) -> List<Itiner
     for lab in approved {
       var home = day + @labs[lab].turnaround
       while not @is_open(home) { home += 1 }
+      if home > day + gauge.interval { continue }
       next = Itinerary {
         due: day + gauge.interval,
         home,
@@ -397,13 +398,17 @@ fn BusyShop.all_itineraries(self, gauge: BusyGauge, ship_on: Day? = none) -> Lis
 }
 
 // Returns the schedule that the search finds, and the better ones in which each gauge's itinerary
-// is near enough to the one that was found.
+// is near enough to the one that was found. Both are empty if the shop is rightly refused.
 fn BusyShop.compare(
   self,
   is_near: fn(Itinerary, Itinerary) -> Bool,
   ship_on: [Day?] = [none, none],
-) -> ([Itinerary; 2], List<[Itinerary; 2]>) {
-  departures = @search(ship_on)
+) -> (List<Itinerary>, List<[Itinerary; 2]>) {
+  departures = @search(ship_on) catch _ {
+    expect [0, 1].any(at => @all_itineraries(@stock[at], ship_on[at]).is_empty())
+    return ([], [])
+  }
+
   var found = List<Itinerary>(), choices = List<List<Itinerary>>()
   for at, gauge in @stock {
     all = @all_itineraries(gauge, ship_on[at])
@@ -415,7 +420,7 @@ fn BusyShop.compare(
 
   schedules = choices[0].flat_map(first => choices[1].map(second => [first, second]))
   outcome = @outcome(found)
-  ([found[0], found[1]], schedules.filter(schedule => @outcome(schedule) < outcome))
+  (found, schedules.filter(schedule => @outcome(schedule) < outcome))
 }
 
 fn Itinerary.differs_only_in_last_trip(self, other: Itinerary) -> Bool {

@@ -42,8 +42,9 @@ test "a cheaper lab isn't used if the gauge wouldn't be back for its next trip" 
   expect settled(shop, until(20), [[to_lab(1, 4), to_lab(1, 7)]]) == [[to_lab(1, 4), to_lab(0, 7)]]
 }
 
-test "nor if the gauge would be back in time to need a further trip" {
-  var shop = shop_of([either_lab(0, interval: 9)], [])
-  shop.labs = [Lab { ..weekly_lab(), turnaround: 9 }, Lab { ..weekly_lab(), gauge_charge: 0 }]
-  expect settled(shop, until(10), [[to_lab(0, 0)]]) == [[to_lab(0, 0)]]
+test "nor if the calibration would run out before the gauge is back" {
+  (interval, lab) = each((10, 0), (11, 1))
+  var shop = shop_of([either_lab(0, interval)], [])
+  shop.labs.push(Lab { ..weekly_lab(), turnaround: 9, gauge_charge: 0 })
+  expect settled(shop, until(10), [[to_lab(0, 0)]]) == [[to_lab(lab, 0)]]
 }

@@ -1,0 +1,103 @@
+// Looks ahead for calibrations that would run out before the gauge is back. A trip can be in time
+// itself, and still leave no good day for the next one, or for one long after that.
+import ./calendar
+import ./shop { Departure, Gauge, Policy, Shop }
+import ./timing
+import ./windows
+
+// No choice of this gauge's trips keeps the rules.
+pub data NoWay { gauge: Gauge }
+
+// Returns, for each gauge, the departures after which it can't finish the plan within the rules.
+pub fn find(shop: Shop, policy: Policy) -> List<Set<Departure>> {
+  proved require timing.can_keep_days(shop, policy)
+  claim if fails {
+    any gauge in shop.gauges { has_no_way(gauge, shop, policy) }
+  }
+
+  longest_delay = calendar.longest_wait(shop.closed) - 1
+  var by_gauge = List<Set<Departure>>()
+  for gauge in shop.gauges {
+    // A lab that's in time on every day always gives it a way to go on.
+    is_safe = gauge.labs.any(lab => shop.labs[lab].turnaround + longest_delay <= gauge.interval)
+    by_gauge.push(if is_safe { Set() } else { find_for(gauge, shop, policy) })
+  }
+
+  by_gauge
+}
+
+pub spec fn has_no_way(gauge: Gauge, shop: Shop, policy: Policy) -> Bool {
+  every trips: List<Departure> { not timing.is_complete(gauge, trips, shop, policy) }
+}
+
+// No way to keep the rules uses any of these departures.
+spec fn are_dead(dead_ends: Set<Departure>, gauge: Gauge, shop: Shop, policy: Policy) -> Bool {
+  every trips: List<Departure> {
+    if timing.is_complete(gauge, trips, shop, policy) {
+      every trip in trips { not dead_ends.has(trip) }
+    }
+  }
+}
+
+// It works backward, since a departure depends only on later ones. Those whose calibrations last to
+// the end of the plan have nothing after them.
+fn find_for(gauge: Gauge, shop: Shop, policy: Policy) -> Set<Departure> {
+  proved require timing.can_keep_day(gauge, shop, policy)
+  claim if fails { has_no_way(gauge, shop, policy) } else { are_dead(result, gauge, shop, policy) }
+
+  var dead_ends = Set<Departure>()
+  first_window = windows.after(gauge, none, shop, policy) else return dead_ends
+  for day in reverse first_window.days.first..policy.period.last - gauge.interval {
+    if not calendar.ships_on(day, shop.closed) { continue }
+    for lab in gauge.labs {
+      departure = Departure { day, lab }
+      if not can_go_on(gauge, departure, dead_ends, shop, policy) { dead_ends.add(departure) }
+    }
+  }
+
+  if not can_go_on(gauge, none, dead_ends, shop, policy) { fail NoWay { gauge } }
+  dead_ends
+}
+
+// The gauge needs no trip after `previous`, or has a promising one.
+fn can_go_on(
+  gauge: Gauge,
+  previous: Departure?,
+  dead_ends: Set<Departure>,
+  shop: Shop,
+  policy: Policy,
+) -> Bool {
+  proved require timing.can_keep_day(gauge, shop, policy)
+  proved require if previous is some(departure) {
+    timing.can_ship(gauge, none, shop, policy.period, departure.day)
+  }
+
+  window = windows.after(gauge, previous, shop, policy) else return true
+  for day in window.days.first..window.days.last + 1 {
+    if not calendar.ships_on(day, shop.closed) { continue }
+    if gauge.labs.any(lab => is_promising(gauge, Departure { day, lab }, dead_ends, shop)) {
+      return true
+    }
+  }
+
+  false
+}
+
+// The gauge is back no later than its Next due.
+pub fn is_in_time(gauge: Gauge, departure: Departure, shop: Shop) -> Bool {
+  claim result == timing.is_in_time(gauge, departure, shop)
+
+  shop.return_day(departure) <= departure.day + gauge.interval
+}
+
+// The trip is back in time, and isn't a dead end.
+pub fn is_promising(
+  gauge: Gauge,
+  departure: Departure,
+  dead_ends: Set<Departure>,
+  shop: Shop,
+) -> Bool {
+  claim result == (timing.is_in_time(gauge, departure, shop) and not dead_ends.has(departure))
+
+  is_in_time(gauge, departure, shop) and not dead_ends.has(departure)
+}
