@@ -316,6 +316,7 @@ pub fn Draft.best_departure(edit self, gauge: GaugeIndex, window: Window) -> Dep
   claim @differs_only_in(old self, gauge) and @sent(gauge) == old @sent(gauge)
 
   labs = @shop.gauges[gauge].labs
+  interval = @shop.gauges[gauge].interval
   slowest = labs.max_by(lab => @shop.labs[lab].turnaround) else panic("a gauge has a lab")
   latest_return = @shop.return_day(Departure { day: window.days.last, lab: slowest })
   needed =
@@ -325,8 +326,11 @@ pub fn Draft.best_departure(edit self, gauge: GaugeIndex, window: Window) -> Dep
   for lab in labs {
     for day in days {
       departure = Departure { day, lab }
-      if not @is_promising(gauge, departure) { continue }
       trip = @trip_on(gauge, window, departure)
+
+      // This is `is_promising`, without working out the day of return again.
+      if trip.absence.last >= day + interval or @dead_ends[gauge].has(departure) { continue }
+
       score = @score_of(Cost {
         rental_days: needed.count(each => trip.absence.has(each)),
         charges: added_charge(@shop, @shipment_sizes, departure),

@@ -172,7 +172,8 @@ spec fn only_adds_trips(before: Draft, after: Draft, gauges: [GaugeIndex]) -> Bo
   }
 }
 
-// Gives each of these gauges its next trip, on any promising day and to any promising lab.
+// Gives each of these gauges its next trip, on a random day and to a random approved lab. If that
+// isn't promising, it gets the best one that is.
 fn scatter(edit schedule: Draft, gauges: [GaugeIndex], edit rng: Rng) {
   claim only_adds_trips(old schedule, schedule, gauges)
 
@@ -180,16 +181,18 @@ fn scatter(edit schedule: Draft, gauges: [GaugeIndex], edit rng: Rng) {
     invariant only_adds_trips(old schedule, schedule, gauges)
 
     window = schedule.next_window(gauge) else panic("the trip that was removed is still needed")
-    approved = schedule.shop.gauges[gauge].labs
-    var days = schedule.shipping_days(window)
-    days.retain(day => approved.any(lab => schedule.is_promising(gauge, Departure { day, lab })))
-    day = rng.choice(days) else panic("a window has a promising departure")
+    day = rng.choice(schedule.shipping_days(window)) else panic("a window ends on a shipping day")
 
     // It leans to the preferred lab, since trying a rush service is usually wasted effort. A draw
     // for a gauge that has no choice would change the plans of shops that have one lab.
-    labs = approved.filter(lab => schedule.is_promising(gauge, Departure { day, lab }))
+    labs = schedule.shop.gauges[gauge].labs
     lab = labs[if labs.size == 1 or rng.below(2) == 0 { 0 } else { rng.below(labs.size) }]
-    schedule.add_trip(gauge, window, Departure { day, lab })
+    var departure = Departure { day, lab }
+    if not schedule.is_promising(gauge, departure) {
+      departure = schedule.best_departure(gauge, window)
+    }
+
+    schedule.add_trip(gauge, window, departure)
   }
 }
 
