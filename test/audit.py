@@ -88,7 +88,7 @@ def make_shop(seed, gauge_count, inspection_count, length):
                 rng.choice([0, 30, 30]), closed, rng.choice([None, None, "0.00", "2.35", "90.00"]))
 
 
-def run(shop, time_limit=None):
+def run(shop, time_limit=None, stderr=None):
     with open("gauges.csv", "w") as file:
         print("id,unit,kind,min,max,accuracy,due,interval_days,back,labs,ship_on", file=file)
         for name, (capability, due, interval, back, labs, ship_on) in shop.gauges.items():
@@ -112,7 +112,7 @@ def run(shop, time_limit=None):
     if shop.rental_charge:
         options += f" --rental-charge {shop.rental_charge}"
     command = [os.environ["PROGRAM"], "gauges.csv", "inspections.csv", *options.split()]
-    return subprocess.check_output(command, encoding="utf-8", timeout=time_limit)
+    return subprocess.check_output(command, encoding="utf-8", timeout=time_limit, stderr=stderr)
 
 
 def rows(table):
