@@ -48,8 +48,12 @@ fn find_for(gauge: Gauge, shop: Shop, policy: Policy) -> Set<Departure> {
   var dead_ends = Set<Departure>()
   first_window = windows.after(gauge, none, shop, policy) else return dead_ends
   for day in reverse first_window.days.first..policy.period.last - gauge.interval {
+    invariant are_dead(dead_ends, gauge, shop, policy)
+
     if not calendar.ships_on(day, shop.closed) { continue }
     for lab in gauge.labs {
+      invariant are_dead(dead_ends, gauge, shop, policy)
+
       departure = Departure { day, lab }
       if not can_go_on(gauge, departure, dead_ends, shop, policy) { dead_ends.add(departure) }
     }
@@ -72,15 +76,58 @@ fn can_go_on(
     timing.can_ship(gauge, none, shop, policy.period, departure.day)
   }
 
+  proved require are_dead(dead_ends, gauge, shop, policy)
+  claim result or every trips: List<Departure> {
+    not (timing.is_complete(gauge, trips, shop, policy) and reaches(trips, previous))
+  }
+
   window = windows.after(gauge, previous, shop, policy) else return true
   for day in window.days.first..window.days.last + 1 {
+    invariant every tried: Departure {
+      if window.allows(tried.day, shop) and tried.day < day and gauge.labs.has(tried.lab) {
+        dead_ends.has(tried) or not timing.is_in_time(gauge, tried, shop)
+      }
+    }
+
     if not calendar.ships_on(day, shop.closed) { continue }
     if gauge.labs.any(lab => is_promising(gauge, Departure { day, lab }, dead_ends, shop)) {
       return true
     }
   }
 
+  prove every trips: List<Departure> {
+    not (timing.is_complete(gauge, trips, shop, policy) and reaches(trips, previous))
+  } by {
+    if timing.is_complete(gauge, trips, shop, policy) and reaches(trips, previous) {
+      has_next_trip(gauge, trips, previous, shop, policy)
+    }
+  }
+
   false
+}
+
+spec fn reaches(trips: [Departure], previous: Departure?) -> Bool {
+  if previous is some(departure) { trips.has(departure) }
+}
+
+proof fn has_next_trip(
+  gauge: Gauge,
+  trips: [Departure],
+  previous: Departure?,
+  shop: Shop,
+  policy: Policy,
+) {
+  require timing.is_complete(gauge, trips, shop, policy) and reaches(trips, previous)
+  require timing.needs_trip(gauge, previous, shop, policy.period)
+  claim any trip in trips {
+    gauge.labs.has(trip.lab)
+      and timing.may_leave(gauge, previous, shop, policy, trip.day)
+      and timing.is_in_time(gauge, trip, shop)
+  }
+
+  next = (trips.find_where(trip => previous == trip) else -1) + 1
+  prove trips.get(next - 1) == previous and next < trips.size
+  prove timing.may_leave(gauge, previous, shop, policy, trips[next].day)
 }
 
 // The gauge is back no later than its Next due.

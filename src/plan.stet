@@ -4,7 +4,7 @@ part proofs/plan
 import ./aims
 import ./calendar { Day, is_shipping_day }
 import ./roster { Assignment, Departures }
-import ./shop { Departure, GaugeIndex, Money, Policy, Shop }
+import ./shop { Departure, GaugeIndex, Money, Policy, Shop, is_return_day }
 import ./status { Spell, Status }
 import ./timing
 
@@ -174,7 +174,10 @@ pub fn Plan.shipments(self) -> List<Shipment> {
   // No calibration is paid for that has run out by the day that the gauge is back.
   claim every shipment in result {
     every gauge in shipment.gauges {
-      @due_after(gauge, shipment.departure) >= @shop.return_day(shipment.departure)
+      next_due = timing.due_after(@shop.gauges[gauge], shipment.departure)
+      every back: Day {
+        if is_return_day(@shop, shipment.departure, back) { back <= next_due }
+      }
     }
   }
 
@@ -196,6 +199,10 @@ pub fn Plan.shipments(self) -> List<Shipment> {
     every trip in trips { @waits_for(gauge, trip) }
   } by {
     is_left_alone(self, gauge, trip)
+  }
+
+  prove every gauge, trips in @departures {
+    every trip in trips { timing.is_in_time(@shop.gauges[gauge], trip, @shop) }
   }
 
   prove every gauge, trips in @departures {
