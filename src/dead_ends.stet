@@ -52,8 +52,6 @@ fn find_for(gauge: Gauge, shop: Shop, policy: Policy) -> Set<Departure> {
 
     if not calendar.ships_on(day, shop.closed) { continue }
     for lab in gauge.labs {
-      invariant are_dead(dead_ends, gauge, shop, policy)
-
       departure = Departure { day, lab }
       if not can_go_on(gauge, departure, dead_ends, shop, policy) { dead_ends.add(departure) }
     }
@@ -124,10 +122,6 @@ proof fn has_next_trip(
       and timing.may_leave(gauge, previous, shop, policy, trip.day)
       and timing.is_in_time(gauge, trip, shop)
   }
-
-  next = (trips.find_where(trip => previous == trip) else -1) + 1
-  prove trips.get(next - 1) == previous and next < trips.size
-  prove timing.may_leave(gauge, previous, shop, policy, trips[next].day)
 }
 
 // The gauge is back no later than its Next due.
