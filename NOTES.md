@@ -36,7 +36,6 @@
 - A gauge is away on the day that it leaves, and can be used on the day that it's back.
 - A gauge that's due on the plan's last day, or later, isn't sent, unless its `ship_on` is within the plan. One that's due just before may leave after that day.
 - A `ship_on` that would break rule 7, 9 or 13 is refused, and never moved: one that isn't a shipping day, is before the gauge is back, is earlier than `--max-early` allows, or is after the first shipping day on which the gauge is overdue and in the shop.
-- A `ship_on` is also refused if no choice of labs and later trips could then keep rule 22.
 - A `ship_on` after the plan's last day is held to those rules only if the plan has to send the gauge. Otherwise it may be any date.
 - An inspection gives up its usual gauge only if that saves a rental, or another inspection names the same gauge. After that, as many inspections as possible keep yesterday's gauge, but one may change gauges between days.
 - A usual gauge that doesn't suit its inspection isn't an error. The inspection gets a stand-in or a rental.

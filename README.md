@@ -81,8 +81,9 @@ If the date is within the plan, the gauge goes even if it isn't due until the pl
 A date before the plan's first day is refused. So is one that would have the plan send the gauge:
 - at a weekend or on a closed day,
 - before it's `back`,
-- earlier than `--max-early` allows, or
-- after the first shipping day on which it's overdue and in the shop.
+- earlier than `--max-early` allows,
+- after the first shipping day on which it's overdue and in the shop, or
+- on a day from which some trip would have to come back after its Next due.
 
 ## The files
 All are CSV in UTF-8, with a header. Columns may come in any order. One called `note` is ignored, and any other unknown column is refused. Dates are YYYY-MM-DD. Spaces at either end of a cell or a column's name are ignored, including no-break spaces, so a cell with nothing else is blank.
@@ -134,6 +135,8 @@ It exits with 0 when it has printed a plan, even one with rentals, with 2 for a 
 ## How it chooses
 A gauge whose calibration would run out during the plan leaves no later than the first shipping day after its due date, or as soon as it can if it's already overdue. One with a `ship_on` makes its first trip on that day. Within that, the command aims first for the fewest rental days, then for the lowest shipping charges of all labs together, then to send gauges by their due dates, then to send them as late as it can, and last for the fewest trips to any but a gauge's preferred lab. It doesn't count on a gauge that's already at the lab until the day that it's `back`.
 
+No trip comes back after its Next due, even one that returns after the plan ends. On that day itself is fine. A weekend or a shutdown can make a trip longer than its turnaround, so the plan may use another day or another approved lab, even if that costs a shipment or a rental. If no choice of a gauge's trips keeps all of these rules, the gauge is refused and there's no plan.
+
 It's a search, so a better plan may exist, though never one that differs only in the lab of one trip or of one whole shipment. A year with 2,000 gauges and 20,000 inspections takes about 10 seconds, or 50 if every gauge goes monthly. One with five times as many of each can take several minutes. It's slower when most gauges are in use every day: a quarter with 200 like gauges, all in use, takes 2 seconds, one with 1,600 takes 50, and one with 500 of assorted ranges takes 100. Choosing between two labs for each gauge takes about as long as having one.
 
 ## What's proved, and what's tested
@@ -163,8 +166,10 @@ The proofs are about the plan that the command works out. They don't show that i
 - The packing lists agree with the statuses and assignments about which gauges leave, when, and for which labs.
 - The packing lists are in order of date and then of the labs file, with at most one a day for each lab. None is empty, or has a gauge twice.
 - A packing list's Due and Next due are the dates that the gauge's status follows before and after that trip.
+- No packing list has a gauge whose Next due is before the day that it's back.
 
 **Proved of the search:**
+- It refuses a shop only if no choice of days and labs keeps the rules above.
 - It compares finished schedules by the rental days and packing-list charges that they'd really have, and then by late trips, days early and trips to any but the preferred lab.
 - It never keeps a change that makes a schedule worse by that measure.
 - Changing only the lab of one trip, or of one whole shipment, never gives a better plan that keeps the rules.
@@ -173,6 +178,7 @@ The proofs are about the plan that the command works out. They don't show that i
 
 **Only tested:**
 - That as many inspections as possible keep their usual gauges, and then yesterday's, and the reasons that are printed when one can't.
+- That the right gauge is named when a calibration has to run out, and that the search never picks a trip that leaves no way to go on. The tests compare both with trying every choice of a gauge's trips.
 - How good the schedule is. The tests compare it with others on tiny shops, with and without `ship_on`. For three gauges that each go once, to one lab, no schedule is better. For two that may go several times, to one or two labs, no other choice of their last trips is better.
 
 **The search is known to miss better schedules.** On made-up shops:
@@ -180,9 +186,14 @@ The proofs are about the plan that the command works out. They don't show that i
 - Over a year, it misses about 1 time in 10 for a gauge that goes every 90 days, and half the time for one that goes every 30.
 - With like gauges that have one spare and must go one a week, it rents needlessly in about 1 in 20 shops of 12 gauges, and 3 in 4 shops of 26, for up to 8 days.
 - Approving a further lab can give a slightly worse plan. Where a rush seldom pays, about 1 shop in 5 cost more with it approved, by up to 6%.
+- It can fail to gather gauges for a lab that's cheap in bulk. Approving a second lab beside one raised charges by up to 40%.
+- With a small `--max-early`, it can use more shipments than it needs: 13 where 10 would do, for 90 gauges with `--max-early 7`.
+- `--rental-charge` can give a slightly dearer plan than leaving it out, counting rentals in both. It did in 1 in 100 shops of 10 gauges, and 30 in 100 shops of 150.
+- Planning again, when nothing has changed, can give a worse plan than the rest of the old one. With gauges that go several times, it did about 1 time in 14.
 
 These scripts check the built program's output against the rules:
 - test/audit.py, for shops of up to 2,000 gauges, with several units, rental charges and inspections that need several gauges.
 - test/pools.py, within a time limit, for 200 gauges of one kind that are nearly all in use.
 - test/labs.py, for up to 1,000 gauges with four labs. On the small shops, it tries every other lab for each trip and each shipment.
 - test/announced.py, in the same way, for shops whose gauges have a `ship_on`.
+- test/tight.py, in the same way, for shops with a shutdown and intervals that are barely longer than the turnarounds. It also checks which gauges are refused.
