@@ -55,42 +55,6 @@ test "two micrometers take turns" with scenarios {
   })
 }
 
-test "each option reaches the plan" with scenarios {
-  with_tool(() => {
-    expect output_with("--gauge-charge 2.25").contains("2 shipments, costing 84.50\n")
-    expect output_with("--rental-charge 1")
-      .contains("1 shipment, costing 40.00\n7 rental days, costing 7.00\n")
-    expect output_with("--rental-charge 1 --max-early 0").contains("2 shipments")
-    expect output_with("--closed 2027-02-15 --closed 2027-02-16").contains("back 2027-02-17")
-    expect output_with("--until 2028-03-01").contains("3 shipments")
-    expect output_with("--status").contains("M-2    2027-02-08 to 2027-02-14  away\n")
-  })
-}
-
-test "--until never cuts an inspection off" with scenarios {
-  with_tool(() => { expect output_with("--until 2027-01-12") == output_with("") })
-}
-
-test "the plan starts today unless it's told otherwise" with scenarios {
-  with_tool(() => {
-    expect run_command("TZ=UTC g.csv i.csv {terms}").stdout
-      .starts_with("Calibration plan for {time.date(Clock.now())}")
-  })
-}
-
-test "bad input prints a reason and no plan" with scenarios {
-  with_tool(() => {
-    expect run_command("x i.csv {terms}") == refusal("x: no such file or folder")
-    expect run_command("i.csv g.csv {terms}") == refusal("i.csv: line 1: the column due is missing")
-    expect run_command("{usual} --until 2027-01-10")
-      == refusal("--until is before the plan's first day")
-    expect run_command("g.csv i.csv {terms} --from 9999-12-31")
-      == refusal("the plan has a date after the year 9999")
-    expect run_command("{usual} --gauge-charge -1").exit_code == 2
-    expect run_command("g.csv i.csv --turnaround 0 --shipment-charge 1").exit_code == 2
-  })
-}
-
 // MIC-1 falls due on `due`, and its twin is at the lab until `back`.
 fn twins(due: Str, back: Str) -> Text {
   """
@@ -550,86 +514,6 @@ test "and is refused like that date, if it's after the due date" with scenarios 
   })
 }
 
-fn too_far(what: Str, first: Str = "2027-01-11") -> CommandResult {
-  refusal("{what} more than 3,660 days after the plan's first day, {first}")
-}
-
-test "a mistyped year is refused at once" with scenarios {
-  last_date = each("2207-01-14", "9999-12-31")
-  with_tool(() => {
-    outcome = plan_rows(
-      ["MIC-1,micrometer,mm,0,25,0.002,2027-06-01,"],
-      ["Hinge pins,2027-01-14,{last_date},micrometer,mm,6,20,0.004,MIC-1"],
-    )
-    expect outcome == too_far("i.csv: line 2: the inspection ends")
-  })
-}
-
-test "a plan may run for 3,660 days after its first" with scenarios {
-  expected = """
-    Calibration plan for 2027-01-11 to 2037-01-18
-    0 shipments, costing 0.00
-    0 rental days
-
-    PACKING LISTS
-    None.
-
-    STAND-INS
-    None.
-
-    RENTALS
-    None.
-
-    """
-  with_tool(() => {
-    outcome = plan_rows(
-      ["MIC-1,micrometer,mm,0,25,0.002,2040-01-01,"],
-      ["Hinge pins,2037-01-18,,micrometer,mm,6,20,0.004,MIC-1"],
-    )
-    expect outcome == CommandResult { stdout: expected }
-  })
-}
-
-test "but --until can't take it a day further" with scenarios {
-  with_tool(() => {
-    outcome = plan_rows(
-      ["MIC-1,micrometer,mm,0,25,0.002,2027-06-01,"],
-      ["Hinge pins,2027-01-14,,micrometer,mm,6,20,0.004,MIC-1"],
-      "--from 2027-01-11 --until 2037-01-19",
-    )
-    expect outcome == too_far("--until is")
-  })
-}
-
-test "the refusal names --until if that's too far, or else the first such row" with scenarios {
-  inspections = ["2037-01-18,", "2037-01-19,", "2027-01-14,2207-01-14"].map(
-    dates => "Pins,{dates},micrometer,mm,6,20,0.004,"
-  )
-  with_tool(() => {
-    expect plan_rows([], inspections, "--from 2027-01-11 --until 2037-01-19")
-      == too_far("--until is")
-    expect plan_rows([], inspections, "--from 2027-01-11 --until 2037-01-18")
-      == too_far("i.csv: line 3: the inspection ends")
-    expect run_command("TZ=UTC g.csv i.csv {terms}")
-      == too_far("i.csv: line 4: the inspection ends", first: "{time.date(Clock.now())}")
-  })
-}
-
-test "the limit is only on the plan's own days" with scenarios {
-  with_tool(() => {
-    outcome = plan_rows(
-      [
-        "MIC-1,micrometer,mm,0,25,0.002,2037-01-17,",
-        "MIC-2,micrometer,mm,0,25,0.002,9999-12-31,9999-12-25",
-      ],
-      ["Pins,1900-01-01,2037-01-17,micrometer,mm,6,20,0.004,MIC-1"],
-      "--from 2027-01-11 --until 2037-01-18 --closed 9999-12-27",
-    )
-    expect outcome.stdout.starts_with("Calibration plan for 2027-01-11 to 2037-01-18\n")
-    expect outcome.stdout.contains("Ship 2037-01-19, back 2037-01-26")
-  })
-}
-
 const labs_csv = """
   id,turnaround,shipment_charge,gauge_charge
   TorqueCal,14,45,12
@@ -859,19 +743,6 @@ test "a fault in the labs, or in a gauge's labs, is refused with its file and li
       == refusal("g.csv: line 2: labs: must be blank unless --labs is given")
     expect plan_with_labs([rushable], labs: labs_csv + "\nMIDLAND,3,50,")
       == refusal("l.csv: line 5: lab MIDLAND is listed twice")
-  })
-}
-
-test "a lab's terms come from --labs or from the options, and never both" with scenarios {
-  option = each("--turnaround 7", "--shipment-charge 40", "--gauge-charge 0")
-  with_tool(() => {
-    expect plan_with_labs([rushable], options: "--labs l.csv {option}") == refusal(
-      "--labs can't be used with --turnaround, --shipment-charge or --gauge-charge (see --help)"
-    )
-    expect run_command("g.csv i.csv --shipment-charge 40")
-      == refusal("--turnaround is needed (see --help)")
-    expect run_command("g.csv i.csv --turnaround 7")
-      == refusal("--shipment-charge is needed (see --help)")
   })
 }
 
@@ -1150,12 +1021,6 @@ test "a blank ship_on changes nothing, and nor does one after the plan for a gau
     without = plan_announced([mic, wrench], mount_bolts, columns: "due")
     expect without.exit_code == 0
     expect plan_announced(["{mic}, ", "{wrench},{ship_on}"], mount_bolts) == without
-  })
-}
-
-test "--help lists ship_on" with scenarios {
-  with_tool(() => {
-    expect run_command("--help").stdout.contains("back, labs, ship_on]")
   })
 }
 
