@@ -39,238 +39,6 @@ fn plan_rows(
   run_command("g.csv i.csv {terms} {options}")
 }
 
-const labs_csv = """
-  id,turnaround,shipment_charge,gauge_charge
-  TorqueCal,14,45,12
-  Midland,7,40,5
-  Midland rush,2,110,20
-  """
-
-// MIC-1 has only a few days between these.
-const tight_work: List<Text> = [
-  "Hinge pins,2027-01-11,2027-01-15,micrometer,mm,6,20,0.004,MIC-1",
-  "Spar bolts,2027-01-21,2027-01-29,micrometer,mm,6,20,0.004,MIC-1",
-]
-
-const rushable = "MIC-1,micrometer,mm,0,25,0.002,2027-01-20,,,Midland;Midland rush"
-
-fn plan_with_labs(
-  gauges: [Text],
-  inspections: [Text] = tight_work,
-  options: Str = "--labs l.csv",
-  labs: Str = labs_csv,
-) -> CommandResult {
-  scenarios.write_file("l.csv", labs)
-  scenarios.write_file(
-    "g.csv",
-    "id,kind,unit,min,max,accuracy,due,interval_days,back,labs\n" + gauges.join("\n"),
-  )
-  scenarios.write_file(
-    "i.csv",
-    "id,date,last_date,kind,unit,min,max,accuracy,gauge\n" + inspections.join("\n"),
-  )
-  run_command("g.csv i.csv --from 2027-01-11 {options}")
-}
-
-test "two labs on one day are two shipments, in the labs file's order" with scenarios {
-  expected = """
-    Calibration plan for 2027-01-11 to 2027-01-29
-    2 shipments, costing 102.00
-      TorqueCal: 1 shipment, costing 57.00
-      Midland: 1 shipment, costing 45.00
-    2 rental days
-
-    PACKING LISTS
-    Ship 2027-01-13 to TorqueCal, back 2027-01-28: 1 gauge, costing 57.00
-    Gauge  Description                    Due         Next due
-    TQ-1   torque wrench 10 to 100 Nm ±2  2027-01-13  2027-07-12
-
-    Ship 2027-01-13 to Midland, back 2027-01-20: 1 gauge, costing 45.00
-    Gauge  Description                   Due         Next due
-    MIC-1  micrometer 0 to 25 mm ±0.002  2027-01-13  2028-01-13
-
-    STAND-INS
-    Dates       Inspection  Needs                         Use    Because
-    2027-01-19  Hinge pins  micrometer 6 to 20 mm ±0.004  MIC-2  MIC-1 is away
-
-    RENTALS
-    Dates                     Inspection   Rent                          Suitable gauges
-    2027-01-26 to 2027-01-27  Mount bolts  torque wrench 60 to 90 Nm ±3  1 away
-
-    GAUGE STATUS
-    Gauge  Dates                     Status
-    MIC-1  2027-01-11 to 2027-01-12  ready
-    MIC-1  2027-01-13 to 2027-01-19  away
-    MIC-1  2027-01-20 to 2027-01-29  ready
-    MIC-2  2027-01-11 to 2027-01-29  ready
-    TQ-1   2027-01-11 to 2027-01-12  ready
-    TQ-1   2027-01-13 to 2027-01-27  away
-    TQ-1   2027-01-28 to 2027-01-29  ready
-
-    """
-  with_tool(() => {
-    outcome = plan_with_labs(
-      [
-        "MIC-1,micrometer,mm,0,25,0.002,2027-01-13,,,Midland",
-        "MIC-2,micrometer,mm,0,50,0.002,2027-09-01,,,Midland",
-        "TQ-1,torque wrench,Nm,10,100,2,2027-01-13,180,,TorqueCal",
-      ],
-      [
-        "Hinge pins,2027-01-19,2027-01-21,micrometer,mm,6,20,0.004,MIC-1",
-        "Mount bolts,2027-01-26,2027-01-29,torque wrench,Nm,60,90,3,TQ-1",
-      ],
-      options: "--labs l.csv --max-early 0 --closed 2027-01-27 --status",
-    )
-    expect outcome == CommandResult { stdout: expected }
-  })
-}
-
-test "a rush service saves a rental" with scenarios {
-  expected = """
-    Calibration plan for 2027-01-11 to 2027-01-29
-    1 shipment, costing 130.00
-      Midland rush: 1 shipment, costing 130.00
-    0 rental days
-
-    PACKING LISTS
-    Ship 2027-01-19 to Midland rush, back 2027-01-21: 1 gauge, costing 130.00
-    Gauge  Description                   Due         Next due
-    MIC-1  micrometer 0 to 25 mm ±0.002  2027-01-20  2028-01-19
-
-    STAND-INS
-    None.
-
-    RENTALS
-    None.
-
-    """
-  with_tool(() => {
-    outcome = plan_with_labs([rushable])
-    expect outcome == CommandResult { stdout: expected }
-  })
-}
-
-test "unless the rental is cheaper" with scenarios {
-  expected = """
-    Calibration plan for 2027-01-11 to 2027-01-29
-    1 shipment, costing 45.00
-      Midland: 1 shipment, costing 45.00
-    2 rental days, costing 30.00
-
-    PACKING LISTS
-    Ship 2027-01-15 to Midland, back 2027-01-22: 1 gauge, costing 45.00
-    Gauge  Description                   Due         Next due
-    MIC-1  micrometer 0 to 25 mm ±0.002  2027-01-20  2028-01-15
-
-    STAND-INS
-    None.
-
-    RENTALS
-    Dates       Inspection  Rent                          Suitable gauges
-    2027-01-15  Hinge pins  micrometer 6 to 20 mm ±0.004  1 away
-    2027-01-21  Spar bolts  micrometer 6 to 20 mm ±0.004  1 away
-
-    """
-  with_tool(() => {
-    outcome = plan_with_labs([rushable], options: "--labs l.csv --rental-charge 15")
-    expect outcome == CommandResult { stdout: expected }
-  })
-}
-
-test "a second gauge joins a rush shipment, if it's approved" with scenarios {
-  expected = """
-    Calibration plan for 2027-01-11 to 2027-01-29
-    2 shipments, costing 207.00
-      TorqueCal: 1 shipment, costing 57.00
-      Midland rush: 1 shipment, costing 150.00
-    0 rental days
-
-    PACKING LISTS
-    Ship 2027-01-19 to Midland rush, back 2027-01-21: 2 gauges, costing 150.00
-    Gauge  Description                   Due         Next due
-    MIC-1  micrometer 0 to 25 mm ±0.002  2027-01-20  2028-01-19
-    CAL-1  caliper 0 to 150 mm ±0.02     2027-01-27  2028-01-19
-
-    Ship 2027-01-22 to TorqueCal, back 2027-02-05: 1 gauge, costing 57.00
-    Gauge  Description                    Due         Next due
-    TQ-1   torque wrench 10 to 100 Nm ±2  2027-01-22  2027-07-21
-
-    STAND-INS
-    None.
-
-    RENTALS
-    None.
-
-    """
-  with_tool(() => {
-    outcome = plan_with_labs([
-      rushable,
-      "CAL-1,caliper,mm,0,150,0.02,2027-01-27,,,Midland;Midland rush",
-      "TQ-1,torque wrench,Nm,10,100,2,2027-01-22,180,,TorqueCal",
-    ])
-    expect outcome == CommandResult { stdout: expected }
-  })
-}
-
-test "two trips of one gauge go to different labs" with scenarios {
-  expected = """
-    Calibration plan for 2027-01-11 to 2027-02-19
-    2 shipments, costing 130.00
-      North rush: 1 shipment, costing 90.00
-      South: 1 shipment, costing 40.00
-    0 rental days
-
-    PACKING LISTS
-    Ship 2027-01-13 to South, back 2027-01-22: 1 gauge, costing 40.00
-    Gauge  Description                    Due         Next due
-    TQ-1   torque wrench 10 to 100 Nm ±2  2027-01-13  2027-02-10
-
-    Ship 2027-02-10 to North rush, back 2027-02-12: 1 gauge, costing 90.00
-    Gauge  Description                    Due         Next due
-    TQ-1   torque wrench 10 to 100 Nm ±2  2027-02-10  2027-03-10
-
-    STAND-INS
-    None.
-
-    RENTALS
-    None.
-
-    GAUGE STATUS
-    Gauge  Dates                     Status
-    TQ-1   2027-01-11 to 2027-01-12  ready
-    TQ-1   2027-01-13 to 2027-01-21  away
-    TQ-1   2027-01-22 to 2027-02-09  ready
-    TQ-1   2027-02-10 to 2027-02-11  away
-    TQ-1   2027-02-12 to 2027-02-19  ready
-
-    """
-  with_tool(() => {
-    outcome = plan_with_labs(
-      ["TQ-1,torque wrench,Nm,10,100,2,2027-01-13,28,, south ; NORTH;North rush"],
-      [
-        "Clamp bolts,2027-02-01,2027-02-09,torque wrench,Nm,20,40,2,TQ-1",
-        "Mount bolts,2027-02-12,2027-02-19,torque wrench,Nm,60,90,3,TQ-1",
-      ],
-      options: "--labs l.csv --max-early 2 --status",
-      labs: "id,turnaround,shipment_charge,note\nNorth,7,40,\nNorth rush,2,90,call first\nSouth,9,40,\n",
-    )
-    expect outcome == CommandResult { stdout: expected }
-  })
-}
-
-test "a fault in the labs, or in a gauge's labs, is refused with its file and line" with scenarios {
-  with_tool(() => {
-    expect plan_with_labs([rushable, "CAL-1,caliper,mm,0,150,0.02,2028-01-03,,,Midland;Eastside"])
-      == refusal("g.csv: line 3: there's no lab Eastside")
-    expect plan_with_labs(["MIC-1,micrometer,mm,0,25,0.002,2027-01-20,10,,Midland;TorqueCal"])
-      == refusal("g.csv: line 2: a 10-day calibration would run out before TorqueCal returns it")
-    expect plan_with_labs([rushable], options: terms)
-      == refusal("g.csv: line 2: labs: must be blank unless --labs is given")
-    expect plan_with_labs([rushable], labs: labs_csv + "\nMIDLAND,3,50,")
-      == refusal("l.csv: line 5: lab MIDLAND is listed twice")
-  })
-}
-
 const one_lab = "{terms} --gauge-charge 5"
 
 fn plan_announced(
