@@ -249,6 +249,15 @@ test "a ship_on that's no date, or that can't be kept, is refused with its file 
     == refusal("g.csv: line 3: {message}")
 }
 
+test "a ship_on at a weekend is refused, even in a shop with no inspections" with scenarios {
+  gauges = """
+    id,kind,unit,min,max,accuracy,due,ship_on
+    MIC-1,micrometer,mm,0,25,0.002,2027-01-29,2027-01-16
+    """
+  expect run_shop(gauges, options: "{usual} --until 2027-02-26")
+    == refusal("g.csv: line 2: ship_on is at a weekend or on a closed day")
+}
+
 test "a blank ship_on changes nothing, and nor does one after the plan for a gauge that stays"
     with scenarios {
   ship_on = each("", "2027-02-27", "2027-03-01", "9999-12-31")

@@ -8,6 +8,40 @@ test "the plan starts today unless it's told otherwise" with scenarios {
     .starts_with("Calibration plan for {time.date(Clock.now())}")
 }
 
+test "an inspection that's over is left out, and one that's under way is planned from the first day"
+    with scenarios {
+  gauges = """
+    id,kind,unit,min,max,accuracy,due
+    MIC-1,micrometer,mm,0,25,0.002,2027-01-06
+    MIC-2,micrometer,mm,0,50,0.002,2027-09-01
+    """
+  inspections = """
+    id,date,last_date,kind,unit,min,max,accuracy,gauge
+    Old pins,2027-01-04,2027-01-08,micrometer,mm,6,20,0.004,MIC-1
+    Hinge pins,2027-01-07,2027-01-19,micrometer,mm,6,20,0.004,MIC-1
+    """
+  expected = """
+    Calibration plan for 2027-01-11 to 2027-01-19
+    1 shipment, costing 40.00
+    0 rental days
+    1 earlier inspection left out
+
+    PACKING LISTS
+    Ship 2027-01-11, back 2027-01-18: 1 gauge, costing 40.00
+    Gauge  Description                   Due         Next due
+    MIC-1  micrometer 0 to 25 mm ±0.002  2027-01-06  2028-01-11
+
+    STAND-INS
+    Dates                     Inspection  Needs                         Use    Because
+    2027-01-11 to 2027-01-17  Hinge pins  micrometer 6 to 20 mm ±0.004  MIC-2  MIC-1 is away
+
+    RENTALS
+    None.
+
+    """
+  expect run_shop(gauges, inspections) == printed(expected)
+}
+
 test "--until never cuts an inspection off" with scenarios {
   expect run_shop(two_micrometers, pins, options: "{usual} --until 2027-01-12").stdout
     == run_shop(two_micrometers, pins).stdout

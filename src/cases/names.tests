@@ -3,6 +3,15 @@ import server/scenarios { CommandResult }
 import ../fixtures { retyped }
 import ./runner { pins, printed, refusal, run_shop, two_micrometers }
 
+test "two gauges whose ids differ only in case are refused" with scenarios {
+  gauges = """
+    id,kind,unit,min,max,accuracy,due
+    MIC-1,micrometer,mm,0,25,0.002,2027-01-29
+    mic-1,micrometer,mm,0,50,0.002,2027-09-01
+    """
+  expect run_shop(gauges) == refusal("g.csv: line 3: gauge mic-1 is listed twice")
+}
+
 test "an invisible character doesn't make one gauge two" with scenarios {
   outcome = run_shop(two_micrometers.replace("M-2", "M-1\u{200b}"), pins)
   expect outcome.exit_code == 2 and outcome.stderr.ends_with("is listed twice\n")

@@ -32,6 +32,39 @@ test "a gauge leaves early, rather than come back from a shutdown overdue" with 
   expect run_shop(gauges, options: "{slow_lab} {shutdown}") == printed(expected)
 }
 
+test "a gauge's first trip leaves early, so that its second is back before a shutdown"
+    with scenarios {
+  gauges = """
+    id,kind,unit,min,max,accuracy,due,interval_days
+    A,mic,mm,0,25,0.002,2027-01-11,11
+    """
+  options = "--from 2027-01-07 --until 2027-01-24 --turnaround 10 --shipment-charge 40 "
+    + "--closed 2027-02-01 --closed 2027-02-02 --closed 2027-02-03 --closed 2027-02-04 "
+    + "--closed 2027-02-05"
+  expected = """
+    Calibration plan for 2027-01-07 to 2027-01-24
+    2 shipments, costing 80.00
+    0 rental days
+
+    PACKING LISTS
+    Ship 2027-01-08, back 2027-01-18: 1 gauge, costing 40.00
+    Gauge  Description            Due         Next due
+    A      mic 0 to 25 mm ±0.002  2027-01-11  2027-01-19
+
+    Ship 2027-01-19, back 2027-01-29: 1 gauge, costing 40.00
+    Gauge  Description            Due         Next due
+    A      mic 0 to 25 mm ±0.002  2027-01-19  2027-01-30
+
+    STAND-INS
+    None.
+
+    RENTALS
+    None.
+
+    """
+  expect run_shop(gauges, options: options) == printed(expected)
+}
+
 test "an announced gauge goes to a quicker lab, rather than come back from a shutdown overdue"
     with scenarios {
   gauges = """
