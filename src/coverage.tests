@@ -2,7 +2,7 @@ import ./fixtures { Model, fewest_rentals, gauge_due, inspection_on, shop_of }
 
 type OneOfFive = Int where 0 <= it < 5
 
-test "the count is always the fewest rentals possible" (
+test "the count of rentals is the fewest possible, as gauges come and go" (
   stock: [Model; 5],
   needs: [Model; 4],
   toggles: List<OneOfFive>,
@@ -28,7 +28,7 @@ test "the count is always the fewest rentals possible" (
   }
 }
 
-test "days outside the plan aren't counted" {
+test "rentals on days outside the plan aren't counted" {
   shop = shop_of([gauge_due(99)], [inspection_on(0, 20)])
   var coverage = Coverage(shop, Period { first: 5, last: 7 })
   always_out = Period { first: 0, last: 20 }

@@ -164,7 +164,7 @@ test "a labs file with one lab, or none, doesn't excuse a gauge from naming one"
   expect refusal(() => approved_by("", labs)) == "2: labs: must name at least one lab"
 }
 
-test "without a labs file, the column has to be blank" {
+test "without a labs file, the labs column has to be blank" {
   expect approved_by(each("", " \u{200b}"), [weekly_lab()]) == [0]
   expect refusal(() => approved_by(each("North", ";"), [weekly_lab()]))
     == "2: labs: must be blank unless --labs is given"

@@ -10,7 +10,7 @@ fn plan_with(take inspections: List<Inspection>) -> Plan {
   Plan(shop, Policy { ..until(18), rental_charge: 2.50 }, leaving([[4, 18], [7]]))
 }
 
-test "a whole report" {
+test "a report has its summary, packing lists, stand-ins and rentals" {
   plan = plan_with([inspection_on(0, 18, usual_gauge: 0), inspection_on(-3, -1)])
   expect plan_text(plan) == """
     Calibration plan for 1970-01-01 to 1970-01-19
@@ -44,7 +44,7 @@ test "a whole report" {
     """
 }
 
-test "the other reasons for a stand-in or a rental" {
+test "a stand-in or a rental has its reason when no gauge is away or overdue" {
   (rival, in_use) = each(("J", "1 in use"), ("I", "1 in use; replaces G"))
   shop = shop_of(
     [gauge_due(9, micrometer(0, 50)), gauge_due(9)],
@@ -68,7 +68,7 @@ test "a control character in a lab's id doesn't break the lines that name it" {
   expect text.contains("\n  A\u{fffd}B: 1 shipment,") and text.contains(" to A\u{fffd}B, back ")
 }
 
-test "the status of each gauge" {
+test "the status table has a line for each spell of each gauge" {
   expect status_text(plan_with([])) == """
 
     GAUGE STATUS

@@ -28,7 +28,7 @@ test "an inspection gives up its usual gauge if that saves a rental" {
   expect sources(shop, [[], []], 0) == [:own(1), :own(0)]
 }
 
-test "but not if that only moves the rental" {
+test "an inspection keeps its usual gauge if giving it up would only move the rental" {
   shop = shop_of([gauge_due(9)], [inspection_on(0, 0), inspection_on(0, 0, usual_gauge: 0)])
   expect sources(shop, [[]], 0) == [:rental, :own(0)]
 }
@@ -91,7 +91,7 @@ fn best_merit(stock: [Model], free: [GaugeIndex], work: [DrawnJob]) -> Merit {
   best
 }
 
-test "nor does one keep more usual gauges, and then more of yesterday's" (
+test "no way of handing out the gauges keeps more usual ones, and then more of yesterday's" (
   stock: [Model; 4],
   drawn: [DrawnJob; 5],
 ) {

@@ -24,7 +24,7 @@ test "a gauge and its only substitute take turns" {
   expect days_chosen(shop, until(60)).sorted() == [[18], [25]]
 }
 
-test "unless a rental is cheaper than a second shipment" {
+test "a gauge leaves with its only substitute if renting is cheaper than a second shipment" {
   shop = shop_of([gauge_due(25), gauge_due(25)], [inspection_on(0, 60)])
   expect days_chosen(shop, Policy { ..until(60), rental_charge: 5.71 }) == [[25], [25]]
   expect days_chosen(shop, Policy { ..until(60), rental_charge: 5.72 }).sorted() == [[18], [25]]
@@ -76,7 +76,7 @@ test "gauges of any kinds meet from the far ends of their windows" {
   expect days_chosen(shop, Policy { ..until(27), max_early: 9 }) == [[0], [11], [11]]
 }
 
-test "and across a long weekend, even if the lab is quick" {
+test "gauges share a shipment across a long weekend, even if the lab is quick" {
   var shop = shop_of([gauge_due(15), gauge_due(20)], [])
   shop.labs[0].turnaround = 1
   shop.closed = Set.of([18])
@@ -254,7 +254,7 @@ test "in a small shop, no schedule is better than the one that's found" (
   expect_best_schedule(SmallShop { stock: [gauges[0], gauges[1], gauges[2]], spare: none, work })
 }
 
-test "nor is one better when gauges start at the lab" (small: SmallShop) {
+test "in a small shop whose gauges may start at the lab, no schedule is better" (small: SmallShop) {
   set_time_limit(120s)
   expect_best_schedule(small)
 }
@@ -263,7 +263,7 @@ fn perhaps_one_of(days: [Day]) -> Day? {
   if days.is_empty() or Sim.below(2) == 0 { none } else { sim.one_of(days) }
 }
 
-test "nor when some have an announced day" (small: SmallShop) {
+test "in a small shop with announced days, no schedule is better" (small: SmallShop) {
   set_time_limit(120s)
   expect_best_schedule(small, small.stock.map(gauge => perhaps_one_of(gauge.allowed_departures())))
 }
@@ -440,13 +440,15 @@ test "with repeated trips, holidays and one lab, no other last trips are better 
   expect better.is_empty()
 }
 
-test "nor with two labs" (busy: BusyShop) {
+test "with repeated trips, holidays and two labs, no other last trips are better" (busy: BusyShop) {
   set_time_limit(120s)
   (_, better) = busy.compare((a, b) => a.differs_only_in_last_trip(b))
   expect better.is_empty()
 }
 
-test "nor with announced first trips" (busy: BusyShop) {
+test "with repeated trips whose first may be announced, no other last trips are better" (
+  busy: BusyShop,
+) {
   set_time_limit(120s)
   ship_on = busy.stock.map(gauge => {
     perhaps_one_of(busy.all_itineraries(gauge).map(each => each.departures[0].day))
@@ -505,7 +507,7 @@ fn busy_shop(number: u64) -> BusyShop {
   }
 }
 
-test "of 200 such shops, only one has any better schedule" {
+test "of 200 shops with repeated trips and one lab, only one has any better schedule" {
   set_time_limit(120s)
   var missed = List<Int>()
   for number in 0..200 {

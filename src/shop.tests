@@ -5,7 +5,7 @@ test "a gauge that meets a need exactly, or exceeds it, covers it" {
   expect micrometer(-5, 50, 0.001).covers(micrometer())
 }
 
-test "a gauge that falls short in any way doesn't" {
+test "a gauge that falls short of a need in any way doesn't cover it" {
   need = each(
     micrometer(low: -0.000000001),
     micrometer(high: 25.000000001),

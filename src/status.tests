@@ -31,7 +31,7 @@ test "a gauge that's already at the lab is away until it's back" {
   expect month_of(Gauge { ..gauge_due(300), back: 6 }, []) == "0-5 away, 6-30 ready"
 }
 
-test "the order of the departures doesn't matter" {
+test "a gauge's status doesn't depend on the order of its departures" {
   expect month_of(gauge_due(5), [18, 4]) == month_of(gauge_due(5), [4, 18])
 }
 

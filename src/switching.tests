@@ -42,7 +42,7 @@ test "a cheaper lab isn't used if the gauge wouldn't be back for its next trip" 
   expect settled(shop, until(20), [[to_lab(1, 4), to_lab(1, 7)]]) == [[to_lab(1, 4), to_lab(0, 7)]]
 }
 
-test "nor if the calibration would run out before the gauge is back" {
+test "a cheaper lab isn't used if the calibration would run out before the gauge is back" {
   (interval, lab) = each((10, 0), (11, 1))
   var shop = shop_of([either_lab(0, interval)], [])
   shop.labs.push(Lab { ..weekly_lab(), turnaround: 9, gauge_charge: 0 })
