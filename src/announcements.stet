@@ -4,6 +4,7 @@ import ./calendar { Day }
 import ./roster { Departures }
 import ./shop { Gauge, Policy, Shop }
 import ./timing
+import ./trip_rules
 
 // Each holds the day that the announced one is on the wrong side of.
 pub type Obstacle =
@@ -34,18 +35,13 @@ fn obstacle_for(gauge: Gauge, shop: Shop, policy: Policy) -> Obstacle? {
   claim (result is none) == timing.can_keep_day(gauge, shop, policy)
 
   day = try gauge.ship_on
-  period = policy.period
-  if day < period.first { return :before_plan(period.first) }
+  if day < policy.period.first { return :before_plan(policy.period.first) }
 
-  // The trip is left to a later plan, which will judge its day.
-  in_shop_from = max(gauge.back else period.first, period.first)
-  if day > period.last and (gauge.due >= period.last or in_shop_from > period.last) { return none }
-
-  earliest = gauge.due - policy.max_early
-  latest = calendar.next_shipping_day(max(in_shop_from, gauge.due + 1), shop.closed)
-  if day < in_shop_from { return :before_back(in_shop_from) }
-  if day < earliest { return :too_early(earliest) }
-  if day > latest { return :too_late(latest) }
-  if calendar.next_shipping_day(day, shop.closed) != day { return :not_a_shipping_day }
+  // If there's no window, the trip is left to a later plan, which will judge its day.
+  window = try trip_rules.unannounced_window(gauge, none, shop, policy)
+  if day < window.in_shop_from { return :before_back(window.in_shop_from) }
+  if day < window.days.first { return :too_early(window.days.first) }
+  if day > window.days.last { return :too_late(window.days.last) }
+  if not calendar.ships_on(day, shop.closed) { return :not_a_shipping_day }
   none
 }

@@ -35,7 +35,7 @@ pub fn next_shipping_day(earliest: Day, closed: Set<Day>) -> Day {
   claim every day in earliest..result { not is_shipping_day(day, closed) }
 
   var day = earliest
-  while is_weekend(day) or closed.has(day) { day += 1 }
+  while not ships_on(day, closed) { day += 1 }
   day
 }
 

@@ -3,7 +3,7 @@
 import ./calendar
 import ./shop { Departure, Gauge, Policy, Shop }
 import ./timing
-import ./windows
+import ./trip_rules
 
 // No choice of this gauge's trips keeps the rules.
 pub data NoWay { gauge: Gauge }
@@ -46,7 +46,7 @@ fn find_for(gauge: Gauge, shop: Shop, policy: Policy) -> Set<Departure> {
   claim if fails { has_no_way(gauge, shop, policy) } else { are_dead(result, gauge, shop, policy) }
 
   var dead_ends = Set<Departure>()
-  first_window = windows.after(gauge, none, shop, policy) else return dead_ends
+  first_window = trip_rules.next_window(gauge, none, shop, policy) else return dead_ends
   for day in reverse first_window.days.first..policy.period.last - gauge.interval {
     invariant are_dead(dead_ends, gauge, shop, policy)
 
@@ -79,7 +79,7 @@ fn can_go_on(
     not (timing.is_complete(gauge, trips, shop, policy) and reaches(trips, previous))
   }
 
-  window = windows.after(gauge, previous, shop, policy) else return true
+  window = trip_rules.next_window(gauge, previous, shop, policy) else return true
   for day in window.days.first..window.days.last + 1 {
     invariant every tried: Departure {
       if window.allows(tried.day, shop) and tried.day < day and gauge.labs.has(tried.lab) {

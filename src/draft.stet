@@ -9,7 +9,7 @@ import ./roster { Departures }
 import ./shop { Departure, Gauge, GaugeIndex, Policy, Shop, is_return_day }
 import ./status
 import ./timing
-import ./windows { Window }
+import ./trip_rules { Window }
 
 type Trip {
   departure: Departure,
@@ -267,7 +267,7 @@ pub fn Draft.next_window(self, gauge: GaugeIndex) -> Window? {
   claim if result is some(window) { @is_next(gauge, window) }
 
   previous = @trips[gauge].last().map(trip => trip.departure)
-  windows.after(@shop.gauges[gauge], previous, @shop, @policy)
+  trip_rules.next_window(@shop.gauges[gauge], previous, @shop, @policy)
 }
 
 pub fn Draft.shipping_days(self, window: Window) -> List<Day> {
@@ -354,7 +354,7 @@ pub fn Draft.may_add(self, gauge: GaugeIndex, window: Window, departure: Departu
       and timing.is_in_time(@shop.gauges[gauge], departure, @shop))
 
   window.days.has(departure.day)
-    and calendar.next_shipping_day(departure.day, @shop.closed) == departure.day
+    and calendar.ships_on(departure.day, @shop.closed)
     and @shop.gauges[gauge].labs.has(departure.lab)
     and dead_ends.is_in_time(@shop.gauges[gauge], departure, @shop)
 }

@@ -1,4 +1,4 @@
-// Works out the days on which a gauge's next trip may start.
+// The rules about one trip, as the running code has them. The claims have them in timing.stet.
 import ./calendar { Day, Period, is_shipping_day }
 import ./shop { Departure, Gauge, Policy, Shop, is_return_day }
 import ./timing
@@ -13,9 +13,9 @@ pub spec fn Window.allows(self, day: Day, shop: Shop) -> Bool {
   @days.first <= day <= @days.last and is_shipping_day(day, shop.closed)
 }
 
-// `previous` is the gauge's last departure in this plan, if it has had one. Returns none if it
-// needs no further trip.
-pub fn after(gauge: Gauge, previous: Departure?, shop: Shop, policy: Policy) -> Window? {
+// Returns the days on which the gauge's next trip may start, or none if it needs no further trip.
+// `previous` is its last departure in this plan, if it has had one.
+pub fn next_window(gauge: Gauge, previous: Departure?, shop: Shop, policy: Policy) -> Window? {
   proved require timing.can_keep_day(gauge, shop, policy)
   proved require if previous is some(departure) {
     timing.can_ship(gauge, none, shop, policy.period, departure.day)
@@ -35,6 +35,22 @@ pub fn after(gauge: Gauge, previous: Departure?, shop: Shop, policy: Policy) -> 
     }
   }
 
+  window = try unannounced_window(gauge, previous, shop, policy)
+  if previous is none and gauge.ship_on is some(day) {
+    return Window { ..window, days: Period { first: day, last: day } }
+  }
+
+  window
+}
+
+// Like `next_window`, but it has all the days that the trip could have if none had been announced.
+// A ship_on within the plan still makes the trip necessary.
+pub fn unannounced_window(
+  gauge: Gauge,
+  previous: Departure?,
+  shop: Shop,
+  policy: Policy,
+) -> Window? {
   period = policy.period
   (due, in_shop_from) = if previous is some(departure) {
     (departure.day + gauge.interval, shop.return_day(departure))
@@ -43,11 +59,8 @@ pub fn after(gauge: Gauge, previous: Departure?, shop: Shop, policy: Policy) -> 
   }
 
   runs_out = due < period.last and in_shop_from <= period.last
-  if previous is none and gauge.ship_on is some(day) and (runs_out or day <= period.last) {
-    return Window { due, in_shop_from, days: Period { first: day, last: day } }
-  }
-
-  if not runs_out { return none }
+  is_announced = previous is none and gauge.ship_on is some(day) and day <= period.last
+  if not runs_out and not is_announced { return none }
 
   first = max(in_shop_from, due - policy.max_early)
   last = calendar.next_shipping_day(max(in_shop_from, due + 1), shop.closed)
