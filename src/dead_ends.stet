@@ -1,7 +1,8 @@
 // Looks ahead for calibrations that would run out before the gauge is back. A trip can be in time
-// itself, and still leave no good day for the next one, or for one long after that.
-import ./calendar
-import ./shop { Departure, Gauge, Policy, Shop }
+// itself, and still leave no good day for the next one, or for one long after that. Such a
+// departure is a dead end.
+import ./calendar { Day }
+import ./shop { Departure, Gauge, Policy, Shop, is_return_day }
 import ./timing
 import ./trip_rules
 
@@ -88,9 +89,12 @@ fn can_go_on(
     }
 
     if not calendar.ships_on(day, shop.closed) { continue }
-    if gauge.labs.any(lab => is_promising(gauge, Departure { day, lab }, dead_ends, shop)) {
-      return true
-    }
+    has_promising_lab = gauge.labs.any(lab => {
+      departure = Departure { day, lab }
+      is_promising(gauge, departure, shop.return_day(departure), dead_ends)
+    })
+
+    if has_promising_lab { return true }
   }
 
   prove every trips: List<Departure> {
@@ -124,21 +128,18 @@ proof fn has_next_trip(
   }
 }
 
-// The gauge is back no later than its Next due.
-pub fn is_in_time(gauge: Gauge, departure: Departure, shop: Shop) -> Bool {
-  claim result == timing.is_in_time(gauge, departure, shop)
-
-  shop.return_day(departure) <= departure.day + gauge.interval
-}
-
-// The trip is back in time, and isn't a dead end.
+// The trip, which returns on `back`, is in time and isn't a dead end.
 pub fn is_promising(
   gauge: Gauge,
   departure: Departure,
+  back: Day,
   dead_ends: Set<Departure>,
-  shop: Shop,
 ) -> Bool {
-  claim result == (timing.is_in_time(gauge, departure, shop) and not dead_ends.has(departure))
+  claim every shop: Shop {
+    if is_return_day(shop, departure, back) {
+      result == (timing.is_in_time(gauge, departure, shop) and not dead_ends.has(departure))
+    }
+  }
 
-  is_in_time(gauge, departure, shop) and not dead_ends.has(departure)
+  trip_rules.is_in_time(gauge, departure, back) and not dead_ends.has(departure)
 }

@@ -152,6 +152,6 @@ test "a gauge is refused just if it has no way, and a trip is promising just if 
 
   expect has_way
   for trip, works in answers {
-    expect is_promising(shop.gauges[0], trip, found[0], shop) == works
+    expect is_promising(shop.gauges[0], trip, shop.return_day(trip), found[0]) == works
   }
 }

@@ -46,6 +46,8 @@ spec fn is_out(trips: [Trip], gauge: Gauge, day: Day) -> Bool {
     or any trip in trips { trip.absence.first <= day <= trip.absence.last }
 }
 
+fn Trip.back(self) -> Day { @absence.last + 1 }
+
 fn Trip.is_late(self) -> Bool { @departure.day > @due }
 
 fn Trip.days_early(self) -> Int { max(@due - @departure.day, 0) }
@@ -306,7 +308,8 @@ fn Draft.trip_on(self, gauge: GaugeIndex, window: Window, departure: Departure) 
 pub fn Draft.is_promising(self, gauge: GaugeIndex, departure: Departure) -> Bool {
   claim if result { timing.is_in_time(@shop.gauges[gauge], departure, @shop) }
 
-  dead_ends.is_promising(@shop.gauges[gauge], departure, @dead_ends[gauge], @shop)
+  back = @shop.return_day(departure)
+  dead_ends.is_promising(@shop.gauges[gauge], departure, back, @dead_ends[gauge])
 }
 
 // Returns the promising day in the gauge's window, and approved lab, that add least to the score.
@@ -315,21 +318,18 @@ pub fn Draft.best_departure(edit self, gauge: GaugeIndex, window: Window) -> Dep
   claim timing.is_in_time(@shop.gauges[gauge], result, @shop)
   claim @differs_only_in(old self, gauge) and @sent(gauge) == old @sent(gauge)
 
-  labs = @shop.gauges[gauge].labs
-  interval = @shop.gauges[gauge].interval
-  slowest = labs.max_by(lab => @shop.labs[lab].turnaround) else panic("a gauge has a lab")
+  record = @shop.gauges[gauge]
+  slowest = record.labs.max_by(lab => @shop.labs[lab].turnaround) else panic("a gauge has a lab")
   latest_return = @shop.return_day(Departure { day: window.days.last, lab: slowest })
   needed =
     @coverage.days_needed(gauge, Period { first: window.days.first, last: latest_return - 1 })
   days = @shipping_days(window)
   var best: (Score, Departure)? = none
-  for lab in labs {
+  for lab in record.labs {
     for day in days {
       departure = Departure { day, lab }
       trip = @trip_on(gauge, window, departure)
-
-      // This is `is_promising`, without working out the day of return again.
-      if trip.absence.last >= day + interval or @dead_ends[gauge].has(departure) { continue }
+      if not dead_ends.is_promising(record, departure, trip.back(), @dead_ends[gauge]) { continue }
 
       score = @score_of(Cost {
         rental_days: needed.count(each => trip.absence.has(each)),
@@ -356,7 +356,7 @@ pub fn Draft.may_add(self, gauge: GaugeIndex, window: Window, departure: Departu
   window.days.has(departure.day)
     and calendar.ships_on(departure.day, @shop.closed)
     and @shop.gauges[gauge].labs.has(departure.lab)
-    and dead_ends.is_in_time(@shop.gauges[gauge], departure, @shop)
+    and trip_rules.is_in_time(@shop.gauges[gauge], departure, @shop.return_day(departure))
 }
 
 pub fn Draft.add_trip(edit self, gauge: GaugeIndex, window: Window, departure: Departure) {

@@ -108,7 +108,7 @@ pub fn Plan.due_after(self, gauge: GaugeIndex, departure: Departure) -> Day {
     }
   }
 
-  departure.day + @shop.gauges[gauge].interval
+  @shop.gauges[gauge].next_due(departure)
 }
 
 // From this departure until its own lab can have returned the gauge, nobody uses or packs it.

@@ -81,6 +81,9 @@ pub data Departure { day: Day, lab: LabIndex }
 
 pub Departure is Ordered
 
+// The last day of the calibration that the gauge gets on this trip.
+pub fn Gauge.next_due(self, departure: Departure) -> Day { departure.day + @interval }
+
 pub data Shop {
   gauges: List<Gauge>,
   inspections: List<Inspection>,

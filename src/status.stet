@@ -47,7 +47,7 @@ pub fn on_day(gauge: Gauge, departures: [Departure], shop: Shop, day: Day) -> St
   if departures.any(departure => departure.day <= day < shop.return_day(departure)) { return :away }
 
   is_current = if departures.any(departure => departure.day <= day) {
-    departures.any(departure => departure.day <= day <= departure.day + gauge.interval)
+    departures.any(departure => departure.day <= day <= gauge.next_due(departure))
   } else {
     day <= gauge.due
   }

@@ -53,7 +53,7 @@ pub fn unannounced_window(
 ) -> Window? {
   period = policy.period
   (due, in_shop_from) = if previous is some(departure) {
-    (departure.day + gauge.interval, shop.return_day(departure))
+    (gauge.next_due(departure), shop.return_day(departure))
   } else {
     (gauge.due, max(gauge.back else period.first, period.first))
   }
@@ -65,4 +65,14 @@ pub fn unannounced_window(
   first = max(in_shop_from, due - policy.max_early)
   last = calendar.next_shipping_day(max(in_shop_from, due + 1), shop.closed)
   Window { due, in_shop_from, days: Period { first, last } }
+}
+
+// The gauge is back no later than its Next due. `back` is its `Shop.return_day`, which is passed in
+// because the search already has it, and would be slowed by working it out again.
+pub fn is_in_time(gauge: Gauge, departure: Departure, back: Day) -> Bool {
+  claim every shop: Shop {
+    if is_return_day(shop, departure, back) { result == timing.is_in_time(gauge, departure, shop) }
+  }
+
+  back <= gauge.next_due(departure)
 }
