@@ -161,8 +161,8 @@ pub fn Matching.put_back(edit self, candidates: Candidates, gauge: GaugeIndex) {
   var tried = List.filled(candidates.pools.size, false)
   spec untried = tried
   for at in 0..@unserved.size {
-    // The attempts can share `tried`, since a pool that was a dead end for one is for them all.
-    invariant @duties == duties and are_dead_ends(@work, candidates, duties, untried, tried)
+    // The attempts can share `tried`, since a pool that one has exhausted is no use to the rest.
+    invariant @duties == duties and are_exhausted(@work, candidates, duties, untried, tried)
     invariant every job in @unserved[..at] { is_tried(candidates, tried, job) }
 
     if serve(edit @duties, candidates, @unserved[at], edit tried, @work) {
@@ -194,7 +194,7 @@ spec fn reached(candidates: Candidates, duties: [Duty], tried: [Bool]) -> [Bool]
 }
 
 // In each pool that has been tried since `before`, every ready gauge has been reached.
-spec fn are_dead_ends(
+spec fn are_exhausted(
   work: Workday,
   candidates: Candidates,
   duties: [Duty],
@@ -250,7 +250,7 @@ fn serve(
   claim if not result {
     duties == old duties
       and is_tried(candidates, tried, inspection)
-      and are_dead_ends(work, candidates, duties, old tried, tried)
+      and are_exhausted(work, candidates, duties, old tried, tried)
   }
 
   pool = candidates.pool_of[inspection]
@@ -265,7 +265,7 @@ fn serve(
 
   spec entered = tried
   for at, gauge in gauges {
-    invariant duties == old duties and are_dead_ends(work, candidates, duties, entered, tried)
+    invariant duties == old duties and are_exhausted(work, candidates, duties, entered, tried)
     invariant every passed in gauges[..at] {
       passed < duties.size
         and (reached(candidates, duties, tried)[passed] or duties[passed] is :out)
