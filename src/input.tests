@@ -1,4 +1,5 @@
 import sim
+import ./csv_rows { Problem }
 import ./fixtures { any_padding, gauge_due, inspection_on, micrometer, retyped, weekly_lab }
 
 fn gauges_in(rows: Str) -> List<Gauge> {
@@ -272,6 +273,12 @@ test "no spaces around any cell or column's name change what's read, or why it's
   if has_blank_row { cells[1] = cells[1].map(_ => Text("")) }
   padded = cells.map(row => row.map(cell => any_spaces() + cell + any_spaces()))
   expect sheet.outcome(padded) == sheet.outcome(cells)
+}
+
+test "a column's name loses any whitespace at its ends, but a cell only spaces and tabs" {
+  (padding, is_trimmed) = each(("\t", true), ("\n", false), ("\u{2003}", false))
+  expect read_labs("\"id{padding}\",turnaround,shipment_charge\n\"North{padding}\",7,40")[0].id
+    == if is_trimmed { "North" } else { "North{padding}" }
 }
 
 test "a usual gauge that looks blank is none" (_seed: u8) {

@@ -7,6 +7,7 @@ import zone
 import ./aims
 import ./announcements { Obstacle }
 import ./calendar { Day, Period, date_of }
+import ./csv_rows
 import ./input
 import ./kinds { Kinds }
 import ./plan { Plan }
@@ -60,7 +61,7 @@ type BadInput { message: Text }
 
 fn place(file: cli.File, line: Int) -> Text { "{file.text()}: line {line}" }
 
-fn read_table<T: Owned>(file: cli.File, parse: fn(Str) -> T fails input.Problem) -> T {
+fn read_table<T: Owned>(file: cli.File, parse: fn(Str) -> T fails csv_rows.Problem) -> T {
   text = io.read_text(file.path()) catch e { fail BadInput { message: "{e.unquoted()}" } }
   parse(text) catch e {
     fail BadInput { message: "{place(file, e.line)}: {e.message}" }

@@ -32,6 +32,9 @@ pub fn standard(name: Str) -> Text {
   unicode.nfc(unicode.words(visible).join(" ")).replace(greek_mu, micro_sign)
 }
 
+// It has nothing but spaces and invisible characters.
+pub fn looks_blank(cell: Str) -> Bool { standard(cell).is_empty() }
+
 // Also spells out the single characters for degrees Celsius and Fahrenheit.
 pub fn standard_unit(unit: Str) -> Text {
   standard(unit.replace("\u{2103}", "°C").replace("\u{2109}", "°F"))
