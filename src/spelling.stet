@@ -32,8 +32,14 @@ pub fn standard(name: Str) -> Text {
   unicode.nfc(unicode.words(visible).join(" ")).replace(greek_mu, micro_sign)
 }
 
-// It has nothing but spaces and invisible characters.
-pub fn looks_blank(cell: Str) -> Bool { standard(cell).is_empty() }
+// Its `standard` form would be empty.
+pub fn looks_blank(cell: Str) -> Bool {
+  for character in cell.chars {
+    if not character.is_space() and not unicode.is_default_ignorable(character) { return false }
+  }
+
+  true
+}
 
 // Also spells out the single characters for degrees Celsius and Fahrenheit.
 pub fn standard_unit(unit: Str) -> Text {
@@ -52,4 +58,11 @@ pub fn cased_key(name: Str) -> Text {
   }
 
   cased
+}
+
+test "a character looks blank just if its standard form is empty" {
+  for code in 0..0x110000 {
+    character = Char.of(u32(code)) else continue
+    expect looks_blank(" {character}") == standard(" {character}").is_empty()
+  }
 }
