@@ -3,14 +3,13 @@ import csv
 import time
 import ./calendar { Period }
 import ./csv_rows { BadRow, Columns }
+import ./refusals
 import ./shop {
   Approved, Capability, Charge, Gauge, GaugeIndex, Inspection, Lab, LabIndex, Measure, PositiveDays,
 }
 import ./spelling
 
 const default_interval = 365
-
-pub const due_before_back = "due is before back: give the due date of the new calibration"
 
 type Name = Text where not spelling.looks_blank(it), "can't be blank"
 
@@ -130,7 +129,7 @@ fn GaugeRow.to_gauge(self, line: Int, labs: [Lab], lab_by_id: Map<Text, LabIndex
     fail BadRow { message: "a {interval}-day calibration would run out before {name} returns it" }
   }
 
-  if @back is some(back) and @due < back { fail BadRow { message: due_before_back } }
+  if @back is some(back) and @due < back { fail BadRow { message: refusals.due_before_back } }
 
   Gauge {
     id: @id,

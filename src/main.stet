@@ -5,67 +5,24 @@ import system
 import time
 import zone
 import ./aims
-import ./announcements { Obstacle }
-import ./calendar { Day, Period, date_of }
+import ./announcements
+import ./calendar { Day, Period }
 import ./csv_rows
 import ./input
 import ./kinds { Kinds }
+import ./options { Options }
 import ./plan { Plan }
+import ./refusals { Refusal, place }
 import ./report
 import ./rotation
-import ./shop {
-  Charge, Days, Gauge, Lab, Policy, PositiveDays, Shop, has_returns_moved, is_awaited,
-}
+import ./shop { Lab, Policy, Shop, has_returns_moved, is_awaited }
 
 // The most days from a plan's first to its last.
 const max_plan_days = 3_660
 
-// Staggers shipments of gauges to calibration labs, so that every inspection can go ahead.
-data Options {
-  // CSV: id, kind, unit, min, max, accuracy, due [, interval_days, back, labs, ship_on]
-  gauges: cli.File,
-  inspections: cli.File,  // CSV: id, date, kind, unit, min, max, accuracy [, last_date, gauge]
-  labs: cli.File?,        // CSV: id, turnaround, shipment_charge [, gauge_charge]
-  // without --labs, required: calendar days until a gauge is usable again
-  turnaround: PositiveDays?,
-  // without --labs, required: the charge for each shipment, there and back
-  shipment_charge: Charge?,
-  gauge_charge: Charge?,    // without --labs: any further charge for each gauge in a shipment
-  rental_charge: Charge?,   // a day's rent for one gauge, to rent where that's cheaper
-  max_early: Days = 30,     // how long before its due date a gauge may leave
-  closed: List<time.Date>,  // a weekday on which nothing ships or arrives
-  start: time.Date?,        // the plan's first day, if not today
-  until: time.Date?,        // plan at least this far, even past the last inspection
-  status: Bool,             // also print each gauge's status on each day
-}
-  where labs is not none or turnaround is not none, "--turnaround is needed",
-    labs is not none or shipment_charge is not none, "--shipment-charge is needed",
-    labs is none or (turnaround is none and shipment_charge is none and gauge_charge is none),
-    "--labs can't be used with --turnaround, --shipment-charge or --gauge-charge"
-
-Options is cli.Cli {
-  gauges as "GAUGES"
-  inspections as "INSPECTIONS"
-  labs as "--labs FILE"
-  turnaround as "--turnaround DAYS"
-  shipment_charge as "--shipment-charge AMOUNT"
-  gauge_charge as "--gauge-charge AMOUNT"
-  rental_charge as "--rental-charge AMOUNT"
-  max_early as "--max-early DAYS"
-  closed as "--closed DATE"
-  start as "--from DATE"
-  until as "--until DATE"
-}
-
-type BadInput { message: Text }
-
-fn place(file: cli.File, line: Int) -> Text { "{file.text()}: line {line}" }
-
 fn read_table<T: Owned>(file: cli.File, parse: fn(Str) -> T fails csv_rows.Problem) -> T {
-  text = io.read_text(file.path()) catch e { fail BadInput { message: "{e.unquoted()}" } }
-  parse(text) catch e {
-    fail BadInput { message: "{place(file, e.line)}: {e.message}" }
-  }
+  text = io.read_text(file.path()) catch e { fail Refusal { message: "{e.unquoted()}" } }
+  parse(text) catch e { fail refusals.on_line(file, e.line, e.message) }
 }
 
 fn read_labs(options: Options) -> List<Lab> {
@@ -102,15 +59,15 @@ fn read_shop(options: Options) -> Shop {
 
 fn today() -> time.Date {
   local = zone.local(system.time_zone()) catch _ {
-    fail BadInput { message: "the time zone is unknown, so give today's date with --from" }
+    fail Refusal { message: "the time zone is unknown, so give today's date with --from" }
   }
 
   local.to_local(Clock.now()).date
 }
 
-fn too_late(subject: Str, start: time.Date) -> BadInput {
+fn too_late(subject: Str, start: time.Date) -> Refusal {
   limit = max_plan_days.with_commas()
-  BadInput { message: "{subject} more than {limit} days after the plan's first day, {start}" }
+  Refusal { message: "{subject} more than {limit} days after the plan's first day, {start}" }
 }
 
 fn period_to_plan(options: Options, shop: Shop) -> Period {
@@ -140,7 +97,7 @@ fn period_to_plan(options: Options, shop: Shop) -> Period {
   var last: Day = first
   if options.until is some(date) { last = date.day_number() }
   if last < first {
-    fail BadInput { message: "--until is before the plan's first day" }
+    fail Refusal { message: "--until is before the plan's first day" }
   }
 
   latest = first + max_plan_days
@@ -154,23 +111,6 @@ fn period_to_plan(options: Options, shop: Shop) -> Period {
   }
 
   Period { first, last }
-}
-
-fn explain(obstacle: Obstacle) -> Text {
-  match obstacle {
-    :before_plan(day) => "is before the plan's first day, {date_of(day)}"
-    :before_back(day) => "is before the gauge is back, on {date_of(day)}"
-    :too_early(day) => "is before {date_of(day)}, the earliest that --max-early allows"
-    :too_late(day) =>
-      "is after {date_of(day)}, the first shipping day on which the gauge is overdue"
-    :not_a_shipping_day => "is at a weekend or on a closed day"
-  }
-}
-
-fn explain_no_way(gauge: Gauge) -> Text {
-  "a {gauge.interval}-day calibration would run out before gauge {gauge.id} is back from one of "
-    + "its trips, whichever allowed days and labs are chosen"
-    + if gauge.ship_on is none { "" } else { " to go with its ship_on" }
 }
 
 fn make_plan(options: Options, take shop: Shop) -> Plan {
@@ -221,19 +161,16 @@ fn make_plan(options: Options, take shop: Shop) -> Plan {
 
   period = period_to_plan(options, shop)
   shop.move_returns(period.first) catch e {
-    fail BadInput {
-      message: "{place(options.gauges, e.line)}: {input.due_before_back} "
-        + "(back moves to the next shipping day)",
-    }
+    fail refusals.on_line(options.gauges, e.line, refusals.due_before_moved_back)
   }
 
   policy = Policy { period, max_early: options.max_early, rental_charge: options.rental_charge }
   announcements.check(shop, policy) catch e {
-    fail BadInput { message: "{place(options.gauges, e.line)}: ship_on {explain(e.obstacle)}" }
+    fail refusals.on_line(options.gauges, e.line, refusals.cannot_keep_ship_on(e.obstacle))
   }
 
   departures = rotation.choose_departures(shop, policy) catch e {
-    fail BadInput { message: "{place(options.gauges, e.gauge.line)}: {explain_no_way(e.gauge)}" }
+    fail refusals.on_line(options.gauges, e.gauge.line, refusals.no_way_for(e.gauge))
   }
 
   Plan(shop, policy, departures)
@@ -253,7 +190,7 @@ fn main() -> u8 {
   options = cli.read<Options>("gauge-rotation") catch e { return cli.report(e) }
   text = run(options) catch e {
     return match e {
-      BadInput(problem) => report_error(2, problem.message)
+      Refusal(refusal) => report_error(2, refusal.message)
       kinds.Clash(clash) => report_error(2, clash.message)
       calendar.OutsideCalendar(_) => report_error(2, "the plan has a date after the year 9999")
     }
