@@ -1,11 +1,17 @@
-// Reads the quality office's CSV files, and refuses whatever could make a plan mislead.
+// Reads the shop from the quality office's three files, and refuses whatever could make a plan
+// mislead. This says what the files mean, and csv_rows.stet has the mechanics.
+import cli
 import csv
+import io
 import time
 import ./calendar { Period }
 import ./csv_rows { BadRow, Columns }
-import ./refusals
+import ./kinds { Kinds }
+import ./options { Options }
+import ./refusals { Refusal, place }
 import ./shop {
   Approved, Capability, Charge, Gauge, GaugeIndex, Inspection, Lab, LabIndex, Measure, PositiveDays,
+  Shop,
 }
 import ./spelling
 
@@ -50,7 +56,51 @@ const lab_columns = Columns { optional: ["gauge_charge"] }
 const gauge_columns = Columns { optional: ["interval_days", "back", "labs", "ship_on"], measures }
 const inspection_columns = Columns { optional: ["last_date", "gauge"], measures }
 
-pub fn read_labs(text: Str) -> List<Lab> {
+// A shop with several faults is refused for the first that these steps meet.
+pub fn read_shop(options: Options) -> Shop {
+  labs = if options.labs is some(file) {
+    read_file(file, text => read_labs(text))
+  } else {
+    [only_lab(options)]
+  }
+
+  var gauges = read_file(options.gauges, text => read_gauges(text, labs))
+  var inspections = read_file(options.inspections, text => read_inspections(text, gauges))
+
+  var known = Kinds()
+  for edit gauge in gauges {
+    check_spelling(edit gauge.capability, edit known, place(options.gauges, gauge.line))
+  }
+
+  for edit job in inspections {
+    check_spelling(edit job.need, edit known, place(options.inspections, job.line))
+  }
+
+  closed = Set.of(options.closed.map(date => Int(date.day_number())))
+  Shop { gauges, inspections, labs, closed }
+}
+
+fn read_file<T: Owned>(file: cli.File, parse: fn(Str) -> T fails csv_rows.Problem) -> T {
+  text = io.read_text(file.path()) catch e { fail Refusal { message: "{e.unquoted()}" } }
+  parse(text) catch e { fail refusals.on_line(file, e.line, e.message) }
+}
+
+fn only_lab(options: Options) -> Lab {
+  Lab {
+    id: none,
+    turnaround: options.turnaround else panic("it's required without --labs"),
+    shipment_charge: options.shipment_charge else panic("it's required without --labs"),
+    gauge_charge: options.gauge_charge else 0,
+  }
+}
+
+// Refuses a kind or a unit whose capitals have changed, and gives the kind its first spelling.
+fn check_spelling(edit measured: Capability, edit known: Kinds, at: Str) {
+  measured.kind = known.check_kind(measured.kind, at)
+  known.check_unit(measured.kind, measured.unit, at)
+}
+
+fn read_labs(text: Str) -> List<Lab> {
   var labs = List<Lab>(), ids = Set<Text>()
   csv_rows.for_each<LabRow>(text, lab_columns, (row, _) => {
     if row.id.has(';') { fail BadRow { message: "id: can't have a semicolon" } }
@@ -67,7 +117,7 @@ pub fn read_labs(text: Str) -> List<Lab> {
   labs
 }
 
-pub fn read_gauges(text: Str, labs: [Lab]) -> List<Gauge> {
+fn read_gauges(text: Str, labs: [Lab]) -> List<Gauge> {
   var lab_by_id = Map<Text, LabIndex>()
   for index, lab in labs {
     if lab.id is some(id) { lab_by_id[spelling.key(id)] = index }
@@ -86,7 +136,7 @@ pub fn read_gauges(text: Str, labs: [Lab]) -> List<Gauge> {
   gauges
 }
 
-pub fn read_inspections(text: Str, gauges: [Gauge]) -> List<Inspection> {
+fn read_inspections(text: Str, gauges: [Gauge]) -> List<Inspection> {
   var gauge_by_id = Map<Text, GaugeIndex>(), inspections = List<Inspection>()
   for index, gauge in gauges { gauge_by_id[spelling.key(gauge.id)] = index }
 

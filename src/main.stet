@@ -7,55 +7,16 @@ import zone
 import ./aims
 import ./announcements
 import ./calendar { Day, Period }
-import ./csv_rows
 import ./input
-import ./kinds { Kinds }
 import ./options { Options }
 import ./plan { Plan }
 import ./refusals { Refusal, place }
 import ./report
 import ./rotation
-import ./shop { Lab, Policy, Shop, has_returns_moved, is_awaited }
+import ./shop { Policy, Shop, has_returns_moved, is_awaited }
 
 // The most days from a plan's first to its last.
 const max_plan_days = 3_660
-
-fn read_table<T: Owned>(file: cli.File, parse: fn(Str) -> T fails csv_rows.Problem) -> T {
-  text = io.read_text(file.path()) catch e { fail Refusal { message: "{e.unquoted()}" } }
-  parse(text) catch e { fail refusals.on_line(file, e.line, e.message) }
-}
-
-fn read_labs(options: Options) -> List<Lab> {
-  if options.labs is some(file) { return read_table(file, text => input.read_labs(text)) }
-
-  [
-    Lab {
-      id: none,
-      turnaround: options.turnaround else panic("it's required without --labs"),
-      shipment_charge: options.shipment_charge else panic("it's required without --labs"),
-      gauge_charge: options.gauge_charge else 0,
-    },
-  ]
-}
-
-fn read_shop(options: Options) -> Shop {
-  labs = read_labs(options)
-  var gauges = read_table(options.gauges, text => input.read_gauges(text, labs))
-  var inspections = read_table(options.inspections, text => input.read_inspections(text, gauges))
-
-  var known = Kinds()
-  for edit gauge in gauges {
-    edit offer = gauge.capability
-    offer.kind = known.admit(offer.kind, offer.unit, place(options.gauges, gauge.line))
-  }
-
-  for edit job in inspections {
-    job.need.kind = known.admit(job.need.kind, job.need.unit, place(options.inspections, job.line))
-  }
-
-  closed = Set.of(options.closed.map(date => Int(date.day_number())))
-  Shop { gauges, inspections, labs, closed }
-}
 
 fn today() -> time.Date {
   local = zone.local(system.time_zone()) catch _ {
@@ -177,7 +138,7 @@ fn make_plan(options: Options, take shop: Shop) -> Plan {
 }
 
 fn run(options: Options) -> Text {
-  plan = make_plan(options, read_shop(options))
+  plan = make_plan(options, input.read_shop(options))
   text = report.plan_text(plan)
   if options.status { text + report.status_text(plan) } else { text }
 }
@@ -191,7 +152,6 @@ fn main() -> u8 {
   text = run(options) catch e {
     return match e {
       Refusal(refusal) => report_error(2, refusal.message)
-      kinds.Clash(clash) => report_error(2, clash.message)
       calendar.OutsideCalendar(_) => report_error(2, "the plan has a date after the year 9999")
     }
   }
