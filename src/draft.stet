@@ -48,11 +48,39 @@ spec fn is_out(trips: [Trip], gauge: Gauge, day: Day) -> Bool {
 
 fn Trip.back(self) -> Day { @absence.last + 1 }
 
-fn Trip.is_late(self) -> Bool { @departure.day > @due }
+// What some trips add to the score, apart from rentals, which `Coverage` counts.
+type Cost {
+  charges: i128 = 0,  // in cents
+  late_trips: Int = 0,
+  days_early: Int = 0,
+  detours: Int = 0,
+}
 
-fn Trip.days_early(self) -> Int { max(@due - @departure.day, 0) }
+fn Cost.add(edit self, other: Cost) {
+  @charges += other.charges
+  @late_trips += other.late_trips
+  @days_early += other.days_early
+  @detours += other.detours
+}
 
-type Cost { rental_days: Int, charges: i128, late_trips: Int, days_early: Int, detours: Int }
+fn Cost.subtract(edit self, other: Cost) {
+  @charges -= other.charges
+  @late_trips -= other.late_trips
+  @days_early -= other.days_early
+  @detours -= other.detours
+}
+
+// What the trip adds to a schedule whose other trips make up these shipments.
+fn Trip.cost(self, shop: Shop, shipment_sizes: Map<Departure, Int>) -> Cost {
+  lab = shop.labs[@departure.lab]
+  opening = if shipment_sizes.has(@departure) { 0 } else { lab.shipment_charge.units }
+  Cost {
+    charges: i128(opening) + lab.gauge_charge.units,
+    late_trips: Int(@departure.day > @due),
+    days_early: max(@due - @departure.day, 0),
+    detours: Int(@is_detour),
+  }
+}
 
 // Lower is better, and an earlier item outweighs all the later ones.
 pub type Score = (i128, i128, Int, Int, Int)
@@ -64,10 +92,7 @@ pub type Draft {
   dead_ends: List<Set<Departure>>,  // for each gauge
   coverage: Coverage,
   shipment_sizes: Map<Departure, Int> = Map(),
-  charges: i128 = 0,  // in cents
-  late_trips: Int = 0,
-  days_early: Int = 0,
-  detours: Int = 0,
+  cost: Cost = Cost {},  // of all the trips
 }
   claim @trips.size == @shop.gauges.size
   claim timing.can_keep_days(@shop, @policy)
@@ -80,11 +105,11 @@ pub type Draft {
     }
   }
   claim counts_departures(@shipment_sizes, @trips)
-  claim @charges
+  claim @cost.charges
     == shipment_cents_in(@shipment_sizes, @shop) + @trips.sum(trips => gauge_cents_in(trips, @shop))
-  claim @late_trips == @trips.sum(trips => late_in(trips))
-  claim @days_early == @trips.sum(trips => days_early_in(trips))
-  claim @detours == @trips.sum(trips => detours_in(trips))
+  claim @cost.late_trips == @trips.sum(trips => late_in(trips))
+  claim @cost.days_early == @trips.sum(trips => days_early_in(trips))
+  claim @cost.detours == @trips.sum(trips => detours_in(trips))
 
 spec fn shipment_cents_in(sizes: Map<Departure, Int>, shop: Shop) -> Int {
   sizes.entry_list().sum(entry => aims.shipment_cents(shop, entry.key.lab))
@@ -239,27 +264,15 @@ pub fn Draft.shipment_size(self, departure: Departure) -> Int {
 pub fn Draft.score(self) -> Score {
   claim if @is_finished() { result == @true_score() } by { totals_are_true(self) }
 
-  @score_of(Cost {
-    rental_days: @coverage.rental_days,
-    charges: @charges,
-    late_trips: @late_trips,
-    days_early: @days_early,
-    detours: @detours,
-  })
+  @score_of(@coverage.rental_days, @cost)
 }
 
-fn Draft.score_of(self, cost: Cost) -> Score {
-  rental_days = i128(cost.rental_days)
+fn Draft.score_of(self, rental_days: i128, cost: Cost) -> Score {
+  Cost { charges, late_trips, days_early, detours } = cost
   if @policy.rental_charge is some(charge) {
-    (
-      cost.charges + rental_days * charge.units,
-      rental_days,
-      cost.late_trips,
-      cost.days_early,
-      cost.detours,
-    )
+    (charges + rental_days * charge.units, rental_days, late_trips, days_early, detours)
   } else {
-    (rental_days, cost.charges, cost.late_trips, cost.days_early, cost.detours)
+    (rental_days, charges, late_trips, days_early, detours)
   }
 }
 
@@ -283,13 +296,6 @@ pub fn Draft.shipping_days(self, window: Window) -> List<Day> {
   }
 
   days
-}
-
-// What one more gauge on this departure would add to the charges, in cents.
-fn added_charge(shop: Shop, shipment_sizes: Map<Departure, Int>, departure: Departure) -> i128 {
-  lab = shop.labs[departure.lab]
-  opening = if shipment_sizes.has(departure) { 0 } else { lab.shipment_charge.units }
-  i128(opening) + lab.gauge_charge.units
 }
 
 fn Draft.trip_on(self, gauge: GaugeIndex, window: Window, departure: Departure) -> Trip {
@@ -331,14 +337,8 @@ pub fn Draft.best_departure(edit self, gauge: GaugeIndex, window: Window) -> Dep
       trip = @trip_on(gauge, window, departure)
       if not dead_ends.is_promising(record, departure, trip.back(), @dead_ends[gauge]) { continue }
 
-      score = @score_of(Cost {
-        rental_days: needed.count(each => trip.absence.has(each)),
-        charges: added_charge(@shop, @shipment_sizes, departure),
-        late_trips: if trip.is_late() { 1 } else { 0 },
-        days_early: trip.days_early(),
-        detours: if trip.is_detour { 1 } else { 0 },
-      })
-
+      rental_days = needed.count(each => trip.absence.has(each))
+      score = @score_of(rental_days, trip.cost(@shop, @shipment_sizes))
       if best is not some((lowest, _)) or score < lowest { best = (score, departure) }
     }
   }
@@ -367,11 +367,8 @@ pub fn Draft.add_trip(edit self, gauge: GaugeIndex, window: Window, departure: D
 
   trip = @trip_on(gauge, window, departure)
   @coverage.take_out(gauge, trip.absence)
-  @charges += added_charge(@shop, @shipment_sizes, departure)
+  @cost.add(trip.cost(@shop, @shipment_sizes))
   @shipment_sizes.get_or_insert(departure, 0) += 1
-  if trip.is_late() { @late_trips += 1 }
-  @days_early += trip.days_early()
-  if trip.is_detour { @detours += 1 }
   @trips[gauge].push(trip)
 }
 
@@ -399,23 +396,20 @@ pub fn Draft.cut_trips(edit self, gauge: GaugeIndex, kept: Size) -> List<Departu
       }
     }
 
-    invariant @charges
+    invariant @cost.charges
       == shipment_cents_in(@shipment_sizes, @shop)
         + @trips.sum(trips => gauge_cents_in(trips, @shop))
         + gauge_cents_in(removed[at..], @shop)
-    invariant @late_trips == @trips.sum(trips => late_in(trips)) + late_in(removed[at..])
-    invariant @days_early
+    invariant @cost.late_trips == @trips.sum(trips => late_in(trips)) + late_in(removed[at..])
+    invariant @cost.days_early
       == @trips.sum(trips => days_early_in(trips)) + days_early_in(removed[at..])
-    invariant @detours == @trips.sum(trips => detours_in(trips)) + detours_in(removed[at..])
+    invariant @cost.detours == @trips.sum(trips => detours_in(trips)) + detours_in(removed[at..])
     invariant counts_departures(@shipment_sizes, @trips + [removed[at..]])
 
     @coverage.put_back(gauge, trip.absence)
     @shipment_sizes[trip.departure] -= 1
     if @shipment_sizes[trip.departure] == 0 { _ = @shipment_sizes.swap_remove(trip.departure) }
-    @charges -= added_charge(@shop, @shipment_sizes, trip.departure)
-    if trip.is_late() { @late_trips -= 1 }
-    @days_early -= trip.days_early()
-    if trip.is_detour { @detours -= 1 }
+    @cost.subtract(trip.cost(@shop, @shipment_sizes))
   }
 
   removed.map(trip => trip.departure)

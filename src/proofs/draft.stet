@@ -62,10 +62,10 @@ proof fn totals_are_true(schedule: Draft) {
 
   claim schedule.coverage.rental_days
     == roster.fewest_rental_days(shop, departures, schedule.policy.period)
-  claim schedule.charges == aims.shipping(shop, departures)
-  claim schedule.late_trips == margins.sum(each => each.count(margin => margin < 0))
-  claim schedule.days_early == margins.sum(each => each.sum(margin => max(margin, 0)))
-  claim schedule.detours == aims.all_detours(shop, departures)
+  claim schedule.cost.charges == aims.shipping(shop, departures)
+  claim schedule.cost.late_trips == margins.sum(each => each.count(margin => margin < 0))
+  claim schedule.cost.days_early == margins.sum(each => each.sum(margin => max(margin, 0)))
+  claim schedule.cost.detours == aims.all_detours(shop, departures)
 
   rentals_are_true(schedule, departures)
   prove every gauge, trips in schedule.trips {
