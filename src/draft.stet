@@ -347,7 +347,7 @@ pub fn Draft.best_departure(edit self, gauge: GaugeIndex, window: Window) -> Dep
   chosen
 }
 
-pub fn Draft.may_add(self, gauge: GaugeIndex, window: Window, departure: Departure) -> Bool {
+fn Draft.may_add(self, gauge: GaugeIndex, window: Window, departure: Departure) -> Bool {
   claim result
     == (window.allows(departure.day, @shop)
       and @shop.gauges[gauge].labs.has(departure.lab)
@@ -413,4 +413,29 @@ pub fn Draft.cut_trips(edit self, gauge: GaugeIndex, kept: Size) -> List<Departu
   }
 
   removed.map(trip => trip.departure)
+}
+
+// Gives the gauge these departures in place of all but its first `kept`. Returns false if one
+// breaks a rule, and has then given it only those before that one.
+pub fn Draft.replace_trips(
+  edit self,
+  gauge: GaugeIndex,
+  kept: Size,
+  departures: [Departure],
+) -> Bool {
+  spec wanted = (old @sent(gauge))[..kept] + departures
+  claim @differs_only_in(old self, gauge)
+  claim result == timing.is_allowed(@shop.gauges[gauge], wanted, @shop, @policy)
+  claim if result { @sent(gauge) == wanted }
+
+  _ = @cut_trips(gauge, kept)
+  for at, departure in departures {
+    invariant @differs_only_in(old self, gauge) and @sent(gauge) == wanted[..kept + at]
+
+    window = @next_window(gauge) else return false
+    if not @may_add(gauge, window, departure) { return false }
+    @add_trip(gauge, window, departure)
+  }
+
+  true
 }

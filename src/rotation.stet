@@ -126,7 +126,8 @@ fn try_change(edit schedule: Draft, change: Change, edit rng: Rng) -> Int {
           }
       }
 
-      restore(edit schedule, cut)
+      // This can't be refused, since the gauge had these trips before.
+      _ = schedule.replace_trips(cut.gauge, cut.kept, cut.departures)
     }
 
     prove schedule.all_sent() == (old schedule).all_sent()
@@ -137,7 +138,7 @@ fn try_change(edit schedule: Draft, change: Change, edit rng: Rng) -> Int {
 
 fn cut_out(edit schedule: Draft, change: Change) -> List<Cut> {
   proved require are_distinct(change.gauges)
-  claim only_adds_trips(schedule, old schedule, change.gauges)
+  claim only_removes_trips(old schedule, schedule, change.gauges)
   claim result.size == change.gauges.size
   claim every at, cut in result {
     cut.gauge == change.gauges[at] and cut.turns(old schedule, schedule)
@@ -145,7 +146,7 @@ fn cut_out(edit schedule: Draft, change: Change) -> List<Cut> {
 
   var cuts = List<Cut>()
   for at, gauge in change.gauges {
-    invariant only_adds_trips(schedule, old schedule, change.gauges[..at]) and cuts.size == at
+    invariant only_removes_trips(old schedule, schedule, change.gauges[..at]) and cuts.size == at
     invariant every done, cut in cuts {
       cut.gauge == change.gauges[done] and cut.turns(old schedule, schedule)
     }
@@ -172,6 +173,11 @@ spec fn only_adds_trips(before: Draft, after: Draft, gauges: [GaugeIndex]) -> Bo
   }
 }
 
+// `after` is `before`, perhaps without these gauges' last trips. That's adding trips, run backward.
+spec fn only_removes_trips(before: Draft, after: Draft, gauges: [GaugeIndex]) -> Bool {
+  only_adds_trips(after, before, gauges)
+}
+
 // Gives each of these gauges its next trip, on a random day and to a random approved lab. If that
 // isn't promising, it gets the best one that is.
 fn scatter(edit schedule: Draft, gauges: [GaugeIndex], edit rng: Rng) {
@@ -192,25 +198,6 @@ fn scatter(edit schedule: Draft, gauges: [GaugeIndex], edit rng: Rng) {
       departure = schedule.best_departure(gauge, window)
     }
 
-    schedule.add_trip(gauge, window, departure)
-  }
-}
-
-fn restore(edit schedule: Draft, cut: Cut) {
-  proved require cut.gauge < schedule.shop.gauges.size and cut.kept <= schedule.sent(cut.gauge).size
-  spec restored = (old schedule).sent(cut.gauge)[..cut.kept] + cut.departures
-  proved require timing.is_allowed(
-    schedule.shop.gauges[cut.gauge],
-    restored,
-    schedule.shop,
-    schedule.policy,
-  )
-  claim schedule.differs_only_in(old schedule, cut.gauge) and schedule.sent(cut.gauge) == restored
-
-  Cut { gauge, kept, departures } = cut
-  _ = schedule.cut_trips(gauge, kept)
-  for departure in departures {
-    window = schedule.next_window(gauge) else panic("the trip that was removed is still needed")
     schedule.add_trip(gauge, window, departure)
   }
 }

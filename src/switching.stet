@@ -172,14 +172,5 @@ fn reschedule(edit schedule: Draft, gauge: GaugeIndex, trips: [Departure]) -> Bo
   current = schedule.departures_of(gauge)
   var kept = 0
   while kept < min(current.size, trips.size) and current[kept] == trips[kept] { kept += 1 }
-  _ = schedule.cut_trips(gauge, kept)
-  for at in kept..trips.size {
-    invariant schedule.differs_only_in(old schedule, gauge) and schedule.sent(gauge) == trips[..at]
-
-    window = schedule.next_window(gauge) else return false
-    if not schedule.may_add(gauge, window, trips[at]) { return false }
-    schedule.add_trip(gauge, window, trips[at])
-  }
-
-  schedule.next_window(gauge) is none
+  schedule.replace_trips(gauge, kept, trips[kept..]) and schedule.next_window(gauge) is none
 }
