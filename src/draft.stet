@@ -288,11 +288,10 @@ pub fn Draft.next_window(self, gauge: GaugeIndex) -> Window? {
 pub fn Draft.shipping_days(self, window: Window) -> List<Day> {
   claim every day: Day { result.has(day) == window.allows(day, @shop) }
 
-  var days = List<Day>(), day = calendar.next_shipping_day(window.days.first, @shop.closed)
+  var days = List<Day>()
   days.reserve(window.days.last - window.days.first + 1)
-  while day <= window.days.last {
-    days.push(day)
-    day = calendar.next_shipping_day(day + 1, @shop.closed)
+  for day in window.days.first..window.days.last + 1 {
+    if calendar.ships_on(day, @shop.closed) { days.push(day) }
   }
 
   days
@@ -347,16 +346,19 @@ pub fn Draft.best_departure(edit self, gauge: GaugeIndex, window: Window) -> Dep
   chosen
 }
 
-fn Draft.may_add(self, gauge: GaugeIndex, window: Window, departure: Departure) -> Bool {
+fn Draft.may_add(self, gauge: GaugeIndex, window: Window, trip: Trip) -> Bool {
+  proved require is_return_day(@shop, trip.departure, trip.absence.last + 1)
   claim result
-    == (window.allows(departure.day, @shop)
-      and @shop.gauges[gauge].labs.has(departure.lab)
-      and timing.is_in_time(@shop.gauges[gauge], departure, @shop))
+    == (window.allows(trip.departure.day, @shop)
+      and @shop.gauges[gauge].labs.has(trip.departure.lab)
+      and timing.is_in_time(@shop.gauges[gauge], trip.departure, @shop))
 
+  record = @shop.gauges[gauge]
+  departure = trip.departure
   window.days.has(departure.day)
     and calendar.ships_on(departure.day, @shop.closed)
-    and @shop.gauges[gauge].labs.has(departure.lab)
-    and trip_rules.is_in_time(@shop.gauges[gauge], departure, @shop.return_day(departure))
+    and record.labs.has(departure.lab)
+    and trip_rules.is_in_time(record, departure, trip.back())
 }
 
 pub fn Draft.add_trip(edit self, gauge: GaugeIndex, window: Window, departure: Departure) {
@@ -365,10 +367,17 @@ pub fn Draft.add_trip(edit self, gauge: GaugeIndex, window: Window, departure: D
   proved require timing.is_in_time(@shop.gauges[gauge], departure, @shop)
   claim @differs_only_in(old self, gauge) and @sent(gauge) == old @sent(gauge) + [departure]
 
-  trip = @trip_on(gauge, window, departure)
+  @push_trip(gauge, @trip_on(gauge, window, departure))
+}
+
+fn Draft.push_trip(edit self, gauge: GaugeIndex, trip: Trip) {
+  proved require gauge < @trips.size
+    and are_sound(@trips[gauge] + [trip], @shop.gauges[gauge], @shop, @policy)
+  claim @differs_only_in(old self, gauge) and @sent(gauge) == old @sent(gauge) + [trip.departure]
+
   @coverage.take_out(gauge, trip.absence)
   @cost.add(trip.cost(@shop, @shipment_sizes))
-  @shipment_sizes.get_or_insert(departure, 0) += 1
+  @shipment_sizes.get_or_insert(trip.departure, 0) += 1
   @trips[gauge].push(trip)
 }
 
@@ -433,8 +442,9 @@ pub fn Draft.replace_trips(
     invariant @differs_only_in(old self, gauge) and @sent(gauge) == wanted[..kept + at]
 
     window = @next_window(gauge) else return false
-    if not @may_add(gauge, window, departure) { return false }
-    @add_trip(gauge, window, departure)
+    trip = @trip_on(gauge, window, departure)
+    if not @may_add(gauge, window, trip) { return false }
+    @push_trip(gauge, trip)
   }
 
   true
