@@ -415,13 +415,30 @@ pub fn Draft.cut_trips(edit self, gauge: GaugeIndex, kept: Size) -> List<Departu
     invariant @cost.detours == @trips.sum(trips => detours_in(trips)) + detours_in(removed[at..])
     invariant counts_departures(@shipment_sizes, @trips + [removed[at..]])
 
+    proof splits_off_one(removed, at, @shop)
     @coverage.put_back(gauge, trip.absence)
-    @shipment_sizes[trip.departure] -= 1
-    if @shipment_sizes[trip.departure] == 0 { _ = @shipment_sizes.swap_remove(trip.departure) }
+    leave_shipment(edit @shipment_sizes, trip.departure)
     @cost.subtract(trip.cost(@shop, @shipment_sizes))
   }
 
   removed.map(trip => trip.departure)
+}
+
+// Takes one gauge off the shipment, which is dropped if that leaves it empty.
+fn leave_shipment(edit sizes: Map<Departure, Int>, departure: Departure) {
+  claim every other: Departure {
+    left = ((old sizes).get(other) else 0) - 1
+    sizes.get(other)
+      == if other != departure { (old sizes).get(other) } else if left == 0 { none } else { left }
+  }
+
+  claim every shop: Shop {
+    saved = if sizes.has(departure) { 0 } else { aims.shipment_cents(shop, departure.lab) }
+    shipment_cents_in(sizes, shop) == shipment_cents_in(old sizes, shop) - saved
+  }
+
+  sizes[departure] -= 1
+  if sizes[departure] == 0 { _ = sizes.swap_remove(departure) }
 }
 
 // Gives the gauge these departures in place of all but its first `kept`. Returns false if one
@@ -433,6 +450,7 @@ pub fn Draft.replace_trips(
   departures: [Departure],
 ) -> Bool {
   spec wanted = (old @sent(gauge))[..kept] + departures
+  proved require gauge < @shop.gauges.size and kept <= @sent(gauge).size
   claim @differs_only_in(old self, gauge)
   claim result == timing.is_allowed(@shop.gauges[gauge], wanted, @shop, @policy)
   claim if result { @sent(gauge) == wanted }

@@ -127,6 +127,9 @@ fn try_change(edit schedule: Draft, change: Change, edit rng: Rng) -> Int {
       }
 
       // This can't be refused, since the gauge had these trips before.
+      spec had = (old schedule).sent(cut.gauge)
+      prove schedule.sent(cut.gauge)[..cut.kept] + cut.departures == had
+      prove timing.is_allowed(schedule.shop.gauges[cut.gauge], had, schedule.shop, schedule.policy)
       _ = schedule.replace_trips(cut.gauge, cut.kept, cut.departures)
     }
 

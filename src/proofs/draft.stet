@@ -13,6 +13,24 @@ proof fn absences_are_apart(trips: [Trip], gauge: Gauge, shop: Shop, policy: Pol
   }
 }
 
+// Each total of the trips from `at` on is that trip's share, plus the total of those after it.
+proof fn splits_off_one(trips: [Trip], at: Size, shop: Shop) {
+  spec trip = trips[at]
+  spec rest = trips[at + 1..]
+
+  require at < trips.size
+
+  claim gauge_cents_in(trips[at..], shop)
+    == aims.gauge_cents(shop, trip.departure.lab) + gauge_cents_in(rest, shop)
+  claim late_in(trips[at..]) == Int(trip.departure.day > trip.due) + late_in(rest)
+  claim days_early_in(trips[at..]) == max(trip.due - trip.departure.day, 0) + days_early_in(rest)
+  claim detours_in(trips[at..]) == Int(trip.is_detour) + detours_in(rest)
+  claim every departure: Departure {
+    leaving_on(trips[at..], departure)
+      == Int(trip.departure == departure) + leaving_on(rest, departure)
+  }
+}
+
 proof fn out_means_unusable(trips: [Trip], gauge: Gauge, shop: Shop, policy: Policy, day: Day) {
   spec sent = departures_in(trips)
 
