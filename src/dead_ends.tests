@@ -1,7 +1,6 @@
 import sim
 import ./calendar { Day }
-import ./fixtures { Approval, gauge_due, shop_of, to_lab, until, weekly_lab }
-import ./rotation
+import ./fixtures { Approval, days_chosen, gauge_due, shop_of, to_lab, until, weekly_lab }
 import ./shop { Lab }
 
 // A trip that leaves from day 13 to day 22 is back on day 32, after a week's shutdown.
@@ -13,19 +12,15 @@ fn shop_with_shutdown(take gauge: Gauge) -> Shop {
   }
 }
 
-fn days_chosen(shop: Shop, policy: Policy) -> List<Day> {
-  rotation.choose_departures(shop, policy)[0].map(trip => trip.day)
-}
-
 test "a gauge may come back on its Next due, but not a day later" {
   (interval, day) = each((17, 15), (16, 12))
-  expect days_chosen(shop_with_shutdown(Gauge { ..gauge_due(15), interval }), until(16)) == [day]
+  expect days_chosen(shop_with_shutdown(Gauge { ..gauge_due(15), interval }), until(16)) == [[day]]
 }
 
 test "a trip leaves early so that the next one can be back in time" {
   shop = shop_with_shutdown(Gauge { ..gauge_due(4), interval: 11 })
-  expect days_chosen(shop, until(14)) == [4]
-  expect days_chosen(shop, until(17)) == [1, 12]
+  expect days_chosen(shop, until(14)) == [[4]]
+  expect days_chosen(shop, until(17)) == [[1, 12]]
 }
 
 test "the first gauge that has no way is refused" {

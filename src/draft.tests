@@ -1,14 +1,15 @@
 import sim
-import ./fixtures { Model, gauge_due, Approval, inspection_on, to_lab }
+import ./fixtures {
+  Approval, DrawnLab, Model, OneOfFour, drawn_shop, gauge_of, inspection_of, to_lab,
+}
 import ./plan { Plan }
-import ./shop { Gauge, Lab, Money }
+import ./shop { Money }
 
 const month = Period { first: 0, last: 30 }
 
 // Before, during or after the plan.
 type NearDay = Int where -5 <= it <= 40
 type FewDays = Int where 0 <= it <= 20
-type OneOfFour = Int where 0 <= it < 4
 
 // Like the input, this rules out an interval that's shorter than a turnaround. A calibration may
 // still have to run out over a weekend, and then there's no draft to test.
@@ -20,12 +21,10 @@ data DrawnGauge {
   approval: Approval,
 } where (back else due) <= due
 
-data DrawnLab { turnaround: Int where 1 <= it <= 10, shipment_cents: u16, gauge_cents: u16 }
-
 data DrawnShop {
   stock: [DrawnGauge; 4],
   work: [(Model, NearDay, NearDay); 4],
-  labs: [DrawnLab; 2],
+  labs: [DrawnLab<10, 65_535>; 2],
   closed: [NearDay; 2],
 }
 
@@ -34,24 +33,12 @@ fn DrawnShop.slowest(self, approval: Approval) -> Int {
 }
 
 fn DrawnShop.shop(self) -> Shop {
-  Shop {
-    gauges: @stock.map(gauge => Gauge {
-      ..gauge_due(gauge.due, gauge.model.capability()),
-      interval: gauge.days_beyond_turnaround + @slowest(gauge.approval),
-      labs: gauge.approval.labs(),
-      back: gauge.back,
-    }),
-    inspections: @work.map(
-      ((model, a, b)) => inspection_on(min(a, b), max(a, b), model.capability())
-    ),
-    labs: @labs.map(lab => Lab {
-      id: none,
-      turnaround: lab.turnaround,
-      shipment_charge: Money.units(lab.shipment_cents),
-      gauge_charge: Money.units(lab.gauge_cents),
-    }),
-    closed: Set.of(@closed.map(day => Int(day))),
-  }
+  gauges = @stock.map(gauge => {
+    interval = gauge.days_beyond_turnaround + @slowest(gauge.approval)
+    gauge_of(gauge.model, gauge.due, gauge.back, interval, gauge.approval)
+  })
+
+  drawn_shop(gauges, @work.map(job => inspection_of(job)), @labs, @closed.map(day => Day(day)))
 }
 
 fn Draft.choices(self, gauge: GaugeIndex, window: Window) -> List<Departure> {

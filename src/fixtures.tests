@@ -2,8 +2,9 @@
 import sim
 import ./calendar { Day, Period }
 import ./roster { Departures }
+import ./rotation
 import ./shop {
-  Capability, Departure, Gauge, GaugeIndex, Inspection, Lab, LabIndex, Measure, Policy, Shop,
+  Capability, Departure, Gauge, GaugeIndex, Inspection, Lab, LabIndex, Measure, Money, Policy, Shop,
 }
 
 pub fn micrometer(low: Measure = 0, high: Measure = 25, accuracy: Measure = 0.002) -> Capability {
@@ -48,6 +49,13 @@ pub fn until(last: Day) -> Policy {
   Policy { period: Period { first: 0, last }, max_early: 30, rental_charge: none }
 }
 
+// The days on which the search sends each gauge.
+pub fn days_chosen(shop: Shop, policy: Policy) -> List<List<Day>> {
+  rotation.choose_departures(shop, policy).map(trips => trips.map(trip => trip.day))
+}
+
+pub type OneOfFour = Int where 0 <= it < 4
+
 // Which of two labs a generated gauge may go to.
 pub type Approval = only_first | only_second | prefers_first | prefers_second
 
@@ -69,6 +77,41 @@ pub fn Model.capability(self) -> Capability {
     :large => micrometer(25, 50)
     :wide => micrometer(0, 50)
     :fine => micrometer(0, 25, 0.001)
+  }
+}
+
+pub fn gauge_of(model: Model, due: Day, back: Day?, interval: Int, approval: Approval) -> Gauge {
+  Gauge { ..gauge_due(due, model.capability()), back, interval, labs: approval.labs() }
+}
+
+// `job` has its need and two days, which may be in either order.
+pub fn inspection_of(job: (Model, Day, Day)) -> Inspection {
+  (need, a, b) = job
+  inspection_on(min(a, b), max(a, b), need.capability())
+}
+
+pub data DrawnLab<max_days, max_cents> {
+  turnaround: Int where 1 <= it <= max_days,
+  shipment_cents: Int where 0 <= it <= max_cents,
+  gauge_cents: Int where 0 <= it <= max_cents,
+}
+
+pub fn drawn_shop<max_days, max_cents>(
+  take gauges: List<Gauge>,
+  take inspections: List<Inspection>,
+  labs: [DrawnLab<max_days, max_cents>],
+  closed: [Day],
+) -> Shop {
+  Shop {
+    gauges,
+    inspections,
+    labs: labs.map(lab => Lab {
+      id: none,
+      turnaround: lab.turnaround,
+      shipment_charge: Money.units(lab.shipment_cents),
+      gauge_charge: Money.units(lab.gauge_cents),
+    }),
+    closed: Set.of(closed),
   }
 }
 

@@ -1,5 +1,7 @@
 import sim
-import ./fixtures { Model, can_do, fewest_rentals, gauge_due, inspection_on, micrometer, shop_of }
+import ./fixtures {
+  Model, OneOfFour, can_do, fewest_rentals, gauge_due, inspection_on, micrometer, shop_of,
+}
 
 fn sources(
   shop: Shop,
@@ -62,8 +64,6 @@ test "no way of handing out the gauges rents fewer" (
   rentals = sources(shop, gauges.map(_ => List<Departure>()), 0).count(source => source is :rental)
   expect rentals == fewest_rentals(ready, work.map(job => job.0))
 }
-
-type OneOfFour = Int where 0 <= it < 4
 
 // `had` is yesterday's gauge.
 data DrawnJob { need: Model, usual: OneOfFour?, had: OneOfFour? }

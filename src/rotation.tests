@@ -1,13 +1,9 @@
 import sim
 import ./fixtures {
-  Approval, Model, fewest_rentals, gauge_due, inspection_on, micrometer, shop_of, to_lab, until,
-  weekly_lab, with_rush,
+  Approval, DrawnLab, Model, days_chosen, fewest_rentals, gauge_due, gauge_of, inspection_of,
+  drawn_shop, inspection_on, micrometer, shop_of, to_lab, until, weekly_lab, with_rush,
 }
 import ./shop { Capability, Gauge, Lab, LabIndex, Money }
-
-fn days_chosen(shop: Shop, policy: Policy) -> List<List<Day>> {
-  choose_departures(shop, policy).map(trips => trips.map(trip => trip.day))
-}
 
 test "gauges that fall due close together share a shipment, as late as it can be" {
   shop = shop_of([gauge_due(25), gauge_due(11), gauge_due(41), gauge_due(42)], [])
@@ -221,10 +217,7 @@ fn SmallShop.searched_outcome(self, ship_on: [Day?], rental_charge: Money?) -> O
     gauges.push(Gauge { ..gauge_due(365, model.capability()), back })
   }
 
-  shop = shop_of(
-    gauges,
-    @work.map(((model, a, b)) => inspection_on(min(a, b), max(a, b), model.capability())),
-  )
+  shop = shop_of(gauges, @work.map(job => inspection_of(job)))
   found = days_chosen(shop, Policy { ..until(27), max_early: small_max_early, rental_charge })
   for at in 0..@stock.size {
     expect found[at] is [departure] and @choices(at, ship_on).has(departure)
@@ -280,13 +273,11 @@ data BusyGauge {
   approval: Approval,
 } where (back else due) <= due
 
-data BusyLab { turnaround: Int where 1 <= it <= 9, shipment_cents: u8, gauge_cents: u8 }
-
 data BusyShop {
   stock: [BusyGauge; 2],
   work: [(Model, WorkDay, WorkDay); 2],
   holidays: [WorkDay; 3],
-  labs: [BusyLab; 2],
+  labs: [DrawnLab<9, 255>; 2],
   max_early: Int where 0 <= it <= 4,
   rental_cents: u8?,
 }
@@ -355,8 +346,8 @@ fn BusyShop.outcome(self, chosen: [Itinerary]) -> (Int, Int, Int, Int, Int) {
   }
 
   departures = chosen.flat_map(itinerary => itinerary.departures)
-  charges = Set.of(departures).keys().sum(shipment => Int(@labs[shipment.lab].shipment_cents))
-    + departures.sum(trip => Int(@labs[trip.lab].gauge_cents))
+  charges = Set.of(departures).keys().sum(shipment => @labs[shipment.lab].shipment_cents)
+    + departures.sum(trip => @labs[trip.lab].gauge_cents)
   late_trips = chosen.sum(itinerary => itinerary.late_trips)
   days_early = chosen.sum(itinerary => itinerary.days_early)
   detours = chosen.sum(itinerary => itinerary.detours)
@@ -368,25 +359,11 @@ fn BusyShop.outcome(self, chosen: [Itinerary]) -> (Int, Int, Int, Int, Int) {
 }
 
 fn BusyShop.search(self, ship_on: [Day?]) -> Departures {
-  var shop = Shop {
-    gauges: @stock.map(gauge => Gauge {
-      ..gauge_due(gauge.due, gauge.model.capability()),
-      interval: gauge.interval,
-      labs: gauge.approval.labs(),
-      back: gauge.back,
-    }),
-    inspections: @work.map(
-      ((model, a, b)) => inspection_on(min(a, b), max(a, b), model.capability())
-    ),
-    labs: @labs.map(lab => Lab {
-      id: none,
-      turnaround: lab.turnaround,
-      shipment_charge: Money.units(lab.shipment_cents),
-      gauge_charge: Money.units(lab.gauge_cents),
-    }),
-    closed: Set.of(@holidays.map(day => Int(day))),
-  }
-
+  gauges = @stock.map(
+    gauge => gauge_of(gauge.model, gauge.due, gauge.back, gauge.interval, gauge.approval)
+  )
+  closed = @holidays.map(day => Day(day))
+  var shop = drawn_shop(gauges, @work.map(job => inspection_of(job)), @labs, closed)
   for at, day in ship_on { shop.gauges[at].ship_on = day }
   rental_charge = @rental_cents.map(cents => Money.units(cents))
   choose_departures(shop, Policy { ..until(busy_last_day), max_early: @max_early, rental_charge })
@@ -496,7 +473,7 @@ fn busy_shop(number: u64) -> BusyShop {
   holidays: [WorkDay; 3] = [rng.below(28), rng.below(28), rng.below(28)]
   turnaround = 1 + rng.below(9)
   max_early = rng.below(5)
-  lab = BusyLab { turnaround, shipment_cents: u8(rng.below(100)), gauge_cents: u8(rng.below(100)) }
+  lab = DrawnLab<9, 255> { turnaround, shipment_cents: rng.below(100), gauge_cents: rng.below(100) }
   BusyShop {
     stock: [stock[0], stock[1]],
     work: [work[0], work[1]],
