@@ -1,7 +1,7 @@
 import sim
 import ./fixtures {
-  Approval, DrawnLab, Model, days_chosen, fewest_rentals, gauge_due, gauge_of, inspection_of,
-  drawn_shop, inspection_on, micrometer, shop_of, to_lab, until, weekly_lab, with_rush,
+  Approval, DrawnLab, Model, days_chosen, drawn_shop, fewest_rentals, gauge_due, gauge_of,
+  inspection_of, inspection_on, micrometer, shop_of, to_lab, until, weekly_lab, with_rush,
 }
 import ./shop { Capability, Gauge, Lab, LabIndex, Money }
 

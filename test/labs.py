@@ -1,89 +1,17 @@
 #!/usr/bin/env python3
 """Audits shops with several labs, and sees that no other lab is better for a trip or a shipment."""
-import random
 import sys
-from decimal import Decimal
 
 sys.dont_write_bytecode = True
-from audit import (START, Lab, audit, first_day_in_shop, make_shop, most_served, next_shipping_day,
-                   suits)
+from common.lab_audit import audit_choice_of_labs
+from common.plan_audit import audit
+from common.shops import make_shop, with_labs
 
 TIME_LIMIT = 60  # seconds for the largest plan, which takes about 4
 
-
-def with_labs(shop, seed, approvals):
-    """Gives the shop four labs, and approves one of these numbers of them for each gauge."""
-    rng = random.Random(seed)
-    labs = {name: Lab(rng.randint(1, 14), rng.choice([0, 40, 40, 110]), rng.choice([0, 5, 5, 20]))
-            for name in ["West", "North rush", "North", "East"]}
-    gauges = {name: gauge._replace(labs=rng.sample(list(labs), rng.choice(approvals)))
-              for name, gauge in shop.gauges.items()}
-    return shop._replace(gauges=gauges, labs=labs)
-
-
-def follow(shop, gauge, trips):
-    """Returns the days that the gauge is ready and its trips' margins, or None if a rule is broken."""
-    due, home, ready, margins = gauge.due, first_day_in_shop(shop, gauge), set(), []
-    for day, lab_id in sorted(trips.items()):
-        latest = next_shipping_day(shop, max(home, due + 1))
-        is_needed = max(due + 1, home) <= shop.last or gauge.ship_on == day <= shop.last
-        if lab_id not in gauge.labs or not is_needed or not home <= day <= latest:
-            return None
-        ready.update(range(home, min(due + 1, day)))
-        margins.append(due - day)
-        due = day + gauge.interval
-        home = next_shipping_day(shop, day + shop.labs[lab_id].turnaround)
-        if home > due:
-            return None
-    if max(due + 1, home) <= shop.last:
-        return None
-    return ready.union(range(home, due + 1)), margins
-
-
-def score(shop, schedule):
-    """Returns the five aims in order, or None if a rule is broken."""
-    ready, margins = {}, []
-    for name, gauge in shop.gauges.items():
-        if not (followed := follow(shop, gauge, schedule[name])):
-            return None
-        ready[name] = followed[0]
-        margins += followed[1]
-
-    suitable = [[name for name, gauge in shop.gauges.items() if suits(gauge.capability, job.need)]
-                for job in shop.inspections]
-    rentals = 0
-    for day in range(START, shop.last + 1):
-        choices = [[name for name in names if day in ready[name]]
-                   for job, names in zip(shop.inspections, suitable) if job.first <= day <= job.last]
-        rentals += len(choices) - most_served(choices)
-
-    trips = [(name, *trip) for name in schedule for trip in schedule[name].items()]
-    charges = sum(shop.labs[lab_id].shipment_charge for _, lab_id in {trip[1:] for trip in trips})
-    charges += sum(shop.labs[lab_id].gauge_charge for _, _, lab_id in trips)
-    rest = (sum(margin < 0 for margin in margins), sum(max(margin, 0) for margin in margins),
-            sum(lab_id != shop.gauges[name].labs[0] for name, _, lab_id in trips))
-    if shop.rental_charge:
-        return charges + rentals * Decimal(shop.rental_charge), rentals, *rest
-    return rentals, charges, *rest
-
-
-def audit_choice_of_labs(shop, trips):
-    schedule = {name: {day: lab_id for day, (lab_id, _) in trips[name].items()}
-                for name in shop.gauges}
-    found = score(shop, schedule)
-    for day, lab_id in {trip for each in schedule.values() for trip in each.items()}:
-        shipment = [name for name in schedule if schedule[name].get(day) == lab_id]
-        for moved in [shipment] + [[name] for name in shipment]:
-            for other in shop.labs.keys() - {lab_id}:
-                changes = {name: {**schedule[name], day: other} for name in moved}
-                rival = score(shop, {**schedule, **changes})
-                assert rival is None or found <= rival, (day, moved, other)
-
-
-if __name__ == "__main__":
-    for seed in range(40):
-        shop = make_shop(seed, gauge_count=seed % 20, inspection_count=seed % 7 * 10, length=90)
-        shop = with_labs(shop, seed, approvals=[1, 2, 3, 4, 4])
-        audit_choice_of_labs(shop, audit(f"seed {seed}", shop))
-    shop = make_shop(41, gauge_count=1_000, inspection_count=10_000, length=365)
-    audit("a year with four labs", with_labs(shop, 41, approvals=[2]), TIME_LIMIT)
+for seed in range(40):
+    shop = make_shop(seed, gauge_count=seed % 20, inspection_count=seed % 7 * 10, length=90)
+    shop = with_labs(shop, seed, approvals=[1, 2, 3, 4, 4])
+    audit_choice_of_labs(shop, audit(f"seed {seed}", shop))
+shop = make_shop(41, gauge_count=1_000, inspection_count=10_000, length=365)
+audit("a year with four labs", with_labs(shop, 41, approvals=[2]), TIME_LIMIT)

@@ -4,7 +4,8 @@ import random
 import sys
 
 sys.dont_write_bytecode = True
-from audit import START, Capability, Gauge, Inspection, Shop, audit, one_lab
+from common.plan_audit import audit
+from common.shops import START, Capability, Gauge, Inspection, Shop, one_lab
 
 TIME_LIMIT = 60  # seconds for one plan, which takes 2 or 3
 

@@ -5,9 +5,11 @@ import subprocess
 import sys
 
 sys.dont_write_bytecode = True
-from announced import announce, any_days
-from audit import START, audit, first_day_in_shop, make_shop, next_shipping_day, run
-from labs import audit_choice_of_labs, with_labs
+from common.lab_audit import audit_choice_of_labs
+from common.plan_audit import audit
+from common.program import run
+from common.shops import (START, announce, any_days, first_day_in_shop, make_shop,
+                          next_shipping_day, with_labs)
 
 TIME_LIMIT = 60  # seconds for the longest plan, which takes about 2
 
