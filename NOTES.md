@@ -21,7 +21,6 @@
 ## Other rules
 Planning:
 - The same files, options and first day always give the same plan.
-- A gauge is away on the day that it leaves, and can be used on the day that it's back.
 - A gauge whose `back` is on or before the plan's first day is in the shop from that first day, even if it isn't a shipping day.
 - A shipment holds any number of gauges.
 - Only this plan's trips have to be back by their Next due. A gauge's last trip may leave a later plan with no way to do the same.
@@ -30,7 +29,6 @@ Planning:
 - Inspections that ended before the plan's first day are left out, and the summary counts their rows. Those rows are still checked like any others, including their `gauge` and the capitals of their kinds and units.
 
 Reading and printing:
-- A gauge is refused if its interval is shorter than the turnaround. With `--labs`, that's the turnaround of any lab that it names, even if another would do, since the office wants to hear of such a mistake in its files.
 - Case doesn't matter in gauge ids and column names.
 - Kinds that differ only as ß does from ss, or a ligature from its letters, are one kind, which is printed as it was first typed. Units that differ in that way are two units, and aren't refused.
 - In ids, kinds and units, invisible characters and spare spaces don't matter, and nor does which µ or Ω was typed. Other letters from different alphabets differ, even if they look alike.

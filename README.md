@@ -1,9 +1,32 @@
 # gauge-rotation
 
-Staggers shipments of gauges to calibration labs, so that a shop can still perform every planned inspection. It prints packing lists, stand-in assignments and the dates when a rental is needed.
+This command plans when a shop should send its gauges out for calibration. A gauge can't be used once its calibration has run out, and recalibrating it takes it away for days. So the command staggers the shipments, to leave a suitable gauge in the shop for every planned inspection wherever it can. It tells the quality office what to pack and when, which gauge stands in for one that's away, and on which days a gauge has to be rented.
+
+## Making a plan
+You give it two CSV files. The first lists the shop's gauges, with what each can measure and when its calibration is due. This is example/gauges.csv, in which TQ-1 is already overdue, and TQ-2 is at the lab until January 13:
+
+    id,kind,unit,min,max,accuracy,due,interval_days,back
+    MIC-1,micrometer,mm,0,25,0.002,2027-02-01,,
+    MIC-2,micrometer,mm,0,50,0.002,2027-02-05,,
+    MIC-3,micrometer,mm,0,25,0.01,2027-09-30,,
+    BORE-1,bore gauge,mm,18,35,0.003,2027-02-19,,
+    TQ-1,torque wrench,Nm,10,100,2,2027-01-06,180,
+    TQ-2,torque wrench,Nm,5,50,1,2027-07-05,180,2027-01-13
+
+The second lists the inspections, with what each needs and the gauge that it usually uses. This is example/inspections.csv:
+
+    id,date,last_date,kind,unit,min,max,accuracy,gauge
+    Hinge pins,2027-01-11,2027-02-26,micrometer,mm,6,20,0.004,MIC-1
+    Clamp bolts,2027-01-14,,torque wrench,Nm,20,40,2,TQ-1
+    Mount bolts,2027-01-14,2027-01-15,torque wrench,Nm,60,90,3,TQ-1
+    Bushings,2027-02-03,2027-02-09,bore gauge,mm,20,22,0.005,BORE-1
+
+Run these two commands from the project's folder. The first builds the program. The second plans from January 11, for a lab that takes 7 days, and charges 40 for a shipment and 5 for each gauge in it.
 
     stet build
     tmp/main example/gauges.csv example/inspections.csv --from 2027-01-11 --turnaround 7 --shipment-charge 40 --gauge-charge 5
+
+It prints this plan:
 
     Calibration plan for 2027-01-11 to 2027-02-26
     2 shipments, costing 100.00
@@ -29,19 +52,50 @@ Staggers shipments of gauges to calibration labs, so that a shop can still perfo
     Dates                     Inspection   Rent                          Suitable gauges
     2027-01-14 to 2027-01-15  Mount bolts  torque wrench 60 to 90 Nm ±3  1 away
 
+## Reading the plan
+- **The summary** at the top gives the plan's dates and its totals. A rental day is one gauge rented for one day.
+- **Each packing list** is one shipment. Its gauges are away from the day that it ships, and can be used again on the day that it's back. Due is the last day of a gauge's old calibration, and Next due is the last day of the one that it gets on this trip.
+- **The stand-ins** say which of the shop's gauges an inspection should use in place of its usual one, and why. Here Hinge pins uses MIC-2 while MIC-1 is away, which is why the two are in different shipments.
+- **The rentals** say when the shop has no gauge for an inspection, and what a rented one has to measure. The last column says where the shop's own suitable gauges are. Here only TQ-1 reaches 90 Nm, and it's away.
+
 On any day that isn't listed, an inspection uses its usual gauge. An inspection that names none is always listed. If an inspection uses two gauges for the same need, and keeps one while it rents in place of the other, the rental's line ends by saying which, as in `; replaces MIC-1`.
 
+## Planning again
+The command remembers nothing between runs, and never changes your files. So once a shipment has left, change these cells for each of its gauges before you plan again:
+1. Set `due` to the gauge's Next due on the packing list.
+2. Set `back` to the day that the packing list says it's back. Add that column if the file doesn't have it.
+3. Clear `ship_on`, if the gauge has one.
+
+After the first shipment above, its two gauges' rows become:
+
+    MIC-2,micrometer,mm,0,50,0.002,2028-01-11,,2027-01-18
+    TQ-1,torque wrench,Nm,10,100,2,2027-07-10,180,2027-01-18
+
+Then plan from a later day, or leave `--from` out to plan from today. If the lab is late, change `back` to the day that you now expect. A `back` date that has passed does no harm. The new plan may move shipments that haven't left yet, so use `ship_on` for any that you've already announced.
+
 ## Several labs
-With `--labs`, each trip goes to one of the labs that are approved for its gauge. A rush service is just another lab:
+With `--labs`, each trip goes to one of the labs that are approved for its gauge. A rush service is just another lab. This is example/labs.csv:
 
     id,turnaround,shipment_charge,gauge_charge
     TorqueCal,14,45,12
     TorqueCal rush,2,110,20
     Midland,7,40,5
 
-Here the torque wrenches have `TorqueCal;TorqueCal rush` in their `labs` column, and the rush saves both rental days:
+Each gauge then names its approved labs, as in example/gauges_with_labs.csv:
+
+    id,kind,unit,min,max,accuracy,due,interval_days,back,labs
+    MIC-1,micrometer,mm,0,25,0.002,2027-02-01,,,Midland
+    MIC-2,micrometer,mm,0,50,0.002,2027-02-05,,,Midland
+    MIC-3,micrometer,mm,0,25,0.01,2027-09-30,,,Midland
+    BORE-1,bore gauge,mm,18,35,0.003,2027-02-19,,,Midland
+    TQ-1,torque wrench,Nm,10,100,2,2027-01-06,180,,TorqueCal;TorqueCal rush
+    TQ-2,torque wrench,Nm,5,50,1,2027-07-05,180,2027-01-13,TorqueCal;TorqueCal rush
+
+Plan with both of those files:
 
     tmp/main example/gauges_with_labs.csv example/inspections.csv --labs example/labs.csv --from 2027-01-11
+
+The rush saves both rental days:
 
     Calibration plan for 2027-01-11 to 2027-02-26
     3 shipments, costing 225.00
@@ -86,7 +140,7 @@ A date before the plan's first day is refused. So is one that would have the pla
 - on a day from which some trip would have to come back after its Next due.
 
 ## The files
-All are CSV in UTF-8, with a header. Columns may come in any order. One called `note` is ignored, and any other unknown column is refused. Dates are YYYY-MM-DD. Spaces at either end of a cell or a column's name are ignored, including no-break spaces, so a cell with nothing else is blank.
+All three files are CSV in UTF-8, with a header. Columns may come in any order. One called `note` is ignored, and any other unknown column is refused. Dates are YYYY-MM-DD. Spaces at either end of a cell or a column's name are ignored, including no-break spaces, so a cell with nothing else is blank.
 
 A quoted cell, such as a note, may have several lines. But a row that spans several lines is refused if its cells hold, between them, at least as many commas as the header line has, since that's how two rows look when stray quotes or ditto marks have joined them. If it really is one row, put its note on one line, or use fewer commas.
 
@@ -97,9 +151,9 @@ A quoted cell, such as a note, may have several lines. But a row that spans seve
 | `min`, `max` | gauges, inspections | The range that the gauge covers, or the inspection needs. |
 | `accuracy` | gauges, inspections | The largest error, in that unit, so smaller is better. |
 | `due` | gauges | The last day on which it may be used. |
-| `interval_days` | gauges, optional | How long a new calibration lasts, from the day it leaves. The default is 365. |
+| `interval_days` | gauges, optional | How long a new calibration lasts, from the day it leaves. The default is 365. It can't be shorter than the turnaround. |
 | `back` | gauges, optional | When it returns, if it's at the lab now. `due` is then its new due date. A `back` date after the plan's first day that isn't a shipping day moves to the next one. `due` doesn't move, and can't be before it. |
-| `labs` | gauges, with `--labs` | Its approved labs, separated by semicolons, with the preferred one first. Every gauge needs at least one, and its interval can't be shorter than any of their turnarounds. Without `--labs`, leave it out or blank. |
+| `labs` | gauges, with `--labs` | Its approved labs, separated by semicolons, with the preferred one first. Every gauge needs at least one, and it's refused if any of them has a turnaround longer than its interval, even if another would do. Without `--labs`, leave it out or blank. |
 | `ship_on` | gauges, optional | The day that's been announced for its first trip of the plan. Leave it blank to let the plan choose. |
 | `date` | inspections | Its day. It occupies one gauge for the whole day. |
 | `last_date` | inspections, optional | Its last day, if it takes several. Weekends count. |
@@ -130,7 +184,7 @@ Two units of one kind that differ only in case, such as `mm` and `MM`, are refus
 
 A plan's last day may be at most 3,660 days after its first, which is about ten years. An inspection or an `--until` that goes further is refused. The limit isn't on `due`, `back`, `ship_on` or `--closed`, on dates before the plan, or on the dates in a packing list.
 
-It exits with 0 when it has printed a plan, even one with rentals, with 2 for a wrong option or file, and with 3 if the output couldn't be written.
+The command exits with 0 when it has printed a plan, even one with rentals, with 2 for a wrong option or file, and with 3 if the output couldn't be written.
 
 ## How it chooses
 A gauge whose calibration would run out during the plan leaves no later than the first shipping day after its due date, or as soon as it can if it's already overdue. One with a `ship_on` makes its first trip on that day. Within that, the command aims first for the fewest rental days, then for the lowest shipping charges of all labs together, then to send gauges by their due dates, then to send them as late as it can, and last for the fewest trips to any but a gauge's preferred lab. It doesn't count on a gauge that's already at the lab until the day that it's `back`.
@@ -140,8 +194,8 @@ No trip comes back after its Next due, even one that returns after the plan ends
 It's a search, so a better plan may exist, though never one that differs only in the lab of one trip or of one whole shipment. A year with 2,000 gauges and 20,000 inspections takes about 10 seconds, or 50 if every gauge goes monthly. One with five times as many of each can take several minutes. It's slower when most gauges are in use every day: a quarter with 200 like gauges, all in use, takes 2 seconds, one with 1,600 takes 50, and one with 500 of assorted ranges takes 100. Choosing between two labs for each gauge takes about as long as having one.
 
 ## What's proved, and what's tested
-The proofs are about the plan that the command works out. They don't show that it always finishes with one. The steps before and after are only tested, and every rule below relies on them:
-- **Reading the files and options.** That includes refusing a gauge that's on two rows, keeping a kind's capitals, refusing kinds or units that differ only in case, refusing rows that quotes may have joined, matching a gauge's `labs` to the labs file, and the reason that's given for any refusal.
+A rule that's proved holds for every input, while one that's tested has only been tried on some. The proofs are about the plan that the command works out. They don't show that it always finishes with one. The steps before and after are only tested, and every rule below relies on them:
+- **Reading the files and options.** That includes refusing a gauge that's on two rows, keeping a kind's capitals, refusing kinds or units that differ only in case, refusing rows that quotes may have joined, matching a gauge's `labs` to the labs file, refusing a lab that's slower than a gauge's interval, and the reason that's given for any refusal.
 - **Passing the plan's dates, `--max-early` and `--rental-charge` to the planner.** The rules are proved for the values that it's given.
 - **Printing the plan.** That includes listing every stand-in and rental, the cost of the rentals, and each lab's line in the summary.
 
@@ -191,9 +245,14 @@ The proofs are about the plan that the command works out. They don't show that i
 - `--rental-charge` can give a slightly dearer plan than leaving it out, counting rentals in both. It did in 1 in 100 shops of 10 gauges, and 30 in 100 shops of 150.
 - Planning again, when nothing has changed, can give a worse plan than the rest of the old one. With gauges that go several times, it did about 1 time in 14.
 
-These scripts check the built program's output against the rules:
+## Checking a change
+`stet prove --thorough` checks the proofs, and `stet test --thorough --scripts` runs the tests. The command's steps are in src/main.stet. A module's tests are beside it, and those that run the whole command are in src/cases, with a file for each subject.
+
+These scripts check the built program's output against the rules, using the shops and audits in test/common:
 - test/audit.py, for shops of up to 2,000 gauges, with several units, rental charges and inspections that need several gauges.
 - test/pools.py, within a time limit, for 200 gauges of one kind that are nearly all in use.
 - test/labs.py, for up to 1,000 gauges with four labs. On the small shops, it tries every other lab for each trip and each shipment.
 - test/announced.py, in the same way, for shops whose gauges have a `ship_on`.
 - test/tight.py, in the same way, for shops with a shutdown and intervals that are barely longer than the turnarounds. It also checks which gauges are refused.
+
+test/run.sh checks the built program's exit codes, and test/readme.py checks that the examples on this page run as shown.
