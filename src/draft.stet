@@ -232,7 +232,12 @@ pub fn Draft.departures_of(self, gauge: GaugeIndex) -> List<Departure> {
 }
 
 pub fn Draft.leaves_during(self, gauge: GaugeIndex, days: Period) -> Bool {
-  @trips[gauge].any(trip => days.has(trip.departure.day))
+  claim result == any departure in @sent(gauge) { days.first <= departure.day <= days.last }
+
+  // The trips are in order, so the first that isn't too early decides it.
+  trip = @trips[gauge].first_where(each => each.departure.day >= days.first) else return false
+  proof timing.trips_are_spaced(@shop.gauges[gauge], @sent(gauge), @shop, @policy)
+  trip.departure.day <= days.last
 }
 
 pub fn Draft.shipments(self) -> List<Departure> {
